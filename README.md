@@ -1,0 +1,2 @@
+# bipartite
+Finds a largest pairing between two kinds of node, and explains the structure behind it.
