@@ -1,3 +1,75 @@
 // Finds a largest pairing between two kinds of node, and explains the structure behind it.
+//
+// The two kinds are called left and right, and each is numbered from 0.
 
 pub module
+
+import graph as directed
+
+// The most nodes that a side can have, and the most links. The searches come from the package
+// `graph`, and this is all that it can hold.
+pub const max_count = 1 << 30
+
+pub type Count = Int where 0 <= it <= max_count
+
+// A left node and a right node that may go together.
+pub data Link { left: Int, right: Int }
+
+// Two kinds of node, and the links between them.
+pub type Graph {
+  pub readonly left_count: Count,
+  pub readonly right_count: Count,
+
+  // These are in the order that they were given, with any repeats.
+  pub readonly links: List<Link>,
+
+  // The same links, as edges from a left node's number to a right node's.
+  edges: directed.Graph,
+}
+  claim every link in @links {
+    0 <= link.left < @left_count and 0 <= link.right < @right_count
+  }
+
+pub type GraphError =
+  | bad_count(Int)  // A count of nodes or links is negative, or more than max_count.
+  | bad_link(Int)   // The link at this position names a node that doesn't exist.
+
+GraphError is Shown {
+  fn text(self) -> Text {
+    match self {
+      :bad_count(count) => "a count of nodes or links must be from 0 to {max_count}, not {count}"
+      :bad_link(at) => "link {at} names a node that doesn't exist"
+    }
+  }
+}
+
+// Each link is written as (left, right). One that's listed twice is still just one link.
+pub fn Graph.new(left_count: Int, right_count: Int, links: [(Int, Int)]) -> Graph fails GraphError {
+  claim succeeds
+    == (0 <= left_count <= max_count
+      and 0 <= right_count <= max_count
+      and links.size <= max_count
+      and every link in links { 0 <= link.0 < left_count and 0 <= link.1 < right_count })
+
+  claim if succeeds {
+    result.left_count == left_count
+      and result.right_count == right_count
+      and result.links.size == links.size
+      and every at, link in result.links { link.left == links[at].0 and link.right == links[at].1 }
+  }
+
+  lefts = Count.of(left_count) else fail :bad_count(left_count)
+  rights = Count.of(right_count) else fail :bad_count(right_count)
+  if links.size > max_count { fail :bad_count(links.size) }
+  for at, (left, right) in links {
+    if not (0 <= left < lefts and 0 <= right < rights) { fail :bad_link(at) }
+  }
+
+  Graph {
+    left_count: lefts,
+    right_count: rights,
+    links: links.map(((left, right)) => Link { left, right }),
+    edges: directed.Graph.from_edges(max(lefts, rights), links)
+      else panic("the links were checked"),
+  }
+}
