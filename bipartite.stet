@@ -4,7 +4,10 @@
 
 pub module
 
+part pairing
+
 import graph as directed
+import ./hopcroft_karp { unpaired }
 
 // The most nodes that a side can have, and the most links. The searches come from the package
 // `graph`, and this is all that it can hold.
@@ -14,6 +17,9 @@ pub type Count = Int where 0 <= it <= max_count
 
 // A left node and a right node that may go together.
 pub data Link { left: Int, right: Int }
+
+// Some nodes of each side, in ascending order.
+pub data Nodes { left: List<Int>, right: List<Int> }
 
 // Two kinds of node, and the links between them.
 pub type Graph {
