@@ -4,7 +4,7 @@
 
 pub module
 
-part pairing
+part pairing, proofs/covers
 
 import graph as directed
 import ./hopcroft_karp { unpaired }

@@ -17,7 +17,7 @@ pub type Pairing {
 
 // Takes O(links × sqrt(nodes)) time at worst.
 pub fn Graph.largest_pairing(self) -> Pairing {
-  claim @is_pairing(result.pairs)
+  claim @is_largest(result.pairs)
   claim @is_cover(result.cover) and result.cover.size() == result.pairs.size
 
   found = hopcroft_karp.search(@edges, @left_count, @right_count)
@@ -43,6 +43,7 @@ pub fn Graph.largest_pairing(self) -> Pairing {
   }
 
   if not @check_pairing(pairing) { panic("the search found a pairing that fails its check") }
+  proof equal_cover_shows_largest(self, pairing.pairs, pairing.cover)
   pairing
 }
 
@@ -127,6 +128,13 @@ pub spec fn Graph.is_pairing(self, pairs: [Link]) -> Bool {
   (every pair in pairs { @links.has(pair) })
     and pairs.all_distinct(pair => pair.left)
     and pairs.all_distinct(pair => pair.right)
+}
+
+// This is a pairing, and no other has more pairs.
+pub spec fn Graph.is_largest(self, pairs: [Link]) -> Bool {
+  @is_pairing(pairs) and every other: List<Link> {
+    if @is_pairing(other) { other.size <= pairs.size }
+  }
 }
 
 // Every link touches one of these nodes.
