@@ -39,3 +39,44 @@ pub fn largest_pairings(problem: Problem) -> List<List<(Int, Int)>> {
   largest = pairings.map(pairs => pairs.size).max() else panic("the empty pairing is always there")
   pairings.filter(pairs => pairs.size == largest)
 }
+
+// What can be read off the list of all the largest pairings.
+pub data Facts {
+  // The links that some largest pairing has.
+  usable: Set<(Int, Int)>,
+
+  // The nodes that some largest pairing leaves out.
+  spare_left: List<Int>,
+  spare_right: List<Int>,
+}
+
+pub fn facts_of(problem: Problem) -> Facts {
+  largest = largest_pairings(problem)
+  Facts {
+    usable: Set.of(problem.links.filter(link => largest.any(pairs => pairs.has(link)))),
+    spare_left: numbers(problem.left_count)
+      .filter(left => largest.any(pairs => pairs.all(pair => pair.0 != left))),
+    spare_right: numbers(problem.right_count)
+      .filter(right => largest.any(pairs => pairs.all(pair => pair.1 != right))),
+  }
+}
+
+pub fn numbers(count: Size) -> List<Int> { List.filled_by(count, number => number) }
+
+// The same links, from right to left.
+pub fn mirrored(links: [(Int, Int)]) -> List<(Int, Int)> { links.map(link => (link.1, link.0)) }
+
+// The right nodes that these left nodes are linked to, in ascending order.
+pub fn neighbors(links: [(Int, Int)], lefts: [Int]) -> List<Int> {
+  Set.of(links.filter(link => lefts.has(link.0)).map(link => link.1)).keys().sorted()
+}
+
+// The left nodes that these links connect to `start`, including itself, in ascending order.
+pub fn connected(links: [(Int, Int)], start: Int) -> List<Int> {
+  var lefts: List<Int> = [start]
+  loop {
+    more = neighbors(mirrored(links), neighbors(links, lefts))
+    if more.size <= lefts.size { return lefts }
+    lefts = more
+  }
+}
