@@ -42,8 +42,9 @@ pub fn largest_pairings(problem: Problem) -> List<List<(Int, Int)>> {
 
 // What can be read off the list of all the largest pairings.
 pub data Facts {
-  // The links that some largest pairing has.
+  // The links that some largest pairing has, and those that they all have.
   usable: Set<(Int, Int)>,
+  forced: Set<(Int, Int)>,
 
   // The nodes that some largest pairing leaves out.
   spare_left: List<Int>,
@@ -54,6 +55,7 @@ pub fn facts_of(problem: Problem) -> Facts {
   largest = largest_pairings(problem)
   Facts {
     usable: Set.of(problem.links.filter(link => largest.any(pairs => pairs.has(link)))),
+    forced: Set.of(problem.links.filter(link => largest.all(pairs => pairs.has(link)))),
     spare_left: numbers(problem.left_count)
       .filter(left => largest.any(pairs => pairs.all(pair => pair.0 != left))),
     spare_right: numbers(problem.right_count)

@@ -2,6 +2,9 @@
 
 part of bipartite
 
+// Whether a link is in every largest pairing, in some but not all, or in none.
+pub type Usage = forced | optional | unusable
+
 // Where a node belongs. That's the same in every largest pairing.
 pub type Place =
   | oversupplied
@@ -21,6 +24,9 @@ pub data Block {
 
 pub type Structure {
   pub readonly pairing: Pairing,
+
+  // The usage of each of the graph's links, at that link's position.
+  pub readonly usages: List<Usage>,
 
   // Too many left nodes: those that some largest pairing leaves out, and their neighbors.
   pub readonly oversupplied: Nodes,
@@ -45,6 +51,7 @@ pub fn Graph.structure(self) -> Structure {
   blocks = @blocks(pairing.pairs, ranks)
   Structure {
     pairing,
+    usages: @links.map(link => usage_of(link, ranks, blocks)),
     oversupplied: ranks.nodes_at(0),
     undersupplied: ranks.nodes_at(ranks.last),
     blocks,
@@ -62,6 +69,14 @@ pub fn Structure.place_of_right(self, right: Int) -> Place {
   require 0 <= right < @ranks.right.size
 
   @ranks.place(@ranks.right[right])
+}
+
+// Every largest pairing stays within the parts and blocks. Inside one of those, any link can be
+// chosen, and any can be avoided unless it's all that a block has.
+fn usage_of(link: Link, ranks: Ranks, blocks: [Block]) -> Usage {
+  rank = ranks.left[link.left]
+  if rank != ranks.right[link.right] { return :unusable }
+  if ranks.place(rank) is :block(at) and blocks[at].pairs.size == 1 { :forced } else { :optional }
 }
 
 fn Graph.blocks(self, pairs: [Link], ranks: Ranks) -> List<Block> {

@@ -33,15 +33,30 @@ test "a node with no links makes its own side the larger one" {
   expect structure.blocks.is_empty()
 }
 
+test "a link is forced, optional or unusable" {
+  structure = Graph(3, 3, [(0, 0), (1, 0), (1, 1), (1, 2), (2, 1), (2, 2)]).structure()
+  expect structure.usages == [:forced, :unusable, :optional, :optional, :optional, :optional]
+}
+
+test "a link that's listed twice is no alternative to itself" {
+  expect Graph(1, 1, [(0, 0), (0, 0)]).structure().usages == [:forced, :forced]
+}
+
 test "on every small graph, the structure agrees with the list of all largest pairings" {
   model.each_small_problem(problem => expect_agreement(problem, model.facts_of(problem)))
 }
 
 fn expect_agreement(problem: Problem, facts: Facts) {
   structure = Graph(problem.left_count, problem.right_count, problem.links).structure()
+  expect structure.usages == problem.links.map(link => usage_in(facts, link))
   expect_parts(problem, facts, structure)
   expect_places(problem, structure)
   expect_blocks(problem, facts, structure)
+}
+
+fn usage_in(facts: Facts, link: (Int, Int)) -> Usage {
+  if facts.forced.has(link) { return :forced }
+  if facts.usable.has(link) { :optional } else { :unusable }
 }
 
 fn expect_parts(problem: Problem, facts: Facts, structure: Structure) {
