@@ -37,6 +37,9 @@ pub type Structure {
   // The balanced part, which is all the other nodes, in dependency order.
   pub readonly blocks: List<Block>,
 
+  // One for each connected piece of the oversupplied part, and then of the undersupplied part.
+  pub readonly shortages: List<Shortage>,
+
   ranks: Ranks,
 }
 
@@ -45,16 +48,23 @@ pub fn Graph.structure(self) -> Structure {
   claim @is_largest(result.pairing.pairs)
   claim @is_cover(result.pairing.cover)
   claim result.pairing.cover.size() == result.pairing.pairs.size
+  claim every shortage in result.shortages { @is_shortage(shortage) }
 
   pairing = @largest_pairing()
   ranks = @rank_nodes(pairing)
   blocks = @blocks(pairing.pairs, ranks)
+  oversupplied = ranks.nodes_at(0)
+  undersupplied = ranks.nodes_at(ranks.last)
+  shortages = @shortages(:left, oversupplied.left, oversupplied.right)
+    + @shortages(:right, undersupplied.right, undersupplied.left)
+
   Structure {
     pairing,
     usages: @links.map(link => usage_of(link, ranks, blocks)),
-    oversupplied: ranks.nodes_at(0),
-    undersupplied: ranks.nodes_at(ranks.last),
+    oversupplied,
+    undersupplied,
     blocks,
+    shortages,
     ranks,
   }
 }

@@ -52,6 +52,7 @@ fn expect_agreement(problem: Problem, facts: Facts) {
   expect_parts(problem, facts, structure)
   expect_places(problem, structure)
   expect_blocks(problem, facts, structure)
+  expect_shortages(problem, facts, structure)
 }
 
 fn usage_in(facts: Facts, link: (Int, Int)) -> Usage {
@@ -98,4 +99,22 @@ fn expect_blocks(problem: Problem, facts: Facts, structure: Structure) {
       .filter(other => structure.blocks[other].pairs.any(pair => rights.has(pair.right)))
     expect linked == block.needs + [at]
   }
+}
+
+fn expect_shortages(problem: Problem, facts: Facts, structure: Structure) {
+  expect structure.shortages
+    == pieces(:left, problem.links, facts.spare_left)
+      + pieces(:right, model.mirrored(problem.links), facts.spare_right)
+
+  missing = structure.shortages.sum(shortage => shortage.members.size - shortage.neighbors.size)
+  expect missing == problem.left_count + problem.right_count - 2 * structure.pairing.pairs.size
+}
+
+fn pieces(side: Side, links: [(Int, Int)], spare: [Int]) -> List<Shortage> {
+  inside = links.filter(link => spare.has(link.0))
+  spare.filter_map(node => {
+    members = model.connected(inside, node)
+    if members[0] != node { return none }
+    Shortage { side, members, neighbors: model.neighbors(links, members) }
+  })
 }
