@@ -8,6 +8,8 @@ type Ranks { left: List<u32>, right: List<u32>, last: u32 }
 
 // The pairing has to be a largest one.
 fn Graph.rank_nodes(self, pairing: Pairing) -> Ranks {
+  claim @is_ranking(pairing.pairs, result)
+
   // One left node needs another if it's linked to that one's partner.
   var has_spare_link = List.filled(@left_count, false)
   needs = directed.Graph.filled_by(@left_count, (edit edges, left) => {
@@ -39,7 +41,43 @@ fn Graph.rank_nodes(self, pairing: Pairing) -> Ranks {
 
   right_ranks =
     pairing.right_partners.map(left => if left == unpaired { rank } else { left_ranks[left] })
-  Ranks { left: left_ranks, right: right_ranks, last: rank }
+
+  ranks = Ranks { left: left_ranks, right: right_ranks, last: rank }
+  if not @check_ranks(pairing.pairs, ranks) { panic("the order of the blocks fails its check") }
+  ranks
+}
+
+fn Graph.check_ranks(self, pairs: [Link], ranks: Ranks) -> Bool {
+  claim if result { @is_ranking(pairs, ranks) }
+
+  if ranks.left.size != @left_count or ranks.right.size != @right_count { return false }
+
+  var is_left_paired = List.filled(@left_count, false)
+  var is_right_paired = List.filled(@right_count, false)
+  for at, pair in pairs {
+    invariant every i in 0..at { is_level(pairs[i], ranks) }
+    invariant every left, is_paired in is_left_paired {
+      if is_paired { pairs_left(pairs, left) }
+    }
+
+    invariant every right, is_paired in is_right_paired {
+      if is_paired { pairs_right(pairs, right) }
+    }
+
+    if ranks.left[pair.left] != ranks.right[pair.right] { return false }
+    is_left_paired[pair.left] = true
+    is_right_paired[pair.right] = true
+  }
+
+  for left, rank in ranks.left {
+    if rank > ranks.last or (rank > 0 and not is_left_paired[left]) { return false }
+  }
+
+  for right, rank in ranks.right {
+    if rank < ranks.last and not is_right_paired[right] { return false }
+  }
+
+  @links.all(link => ranks.right[link.right] <= ranks.left[link.left])
 }
 
 fn Ranks.is_block(self, rank: u32) -> Bool { 0 < rank < @last }
@@ -65,4 +103,32 @@ fn positions_of(rank: u32, ranks: [u32]) -> List<Int> {
   }
 
   nodes
+}
+
+// No link leads up, and each pair is level. A left node can only be unpaired at the first rank, and
+// a right node at the last.
+spec fn Graph.is_ranking(self, pairs: [Link], ranks: Ranks) -> Bool {
+  ranks.left.size == @left_count
+    and ranks.right.size == @right_count
+    and (every link in @links { ranks.right[link.right] <= ranks.left[link.left] })
+    and (every pair in pairs { is_level(pair, ranks) })
+    and (every left, rank in ranks.left {
+      rank <= ranks.last and (rank == 0 or pairs_left(pairs, left))
+    })
+    and every right, rank in ranks.right { rank >= ranks.last or pairs_right(pairs, right) }
+}
+
+spec fn is_level(link: Link, ranks: Ranks) -> Bool {
+  0 <= link.left < ranks.left.size
+    and 0 <= link.right < ranks.right.size
+    and ranks.left[link.left] == ranks.right[link.right]
+}
+
+// Whether one of the pairs has this node.
+spec fn pairs_left(pairs: [Link], left: Int) -> Bool {
+  any pair in pairs { pair.left == left }
+}
+
+spec fn pairs_right(pairs: [Link], right: Int) -> Bool {
+  any pair in pairs { pair.right == right }
 }

@@ -49,6 +49,7 @@ pub fn Graph.structure(self) -> Structure {
   claim @is_cover(result.pairing.cover)
   claim result.pairing.cover.size() == result.pairing.pairs.size
   claim every shortage in result.shortages { @is_shortage(shortage) }
+  claim @is_in_dependency_order(result.blocks)
 
   pairing = @largest_pairing()
   ranks = @rank_nodes(pairing)
@@ -90,21 +91,63 @@ fn usage_of(link: Link, ranks: Ranks, blocks: [Block]) -> Usage {
 }
 
 fn Graph.blocks(self, pairs: [Link], ranks: Ranks) -> List<Block> {
+  proved require @is_ranking(pairs, ranks)
+  claim are_blocks_of(pairs, ranks, result)
+  claim @is_in_dependency_order(result)
+
   var blocks = List.filled(ranks.last - 1, Block { pairs: [], needs: [] })
-  for pair in pairs {
+  for done, pair in pairs {
+    invariant are_blocks_of(pairs[..done], ranks, blocks)
+    invariant every block in blocks { block.needs.is_empty() }
+
     if ranks.place(ranks.left[pair.left]) is :block(at) { blocks[at].pairs.push(pair) }
   }
 
   for link in @links {
+    invariant are_blocks_of(pairs, ranks, blocks) and needs_come_first(blocks)
+
     :block(at) = ranks.place(ranks.left[link.left]) else continue
     :block(needed) = ranks.place(ranks.right[link.right]) else continue
     if needed != at { blocks[at].needs.push(needed) }
   }
 
   for edit block in blocks {
+    invariant are_blocks_of(pairs, ranks, blocks) and needs_come_first(blocks)
+
     block.needs.sort()
     block.needs.dedup()
   }
 
   blocks
+}
+
+// No block's left node has a link to a later block's right node, and no block says that it does.
+pub spec fn Graph.is_in_dependency_order(self, blocks: [Block]) -> Bool {
+  needs_come_first(blocks) and every link in @links {
+    every later in 0..blocks.size {
+      every at in 0..later {
+        not (pairs_left(blocks[at].pairs, link.left)
+          and pairs_right(blocks[later].pairs, link.right))
+      }
+    }
+  }
+}
+
+spec fn needs_come_first(blocks: [Block]) -> Bool {
+  every at, block in blocks {
+    every needed in block.needs { 0 <= needed < at }
+  }
+}
+
+// Each block has exactly the pairs of its rank.
+spec fn are_blocks_of(pairs: [Link], ranks: Ranks, blocks: [Block]) -> Bool {
+  blocks.size == ranks.last - 1
+    and (every at, block in blocks {
+      every pair in block.pairs { is_level(pair, ranks) and ranks.left[pair.left] == at + 1 }
+    })
+    and every pair in pairs {
+      if is_level(pair, ranks) and 0 < ranks.left[pair.left] < ranks.last {
+        blocks[ranks.left[pair.left] - 1].pairs.has(pair)
+      }
+    }
 }
