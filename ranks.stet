@@ -97,6 +97,10 @@ fn Ranks.nodes_at(self, rank: u32) -> Nodes {
 }
 
 fn positions_of(rank: u32, ranks: [u32]) -> List<Int> {
+  claim every node, other in ranks {
+    if other == rank { result.has(node) }
+  }
+
   var nodes = List<Int>()
   for node, other in ranks {
     if other == rank { nodes.push(node) }

@@ -50,6 +50,9 @@ pub fn Graph.structure(self) -> Structure {
   claim result.pairing.cover.size() == result.pairing.pairs.size
   claim every shortage in result.shortages { @is_shortage(shortage) }
   claim @is_in_dependency_order(result.blocks)
+  claim result.usages.size == @links.size
+  claim every at, link in @links { @allows_usage(link, result.usages[at]) }
+  claim @only_leaves_out(result.oversupplied.left, result.undersupplied.right)
 
   pairing = @largest_pairing()
   ranks = @rank_nodes(pairing)
@@ -58,6 +61,11 @@ pub fn Graph.structure(self) -> Structure {
   undersupplied = ranks.nodes_at(ranks.last)
   shortages = @shortages(:left, oversupplied.left, oversupplied.right)
     + @shortages(:right, undersupplied.right, undersupplied.left)
+
+  proof every_largest_follows_ranks(self, pairing.pairs, ranks)
+  prove every link in @links { @allows_usage(link, usage_of(link, ranks, blocks)) } by {
+    usage_is_allowed(self, pairing.pairs, ranks, blocks, link)
+  }
 
   Structure {
     pairing,
@@ -119,6 +127,30 @@ fn Graph.blocks(self, pairs: [Link], ranks: Ranks) -> List<Block> {
   }
 
   blocks
+}
+
+// A forced link is in every largest pairing, and an unusable one is in none. This says nothing of
+// an optional one.
+pub spec fn Graph.allows_usage(self, link: Link, usage: Usage) -> Bool {
+  every pairs: List<Link> {
+    if @is_largest(pairs) {
+      match usage {
+        :forced => pairs.has(link)
+        :optional => true
+        :unusable => not pairs.has(link)
+      }
+    }
+  }
+}
+
+// Every largest pairing pairs all the nodes but these.
+pub spec fn Graph.only_leaves_out(self, lefts: [Int], rights: [Int]) -> Bool {
+  every pairs: List<Link> {
+    if @is_largest(pairs) {
+      (every left in 0..@left_count { lefts.has(left) or pairs_left(pairs, left) })
+        and every right in 0..@right_count { rights.has(right) or pairs_right(pairs, right) }
+    }
+  }
 }
 
 // No block's left node has a link to a later block's right node, and no block says that it does.

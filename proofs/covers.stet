@@ -31,6 +31,20 @@ proof fn pairs_use_up_cover(graph: Graph, pairs: [Link], keys: [Int]) {
   pigeonhole(pairs, pair => used_key(keys, pair), keys)
 }
 
+// If a cover is no larger than a pairing, it has exactly one node of each pair, and no others.
+proof fn tight_cover(graph: Graph, pairs: [Link], keys: [Int]) {
+  require graph.is_pairing(pairs), keys_cover(graph, keys), keys.size <= pairs.size
+  claim every key in keys {
+    any pair in pairs { left_key(pair.left) == key or right_key(pair.right) == key }
+  }
+
+  claim every pair in pairs {
+    not (keys.has(left_key(pair.left)) and keys.has(right_key(pair.right)))
+  }
+
+  pairs_use_up_cover(graph, pairs, keys)
+}
+
 proof fn equal_cover_shows_largest(graph: Graph, pairs: [Link], cover: Nodes) {
   require graph.is_pairing(pairs), graph.is_cover(cover), cover.size() == pairs.size
   claim graph.is_largest(pairs)
