@@ -1,5 +1,7 @@
 // A slow, plain model of the spec, and small graphs to try it on. It calls nothing of the package.
 
+import random
+
 pub data Problem { left_count: Size, right_count: Size, links: List<(Int, Int)> }
 
 // The graph that has a link for each bit that's set.
@@ -21,6 +23,25 @@ pub fn each_small_problem(visit: fn(Problem)) {
       }
     }
   }
+}
+
+// A graph with up to 24 nodes on a side, and links in any order, some of them repeated. Half of
+// these graphs start with a pairing of nearly all their nodes, so that they have many blocks.
+pub fn random_problem(seed: Int) -> Problem {
+  var rng = random.new(seed), links = List<(Int, Int)>()
+  left_count = 1 + rng.below(24)
+  is_square = rng.below(2) == 0
+  right_count = if is_square { left_count } else { 1 + rng.below(24) }
+  if is_square {
+    links = numbers(left_count).filter(_ => rng.below(10) > 0).map(node => (node, node))
+  }
+
+  for _ in 0..rng.below(3 * (left_count + right_count) / 2) {
+    links.push((rng.below(left_count), rng.below(right_count)))
+  }
+
+  rng.shuffle(edit links)
+  Problem { left_count, right_count, links }
 }
 
 // Lists every pairing, by taking or leaving each link in turn.
@@ -61,6 +82,55 @@ pub fn facts_of(problem: Problem) -> Facts {
     spare_right: numbers(problem.right_count)
       .filter(right => largest.any(pairs => pairs.all(pair => pair.1 != right))),
   }
+}
+
+// The same facts, for a graph that has too many pairings to list. Each is found by taking something
+// away, and seeing how large a pairing can then be.
+pub fn facts_by_removal(problem: Problem) -> Facts {
+  links = problem.links
+  size = largest_size(links)
+  Facts {
+    usable: Set.of(
+      links.filter(
+        link => largest_size(links.filter(other => other.0 != link.0 and other.1 != link.1))
+          == size - 1
+      )
+    ),
+    forced: Set.of(links.filter(link => largest_size(links.filter(other => other != link)) < size)),
+    spare_left: numbers(problem.left_count)
+      .filter(left => largest_size(links.filter(link => link.0 != left)) == size),
+    spare_right: numbers(problem.right_count)
+      .filter(right => largest_size(links.filter(link => link.1 != right)) == size),
+  }
+}
+
+// Kuhn's algorithm: each left node in turn gets a partner, if the earlier ones can make room.
+pub fn largest_size(links: [(Int, Int)]) -> Int {
+  var partners = Map<Int, Int>()
+  for left in Set.of(links.map(link => link.0)) {
+    var tried = Set<Int>()
+    _ = find_partner(links, left, edit partners, edit tried)
+  }
+
+  partners.size
+}
+
+fn find_partner(
+  links: [(Int, Int)],
+  left: Int,
+  edit partners: Map<Int, Int>,
+  edit tried: Set<Int>,
+) -> Bool {
+  for (from, right) in links {
+    if from != left or tried.has(right) { continue }
+    tried.add(right)
+    if not partners.has(right) or find_partner(links, partners[right], edit partners, edit tried) {
+      partners[right] = left
+      return true
+    }
+  }
+
+  false
 }
 
 pub fn numbers(count: Size) -> List<Int> { List.filled_by(count, number => number) }

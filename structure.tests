@@ -46,6 +46,11 @@ test "on every small graph, the structure agrees with the list of all largest pa
   model.each_small_problem(problem => expect_agreement(problem, model.facts_of(problem)))
 }
 
+test "on larger graphs, the structure agrees with what removing nodes and links shows" (seed: Int) {
+  problem = model.random_problem(seed)
+  expect_agreement(problem, model.facts_by_removal(problem))
+}
+
 fn expect_agreement(problem: Problem, facts: Facts) {
   structure = Graph(problem.left_count, problem.right_count, problem.links).structure()
   expect structure.usages == problem.links.map(link => usage_in(facts, link))
