@@ -7,7 +7,8 @@ pub module
 part builder, pairing, ranks, shortages, structure, proofs/covers, proofs/usages
 
 import graph as directed
-import ./hopcroft_karp { unpaired }
+import ./hopcroft_karp { Partners, unpaired }
+import ./karp_sipser
 
 // The most nodes that a side can have, and the most links. The searches come from the package
 // `graph`, and this is all that it can hold.
@@ -29,7 +30,7 @@ pub type Graph {
   // These are in the order that they were given, with any repeats.
   pub readonly links: List<Link>,
 
-  // The same links, as edges from a left node's number to a right node's.
+  // The same links without repeats, as edges from a left node's number to a right node's.
   edges: directed.Graph,
 }
   claim every link in @links {
@@ -71,11 +72,22 @@ pub fn Graph.new(left_count: Int, right_count: Int, links: [(Int, Int)]) -> Grap
     if not (0 <= left < lefts and 0 <= right < rights) { fail :bad_link(at) }
   }
 
+  edges = directed.Graph.from_edges(max(lefts, rights), links) else panic("the links were checked")
   Graph {
     left_count: lefts,
     right_count: rights,
     links: links.map(((left, right)) => Link { left, right }),
-    edges: directed.Graph.from_edges(max(lefts, rights), links)
-      else panic("the links were checked"),
+    edges: without_repeats(edges),
   }
+}
+
+// A repeated edge would hide that a node has only one choice, and so slow the search down.
+fn without_repeats(edges: directed.Graph) -> directed.Graph {
+  var last_source = List.filled(edges.node_count, i32(-1))
+  directed.Graph.filled_by(edges.node_count, (edit kept, source) => {
+    for target in edges.successors(source) {
+      if last_source[target] != source { kept.add(target) }
+      last_source[target] = i32(source)
+    }
+  })
 }

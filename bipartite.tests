@@ -2,6 +2,7 @@ test "a graph keeps its links in the order given, with repeats" {
   graph = Graph(2, 3, [(1, 2), (0, 0), (1, 2)])
   expect graph.left_count == 2 and graph.right_count == 3
   expect graph.links.map(link => (link.left, link.right)) == [(1, 2), (0, 0), (1, 2)]
+  expect graph.edges.to_lists() == [[0], [2], []]
 }
 
 test "a link to a node that doesn't exist is refused, by its position" {

@@ -17,9 +17,11 @@ pub const unpaired: u32 = 0xffff_ffff
 // The depth of a right node that no path reaches, or that this round has already tried.
 const unreached: u32 = 0xffff_ffff
 
+// The partner of each left node, and of each right node.
+pub data Partners { left: List<u32>, right: List<u32> }
+
 pub data Found {
-  left_partners: List<u32>,
-  right_partners: List<u32>,
+  partners: Partners,
 
   // Whether an alternating path still reaches each right node. All that it reaches are paired.
   is_right_reached: List<Bool>,
@@ -29,8 +31,7 @@ pub data Found {
 type Step { left: u32, next_edge: u32 }
 
 type Search {
-  left_partners: List<u32>,
-  right_partners: List<u32>,
+  partners: Partners,
 
   // For each right node, the number of pairs on the shortest alternating path to it.
   depths: List<u32>,
@@ -40,23 +41,21 @@ type Search {
   path: List<Step> = [],
 }
 
-// An edge leads from a left node's number to a right node's.
-pub fn search(edges: directed.Graph, left_count: Size, right_count: Size) -> Found {
-  var state = Search {
-    left_partners: List.filled(left_count, unpaired),
-    right_partners: List.filled(right_count, unpaired),
-    depths: List.filled(right_count, unreached),
+// Grows a pairing into a largest one. An edge leads from a left node's number to a right node's.
+pub fn search(edges: directed.Graph, take partners: Partners) -> Found {
+  var starts = List<u32>()
+  for left, right in partners.left {
+    if right == unpaired { starts.push(u32(left)) }
   }
 
-  var starts = List.filled_by(left_count, left => u32(left))
+  var state = Search { depths: List.filled(partners.right.size, unreached), partners }
   while state.measure_depths(edges, starts) {
     starts.retain(start => not state.pair_up(edges, start))
   }
 
   Found {
     is_right_reached: state.depths.map(depth => depth != unreached),
-    left_partners: take state.left_partners,
-    right_partners: take state.right_partners,
+    partners: take state.partners,
   }
 }
 
@@ -74,7 +73,7 @@ fn Search.measure_depths(edit self, edges: directed.Graph, starts: [u32]) -> Boo
       for right in edges.successors(@queue[at]) {
         if @depths[right] != unreached { continue }
         @depths[right] = depth
-        partner = @right_partners[right]
+        partner = @partners.right[right]
         if partner == unpaired { can_grow = true } else { @queue.push(partner) }
       }
     }
@@ -104,7 +103,7 @@ fn Search.pair_up(edit self, edges: directed.Graph, start: u32) -> Bool {
     @path[depth].next_edge += u32(skipped + 1)
     @depths[right] = unreached
 
-    partner = @right_partners[right]
+    partner = @partners.right[right]
     if partner == unpaired {
       @swap_along_path(edges)
       return true
@@ -120,7 +119,7 @@ fn Search.pair_up(edit self, edges: directed.Graph, start: u32) -> Bool {
 fn Search.swap_along_path(edit self, edges: directed.Graph) {
   for step in @path {
     right = edges.targets[step.next_edge - 1]
-    @left_partners[step.left] = right
-    @right_partners[right] = step.left
+    @partners.left[step.left] = right
+    @partners.right[right] = step.left
   }
 }

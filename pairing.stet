@@ -11,8 +11,7 @@ pub type Pairing {
   // uses up one of them, so no pairing is larger.
   pub readonly cover: Nodes,
 
-  left_partners: List<u32>,
-  right_partners: List<u32>,
+  partners: Partners,
 }
 
 // Takes O(links × sqrt(nodes)) time at worst.
@@ -20,12 +19,12 @@ pub fn Graph.largest_pairing(self) -> Pairing {
   claim @is_largest(result.pairs)
   claim @is_cover(result.cover) and result.cover.size() == result.pairs.size
 
-  found = hopcroft_karp.search(@edges, @left_count, @right_count)
+  found = hopcroft_karp.search(@edges, karp_sipser.guess(@edges, @left_count, @right_count))
 
   // This is König's cover. It has a pair's right node if an alternating path reaches that, and
   // otherwise its left one.
   var pairs = List<Link>(), cover = Nodes { left: [], right: [] }
-  for left, right in found.left_partners {
+  for left, right in found.partners.left {
     if right == unpaired { continue }
     pairs.push(Link { left, right })
     if not found.is_right_reached[right] { cover.left.push(left) }
@@ -35,12 +34,7 @@ pub fn Graph.largest_pairing(self) -> Pairing {
     if is_reached { cover.right.push(right) }
   }
 
-  pairing = Pairing {
-    pairs,
-    cover,
-    left_partners: take found.left_partners,
-    right_partners: take found.right_partners,
-  }
+  pairing = Pairing { pairs, cover, partners: take found.partners }
 
   if not @check_pairing(pairing) { panic("the search found a pairing that fails its check") }
   proof equal_cover_shows_largest(self, pairing.pairs, pairing.cover)
@@ -49,16 +43,16 @@ pub fn Graph.largest_pairing(self) -> Pairing {
 
 // The right node that's paired with this left one, if any.
 pub fn Pairing.partner_of_left(self, left: Int) -> Int? {
-  require 0 <= left < @left_partners.size
+  require 0 <= left < @partners.left.size
 
-  if @left_partners[left] == unpaired { none } else { Int(@left_partners[left]) }
+  if @partners.left[left] == unpaired { none } else { Int(@partners.left[left]) }
 }
 
 // The left node that's paired with this right one, if any.
 pub fn Pairing.partner_of_right(self, right: Int) -> Int? {
-  require 0 <= right < @right_partners.size
+  require 0 <= right < @partners.right.size
 
-  if @right_partners[right] == unpaired { none } else { Int(@right_partners[right]) }
+  if @partners.right[right] == unpaired { none } else { Int(@partners.right[right]) }
 }
 
 pub fn Nodes.size(self) -> Int { @left.size + @right.size }

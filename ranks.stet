@@ -14,7 +14,7 @@ fn Graph.rank_nodes(self, pairing: Pairing) -> Ranks {
   var has_spare_link = List.filled(@left_count, false)
   needs = directed.Graph.filled_by(@left_count, (edit edges, left) => {
     for right in @edges.successors(left) {
-      partner = pairing.right_partners[right]
+      partner = pairing.partners.right[right]
       if partner == unpaired { has_spare_link[left] = true } else { edges.add(partner) }
     }
   })
@@ -22,7 +22,7 @@ fn Graph.rank_nodes(self, pairing: Pairing) -> Ranks {
   // An unpaired left node can take the partner of any node that it needs, which is then unpaired in
   // its turn. In the same way, a node with a spare link can give up its partner to one that needs
   // it.
-  is_oversupplied = needs.descendants(pairing.left_partners.map(right => right == unpaired))
+  is_oversupplied = needs.descendants(pairing.partners.left.map(right => right == unpaired))
   is_undersupplied = needs.ancestors(has_spare_link)
 
   // The other nodes make up the blocks. A component comes after all those that it needs.
@@ -40,7 +40,7 @@ fn Graph.rank_nodes(self, pairing: Pairing) -> Ranks {
   }
 
   right_ranks =
-    pairing.right_partners.map(left => if left == unpaired { rank } else { left_ranks[left] })
+    pairing.partners.right.map(left => if left == unpaired { rank } else { left_ranks[left] })
 
   ranks = Ranks { left: left_ranks, right: right_ranks, last: rank }
   if not @check_ranks(pairing.pairs, ranks) { panic("the order of the blocks fails its check") }
