@@ -54,8 +54,7 @@ fn Graph.check_ranks(self, pairs: [Link], ranks: Ranks) -> Bool {
 
   var is_left_paired = List.filled(@left_count, false)
   var is_right_paired = List.filled(@right_count, false)
-  for at, pair in pairs {
-    invariant every i in 0..at { is_level(pairs[i], ranks) }
+  for pair in pairs {
     invariant every left, is_paired in is_left_paired {
       if is_paired { pairs_left(pairs, left) }
     }

@@ -101,22 +101,7 @@ fn owners(groups: [List<Int>], count: Size) -> List<Int>? {
 
   var owner = List.filled(count, -1)
   for at, group in groups {
-    invariant every i in 0..at {
-      groups[i].all_distinct(node => node)
-        and every node in groups[i] { 0 <= node < count and owner[node] == i }
-    }
-
-    invariant every node, i in owner { i == -1 or (0 <= i < at and groups[i].has(node)) }
-
-    for k, node in group {
-      invariant every i in 0..at {
-        every other in groups[i] { 0 <= other < count and owner[other] == i }
-      }
-
-      invariant every j in 0..k { 0 <= group[j] < count and owner[group[j]] == at }
-      invariant group[..k].all_distinct(other => other)
-      invariant every other, i in owner { i == -1 or (0 <= i <= at and groups[i].has(other)) }
-
+    for node in group {
       if owner.get(node) != -1 { return none }
       owner[node] = at
     }

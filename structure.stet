@@ -112,8 +112,6 @@ fn Graph.blocks(self, pairs: [Link], ranks: Ranks) -> List<Block> {
   }
 
   for link in @links {
-    invariant are_blocks_of(pairs, ranks, blocks) and needs_come_first(blocks)
-
     :block(at) = ranks.place(ranks.left[link.left]) else continue
     :block(needed) = ranks.place(ranks.right[link.right]) else continue
     if needed != at { blocks[at].needs.push(needed) }

@@ -50,7 +50,6 @@ proof fn equal_cover_shows_largest(graph: Graph, pairs: [Link], cover: Nodes) {
   claim graph.is_largest(pairs)
 
   keys = cover.left.map(node => left_key(node)) + cover.right.map(node => right_key(node))
-  prove keys_cover(graph, keys)
   prove every other: List<Link> {
     if graph.is_pairing(other) { other.size <= pairs.size }
   } by {

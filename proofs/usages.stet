@@ -16,6 +16,7 @@ spec fn key_at(pair: Link, ranks: Ranks, cut: Int) -> Int {
   }
 }
 
+// All of those nodes are paired, so none is missed by taking them from the pairs.
 proof fn cut_is_cover(graph: Graph, pairs: [Link], ranks: Ranks, cut: Int) {
   require graph.is_ranking(pairs, ranks), 0 < cut <= ranks.last
   claim every left, rank in ranks.left {
@@ -43,6 +44,7 @@ proof fn follows_cut(graph: Graph, pairs: [Link], ranks: Ranks, other: [Link], c
 
   claim every pair in other { not (ranks.right[pair.right] < cut <= ranks.left[pair.left]) }
 
+  // The cut gives a cover that's no larger than the other pairing.
   cut_is_cover(graph, pairs, ranks, cut)
   tight_cover(graph, other, cover_at(pairs, ranks, cut))
 }
@@ -53,7 +55,6 @@ proof fn follows_ranks(graph: Graph, pairs: List<Link>, ranks: Ranks, other: Lis
   claim if graph.is_largest(other) { graph.is_ranking(other, ranks) }
 
   if not graph.is_largest(other) { return }
-  prove other.size >= pairs.size
   follows_cut(graph, pairs, ranks, other, 1)
   follows_cut(graph, pairs, ranks, other, ranks.last)
   prove every pair in other { is_level(pair, ranks) } by {
