@@ -1,5 +1,5 @@
 // A largest pairing, and the evidence that it's largest. The search only proposes one, and nothing
-// is returned until `check_pairing` has confirmed it.
+// is returned until `checked_pairing` has confirmed it.
 
 part of bipartite
 
@@ -13,11 +13,13 @@ pub type Pairing {
 
   partners: Partners,
 }
+  claim are_partners_in(@pairs, @partners)
 
 // Takes O(links × sqrt(nodes)) time at worst.
 pub fn Graph.largest_pairing(self) -> Pairing {
   claim @is_largest(result.pairs)
   claim @is_cover(result.cover) and result.cover.size() == result.pairs.size
+  claim @has_room_in(result.partners)
 
   found = hopcroft_karp.search(@edges, karp_sipser.guess(@edges, @left_count, @right_count))
 
@@ -34,9 +36,7 @@ pub fn Graph.largest_pairing(self) -> Pairing {
     if is_reached { cover.right.push(right) }
   }
 
-  pairing = Pairing { pairs, cover, partners: take found.partners }
-
-  if not @check_pairing(pairing) { panic("the search found a pairing that fails its check") }
+  pairing = @checked_pairing(pairs, cover) else panic("the search's pairing fails its check")
   proof equal_cover_shows_largest(self, pairing.pairs, pairing.cover)
   pairing
 }
@@ -44,6 +44,10 @@ pub fn Graph.largest_pairing(self) -> Pairing {
 // The right node that's paired with this left one, if any.
 pub fn Pairing.partner_of_left(self, left: Int) -> Int? {
   require 0 <= left < @partners.left.size
+  claim match result {
+    some(right) => @pairs.has(Link { left, right })
+    none => not pairs_left(@pairs, left)
+  }
 
   if @partners.left[left] == unpaired { none } else { Int(@partners.left[left]) }
 }
@@ -51,52 +55,66 @@ pub fn Pairing.partner_of_left(self, left: Int) -> Int? {
 // The left node that's paired with this right one, if any.
 pub fn Pairing.partner_of_right(self, right: Int) -> Int? {
   require 0 <= right < @partners.right.size
+  claim match result {
+    some(left) => @pairs.has(Link { left, right })
+    none => not pairs_right(@pairs, right)
+  }
 
   if @partners.right[right] == unpaired { none } else { Int(@partners.right[right]) }
 }
 
 pub fn Nodes.size(self) -> Int { @left.size + @right.size }
 
-fn Graph.check_pairing(self, pairing: Pairing) -> Bool {
-  claim if result { @is_pairing(pairing.pairs) }
-  claim if result {
-    @is_cover(pairing.cover) and pairing.cover.size() == pairing.pairs.size
+// Returns none unless the pairs are a pairing, and the cover shows that it's a largest one.
+fn Graph.checked_pairing(self, take pairs: List<Link>, take cover: Nodes) -> Pairing? {
+  claim if result is some(pairing) {
+    pairing.pairs == pairs and @is_pairing(pairs) and @has_room_in(pairing.partners)
   }
 
-  @check_pairs(pairing.pairs)
-    and @check_cover(pairing.cover)
-    and pairing.cover.size() == pairing.pairs.size
+  claim if result is some(pairing) {
+    pairing.cover == cover and @is_cover(cover) and cover.size() == pairs.size
+  }
+
+  partners = try @partners_in(pairs)
+  if cover.size() != pairs.size or not @check_cover(cover) { return none }
+  Pairing { pairs, cover, partners }
 }
 
-fn Graph.check_pairs(self, pairs: [Link]) -> Bool {
-  claim if result { @is_pairing(pairs) }
-
-  // The position of each node's pair, or -1.
-  var left_pair = List.filled(@left_count, -1), right_pair = List.filled(@right_count, -1)
-  for at, pair in pairs {
-    invariant every i in 0..at {
-      0 <= pairs[i].left < @left_count
-        and 0 <= pairs[i].right < @right_count
-        and left_pair[pairs[i].left] == i
-        and right_pair[pairs[i].right] == i
-    }
-
-    if left_pair.get(pair.left) != -1 or right_pair.get(pair.right) != -1 { return false }
-    left_pair[pair.left] = at
-    right_pair[pair.right] = at
+// Each node's partner. Returns none if a node is in two of the pairs, or a pair isn't a link.
+fn Graph.partners_in(self, pairs: [Link]) -> Partners? {
+  claim if result is some(partners) {
+    @is_pairing(pairs) and @has_room_in(partners) and are_partners_in(pairs, partners)
   }
 
-  var is_link = List.filled(pairs.size, false)
+  var partners = Partners {
+    left: List.filled(@left_count, unpaired),
+    right: List.filled(@right_count, unpaired),
+  }
+
+  for done, pair in pairs {
+    invariant @has_room_in(partners) and are_partners_in(pairs[..done], partners)
+    invariant every i in 0..done {
+      every j in 0..i {
+        pairs[i].left != pairs[j].left and pairs[i].right != pairs[j].right
+      }
+    }
+
+    if partners.left.get(pair.left) != unpaired { return none }
+    if partners.right.get(pair.right) != unpaired { return none }
+    partners.left[pair.left] = u32(pair.right)
+    partners.right[pair.right] = u32(pair.left)
+  }
+
+  var is_linked = List.filled(@left_count, false)
   for link in @links {
-    invariant every i in 0..pairs.size {
-      if is_link[i] { @links.has(pairs[i]) }
+    invariant every left in 0..@left_count {
+      if is_linked[left] { @links.has(Link { left, right: partners.left[left] }) }
     }
 
-    at = left_pair[link.left]
-    if pairs.get(at) == link { is_link[at] = true }
+    if partners.left[link.left] == link.right { is_linked[link.left] = true }
   }
 
-  is_link.all(is_found => is_found)
+  if pairs.all(pair => is_linked[pair.left]) { partners } else { none }
 }
 
 fn Graph.check_cover(self, cover: Nodes) -> Bool {
@@ -134,4 +152,25 @@ pub spec fn Graph.is_largest(self, pairs: [Link]) -> Bool {
 // Every link touches one of these nodes.
 pub spec fn Graph.is_cover(self, nodes: Nodes) -> Bool {
   every link in @links { nodes.left.has(link.left) or nodes.right.has(link.right) }
+}
+
+// Every node of the graph can be looked up.
+spec fn Graph.has_room_in(self, partners: Partners) -> Bool {
+  partners.left.size == @left_count and partners.right.size == @right_count
+}
+
+// Two nodes are each other's partners exactly if they're one of the pairs.
+spec fn are_partners_in(pairs: [Link], partners: Partners) -> Bool {
+  partners.left.size <= max_count
+    and partners.right.size <= max_count
+    and (every pair in pairs {
+      0 <= pair.left < partners.left.size
+        and 0 <= pair.right < partners.right.size
+        and partners.left[pair.left] == pair.right
+        and partners.right[pair.right] == pair.left
+    })
+    and (every left, right in partners.left {
+      right == unpaired or pairs.has(Link { left, right })
+    })
+    and every right, left in partners.right { left == unpaired or pairs.has(Link { left, right }) }
 }

@@ -38,17 +38,17 @@ test "on every small graph, the pairing is a largest one, and its cover and look
 
 test "the check refuses a node that's paired twice, and a pair that isn't a link" {
   graph = Graph(2, 2, [(0, 0), (0, 1), (1, 0)])
-  expect graph.check_pairs(links_of([(0, 1), (1, 0)]))
-  expect not graph.check_pairs(links_of([(0, 0), (0, 1)]))
-  expect not graph.check_pairs(links_of([(0, 0), (1, 0)]))
-  expect not graph.check_pairs(links_of([(1, 1)]))
-  expect not graph.check_pairs(links_of([(2, 0)]))
+  expect graph.partners_in(links_of([(0, 1), (1, 0)])) == Partners { left: [1, 0], right: [1, 0] }
+  expect graph.partners_in(links_of([(0, 0), (0, 1)])) is none
+  expect graph.partners_in(links_of([(0, 0), (1, 0)])) is none
+  expect graph.partners_in(links_of([(1, 1)])) is none
+  expect graph.partners_in(links_of([(2, 0)])) is none
 }
 
 test "the check refuses a cover that misses a link, or is larger than the pairing" {
   graph = Graph(2, 2, [(0, 0), (0, 1), (1, 0)])
   good = graph.largest_pairing()
-  expect graph.check_pairing(good)
-  expect not graph.check_pairing(Pairing { ..good, cover: Nodes { left: [0], right: [1] } })
-  expect not graph.check_pairing(Pairing { ..good, pairs: links_of([(0, 0)]) })
+  expect graph.checked_pairing(good.pairs, good.cover) == good
+  expect graph.checked_pairing(good.pairs, Nodes { left: [0], right: [1] }) is none
+  expect graph.checked_pairing(links_of([(0, 0)]), good.cover) is none
 }
