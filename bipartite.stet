@@ -91,3 +91,10 @@ fn without_repeats(edges: directed.Graph) -> directed.Graph {
     }
   })
 }
+
+// Each number is larger than those before it, so none is listed twice.
+pub spec fn is_ascending(numbers: [Int]) -> Bool {
+  every later in 0..numbers.size {
+    every at in 0..later { numbers[at] < numbers[later] }
+  }
+}

@@ -174,3 +174,12 @@ spec fn are_partners_in(pairs: [Link], partners: Partners) -> Bool {
     })
     and every right, left in partners.right { left == unpaired or pairs.has(Link { left, right }) }
 }
+
+// Whether one of the pairs has this node.
+pub spec fn pairs_left(pairs: [Link], left: Int) -> Bool {
+  any pair in pairs { pair.left == left }
+}
+
+pub spec fn pairs_right(pairs: [Link], right: Int) -> Bool {
+  any pair in pairs { pair.right == right }
+}

@@ -4,7 +4,7 @@ part of bipartite
 
 // The oversupplied part has rank 0, and the undersupplied part has the last rank. The blocks come
 // between them, in dependency order. So no link leads from a left node to a higher right node.
-type Ranks { left: List<u32>, right: List<u32>, last: u32 }
+type Ranks { left: List<u32>, right: List<u32>, last: u32 } where last > 0
 
 // The pairing has to be a largest one.
 fn Graph.rank_nodes(self, pairing: Pairing) -> Ranks {
@@ -73,7 +73,7 @@ fn Graph.check_ranks(self, pairs: [Link], ranks: Ranks) -> Bool {
   }
 
   for right, rank in ranks.right {
-    if rank < ranks.last and not is_right_paired[right] { return false }
+    if rank != ranks.last and not is_right_paired[right] { return false }
   }
 
   @links.all(link => ranks.right[link.right] <= ranks.left[link.left])
@@ -92,46 +92,53 @@ fn Ranks.place(self, rank: u32) -> Place {
 }
 
 fn Ranks.nodes_at(self, rank: u32) -> Nodes {
+  claim @lists_rank(result, rank)
+
   Nodes { left: positions_of(rank, @left), right: positions_of(rank, @right) }
 }
 
 fn positions_of(rank: u32, ranks: [u32]) -> List<Int> {
-  claim every node, other in ranks {
-    if other == rank { result.has(node) }
-  }
+  claim are_positions_of(rank, ranks, result)
 
   var nodes = List<Int>()
   for node, other in ranks {
+    invariant are_positions_of(rank, ranks[..node], nodes)
+
     if other == rank { nodes.push(node) }
   }
 
   nodes
 }
 
-// No link leads up, and each pair is level. A left node can only be unpaired at the first rank, and
-// a right node at the last.
+// These are exactly the nodes that have this rank.
+spec fn Ranks.lists_rank(self, nodes: Nodes, rank: u32) -> Bool {
+  are_positions_of(rank, @left, nodes.left) and are_positions_of(rank, @right, nodes.right)
+}
+
+spec fn are_positions_of(rank: u32, ranks: [u32], nodes: [Int]) -> Bool {
+  is_ascending(nodes)
+    and (every node in nodes { 0 <= node < ranks.size and ranks[node] == rank })
+    and every node, other in ranks { other != rank or nodes.has(node) }
+}
+
+// Every node has a rank, no link leads up, and the ranks fit the pairs.
 spec fn Graph.is_ranking(self, pairs: [Link], ranks: Ranks) -> Bool {
   ranks.left.size == @left_count
     and ranks.right.size == @right_count
     and (every link in @links { ranks.right[link.right] <= ranks.left[link.left] })
-    and (every pair in pairs { is_level(pair, ranks) })
-    and (every left, rank in ranks.left {
-      rank <= ranks.last and (rank == 0 or pairs_left(pairs, left))
-    })
-    and every right, rank in ranks.right { rank >= ranks.last or pairs_right(pairs, right) }
+    and ranks.fits(pairs)
+}
+
+// Each pair is level. A left node can only be unpaired at the first rank, and a right node at the
+// last.
+spec fn Ranks.fits(self, pairs: [Link]) -> Bool {
+  (every pair in pairs { is_level(pair, self) })
+    and (every left, rank in @left { rank <= @last and (rank == 0 or pairs_left(pairs, left)) })
+    and every right, rank in @right { rank == @last or pairs_right(pairs, right) }
 }
 
 spec fn is_level(link: Link, ranks: Ranks) -> Bool {
   0 <= link.left < ranks.left.size
     and 0 <= link.right < ranks.right.size
     and ranks.left[link.left] == ranks.right[link.right]
-}
-
-// Whether one of the pairs has this node.
-spec fn pairs_left(pairs: [Link], left: Int) -> Bool {
-  any pair in pairs { pair.left == left }
-}
-
-spec fn pairs_right(pairs: [Link], right: Int) -> Bool {
-  any pair in pairs { pair.right == right }
 }

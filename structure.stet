@@ -42,6 +42,8 @@ pub type Structure {
 
   ranks: Ranks,
 }
+  claim @ranks.fits(@pairing.pairs) and are_blocks_of(@pairing.pairs, @ranks, @blocks)
+  claim @ranks.lists_rank(@oversupplied, 0) and @ranks.lists_rank(@undersupplied, @ranks.last)
 
 // Finds a largest pairing, and explains it. The explanation takes about linear time.
 pub fn Graph.structure(self) -> Structure {
@@ -53,6 +55,15 @@ pub fn Graph.structure(self) -> Structure {
   claim result.usages.size == @links.size
   claim every at, link in @links { @allows_usage(link, result.usages[at]) }
   claim @only_leaves_out(result.oversupplied.left, result.undersupplied.right)
+
+  // Every node can be looked up.
+  claim @has_room_in(result.pairing.partners)
+  claim result.ranks.left.size == @left_count and result.ranks.right.size == @right_count
+
+  // No equation mentions an unknown of a later step.
+  claim every link in @links {
+    not is_solved_before(result.place_of_left(link.left), result.place_of_right(link.right))
+  }
 
   pairing = @largest_pairing()
   ranks = @rank_nodes(pairing)
@@ -80,12 +91,14 @@ pub fn Graph.structure(self) -> Structure {
 
 pub fn Structure.place_of_left(self, left: Int) -> Place {
   require 0 <= left < @ranks.left.size
+  claim every place: Place { @lists_left(place, left) == (place == result) }
 
   @ranks.place(@ranks.left[left])
 }
 
 pub fn Structure.place_of_right(self, right: Int) -> Place {
   require 0 <= right < @ranks.right.size
+  claim every place: Place { @lists_right(place, right) == (place == result) }
 
   @ranks.place(@ranks.right[right])
 }
@@ -148,6 +161,32 @@ pub spec fn Graph.only_leaves_out(self, lefts: [Int], rights: [Int]) -> Bool {
       (every left in 0..@left_count { lefts.has(left) or pairs_left(pairs, left) })
         and every right in 0..@right_count { rights.has(right) or pairs_right(pairs, right) }
     }
+  }
+}
+
+// The part or the block at this place has this node.
+pub spec fn Structure.lists_left(self, place: Place, left: Int) -> Bool {
+  match place {
+    :oversupplied => @oversupplied.left.has(left)
+    :block(at) => 0 <= at < @blocks.size and pairs_left(@blocks[at].pairs, left)
+    :undersupplied => @undersupplied.left.has(left)
+  }
+}
+
+pub spec fn Structure.lists_right(self, place: Place, right: Int) -> Bool {
+  match place {
+    :oversupplied => @oversupplied.right.has(right)
+    :block(at) => 0 <= at < @blocks.size and pairs_right(@blocks[at].pairs, right)
+    :undersupplied => @undersupplied.right.has(right)
+  }
+}
+
+// The oversupplied part comes first, then the blocks in order, and the undersupplied part last.
+pub spec fn is_solved_before(place: Place, other: Place) -> Bool {
+  match place {
+    :oversupplied => other != :oversupplied
+    :block(at) => other == :undersupplied or (other is :block(later) and at < later)
+    :undersupplied => false
   }
 }
 
