@@ -4,7 +4,7 @@
 
 pub module
 
-part builder, pairing, ranks, shortages, structure, proofs/covers, proofs/usages
+part builder, pairing, ranks, shortages, structure, proofs/blocks, proofs/covers, proofs/usages
 
 import graph as directed
 import ./hopcroft_karp { Partners, unpaired }

@@ -51,7 +51,7 @@ pub fn Graph.structure(self) -> Structure {
   claim @is_cover(result.pairing.cover)
   claim result.pairing.cover.size() == result.pairing.pairs.size
   claim every shortage in result.shortages { @is_shortage(shortage) }
-  claim @is_in_dependency_order(result.blocks)
+  claim @is_in_dependency_order(result.blocks) and @has_exact_needs(result.blocks)
   claim result.usages.size == @links.size
   claim every at, link in @links { @allows_usage(link, result.usages[at]) }
   claim @only_leaves_out(result.oversupplied.left, result.undersupplied.right)
@@ -114,7 +114,7 @@ fn usage_of(link: Link, ranks: Ranks, blocks: [Block]) -> Usage {
 fn Graph.blocks(self, pairs: [Link], ranks: Ranks) -> List<Block> {
   proved require @is_ranking(pairs, ranks)
   claim are_blocks_of(pairs, ranks, result)
-  claim @is_in_dependency_order(result)
+  claim @is_in_dependency_order(result) and @has_exact_needs(result)
 
   var blocks = List.filled(ranks.last - 1, Block { pairs: [], needs: [] })
   for done, pair in pairs {
@@ -124,19 +124,25 @@ fn Graph.blocks(self, pairs: [Link], ranks: Ranks) -> List<Block> {
     if ranks.place(ranks.left[pair.left]) is :block(at) { blocks[at].pairs.push(pair) }
   }
 
-  for link in @links {
+  for done, link in @links {
+    invariant are_blocks_of(pairs, ranks, blocks)
+    invariant every at, block in blocks { are_needs_of(@links[..done], ranks, at, block.needs) }
+
     :block(at) = ranks.place(ranks.left[link.left]) else continue
     :block(needed) = ranks.place(ranks.right[link.right]) else continue
     if needed != at { blocks[at].needs.push(needed) }
   }
 
-  for edit block in blocks {
-    invariant are_blocks_of(pairs, ranks, blocks) and needs_come_first(blocks)
+  for done, edit block in blocks {
+    invariant are_blocks_of(pairs, ranks, blocks)
+    invariant every at in 0..blocks.size { are_needs_of(@links, ranks, at, blocks[at].needs) }
+    invariant every at in 0..done { is_ascending(blocks[at].needs) }
 
     block.needs.sort()
     block.needs.dedup()
   }
 
+  proof needs_follow_from_ranks(self, pairs, ranks, blocks)
   blocks
 }
 
@@ -202,6 +208,21 @@ pub spec fn Graph.is_in_dependency_order(self, blocks: [Block]) -> Bool {
   }
 }
 
+// Each block lists exactly the other blocks that its left nodes have links to, in ascending order.
+pub spec fn Graph.has_exact_needs(self, blocks: [Block]) -> Bool {
+  every at, block in blocks {
+    is_ascending(block.needs) and every other in 0..blocks.size {
+      block.needs.has(other) == (other != at and @has_link_between(block, blocks[other]))
+    }
+  }
+}
+
+pub spec fn Graph.has_link_between(self, from: Block, to: Block) -> Bool {
+  any link in @links {
+    pairs_left(from.pairs, link.left) and pairs_right(to.pairs, link.right)
+  }
+}
+
 spec fn needs_come_first(blocks: [Block]) -> Bool {
   every at, block in blocks {
     every needed in block.needs { 0 <= needed < at }
@@ -212,11 +233,32 @@ spec fn needs_come_first(blocks: [Block]) -> Bool {
 spec fn are_blocks_of(pairs: [Link], ranks: Ranks, blocks: [Block]) -> Bool {
   blocks.size == ranks.last - 1
     and (every at, block in blocks {
-      every pair in block.pairs { is_level(pair, ranks) and ranks.left[pair.left] == at + 1 }
+      every pair in block.pairs {
+        pairs.has(pair) and is_level(pair, ranks) and ranks.left[pair.left] == at + 1
+      }
     })
     and every pair in pairs {
       if is_level(pair, ranks) and 0 < ranks.left[pair.left] < ranks.last {
         blocks[ranks.left[pair.left] - 1].pairs.has(pair)
       }
     }
+}
+
+// These are the earlier blocks that the links lead to from the block at `at`.
+spec fn are_needs_of(links: [Link], ranks: Ranks, at: Int, needs: [Int]) -> Bool {
+  (every needed in needs {
+    0 <= needed < at and any link in links { leads_between(link, ranks, at + 1, needed + 1) }
+  })
+    and every link in links {
+      if ranks.left.get(link.left) is some(from) and ranks.right.get(link.right) is some(to) {
+        if from == at + 1 and 0 < to < from { needs.has(to - 1) }
+      }
+    }
+}
+
+spec fn leads_between(link: Link, ranks: Ranks, from: Int, to: Int) -> Bool {
+  0 <= link.left < ranks.left.size
+    and 0 <= link.right < ranks.right.size
+    and ranks.left[link.left] == from
+    and ranks.right[link.right] == to
 }
