@@ -9,6 +9,7 @@ part builder, pairing, ranks, shortages, structure, proofs/blocks, proofs/covers
 import graph as directed
 import ./hopcroft_karp { Partners, unpaired }
 import ./karp_sipser
+import ./reach { has_edge, has_targets_below }
 
 // The most nodes that a side can have, and the most links. The searches come from the package
 // `graph`, and this is all that it can hold.
@@ -36,6 +37,14 @@ pub type Graph {
   claim every link in @links {
     0 <= link.left < @left_count and 0 <= link.right < @right_count
   }
+
+  claim @edges.node_count == max(@left_count, @right_count)
+    and has_targets_below(@edges, @right_count)
+  claim every left in 0..@edges.node_count {
+    every right in @edges.successors(left) { @links.has(Link { left, right }) }
+  }
+
+  claim every link in @links { has_edge(@edges, link.left, link.right) }
 
 pub type GraphError =
   | bad_count(Int)  // A count of nodes or links is negative, or more than max_count.
@@ -77,19 +86,51 @@ pub fn Graph.new(left_count: Int, right_count: Int, links: [(Int, Int)]) -> Grap
     left_count: lefts,
     right_count: rights,
     links: links.map(((left, right)) => Link { left, right }),
-    edges: without_repeats(edges),
+    edges: without_repeats(edges, rights),
   }
 }
 
 // A repeated edge would hide that a node has only one choice, and so slow the search down.
-fn without_repeats(edges: directed.Graph) -> directed.Graph {
-  var last_source = List.filled(edges.node_count, i32(-1))
-  directed.Graph.filled_by(edges.node_count, (edit kept, source) => {
-    for target in edges.successors(source) {
+fn without_repeats(edges: directed.Graph, target_count: Count) -> directed.Graph {
+  require has_targets_below(edges, target_count)
+  claim result.node_count == edges.node_count and has_targets_below(result, target_count)
+  claim every source in 0..edges.node_count { has_same_successors(edges, result, source) }
+
+  var last_source = List.filled(target_count, i32(-1)), kept = directed.Graph.new()
+  for source in 0..edges.node_count {
+    invariant kept.node_count == source and has_targets_below(kept, target_count)
+    invariant kept.first_edge(source) == kept.targets.size
+    invariant every done in 0..source { has_same_successors(edges, kept, done) }
+    invariant every last in last_source { last < source }
+
+    spec before = kept
+    spec start = kept.targets.size
+    for at, target in edges.successors(source) {
+      invariant kept.node_count == source and has_targets_below(kept, target_count)
+      invariant every node in 0..=source { kept.first_edge(node) == before.first_edge(node) }
+      invariant before.targets.is_prefix_of(kept.targets)
+      invariant every each in kept.targets[start..] { edges.successors(source).has(each) }
+      invariant every each in edges.successors(source)[..at] { last_source[each] == source }
+      invariant every each, last in last_source {
+        last < source or (last == source and kept.targets[start..].has(u32(each)))
+      }
+
       if last_source[target] != source { kept.add(target) }
       last_source[target] = i32(source)
     }
-  })
+
+    kept.end_node()
+    prove kept.successors(source) == kept.targets[start..]
+    prove every done in 0..source { kept.successors(done) == before.successors(done) }
+  }
+
+  kept
+}
+
+spec fn has_same_successors(edges: directed.Graph, kept: directed.Graph, source: Int) -> Bool {
+  0 <= source < min(edges.node_count, kept.node_count)
+    and (every target in edges.successors(source) { kept.successors(source).has(target) })
+    and every target in kept.successors(source) { edges.successors(source).has(target) }
 }
 
 // Each number is larger than those before it, so none is listed twice.

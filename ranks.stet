@@ -26,7 +26,7 @@ fn Graph.rank_nodes(self, pairing: Pairing) -> Ranks {
   is_undersupplied = needs.ancestors(has_spare_link)
 
   // The other nodes make up the blocks. A component comes after all those that it needs.
-  components = needs.strongly_connected_components()
+  components = reach.components_of(needs)
   var left_ranks = List.filled(@left_count, u32(0)), rank: u32 = 1
   for component in 0..components.count {
     members = components.members(component)
