@@ -4,12 +4,20 @@
 
 pub module
 
-part builder, pairing, ranks, shortages, structure, proofs/blocks, proofs/covers, proofs/usages
+part builder
+part pairing
+part ranks
+part shortages
+part structure
+part proofs/blocks
+part proofs/covers
+part proofs/swaps
+part proofs/usages
 
 import graph as directed
 import ./hopcroft_karp { Partners, unpaired }
 import ./karp_sipser
-import ./reach { has_edge, has_targets_below }
+import ./reach { Walk, has_edge, has_targets_below, is_reached, reaches_goal, leads, reaches }
 
 // The most nodes that a side can have, and the most links. The searches come from the package
 // `graph`, and this is all that it can hold.

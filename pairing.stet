@@ -32,8 +32,8 @@ pub fn Graph.largest_pairing(self) -> Pairing {
     if not found.is_right_reached[right] { cover.left.push(left) }
   }
 
-  for right, is_reached in found.is_right_reached {
-    if is_reached { cover.right.push(right) }
+  for right, is_covered in found.is_right_reached {
+    if is_covered { cover.right.push(right) }
   }
 
   pairing = @checked_pairing(pairs, cover) else panic("the search's pairing fails its check")
@@ -155,7 +155,7 @@ pub spec fn Graph.is_cover(self, nodes: Nodes) -> Bool {
 }
 
 // Every node of the graph can be looked up.
-spec fn Graph.has_room_in(self, partners: Partners) -> Bool {
+fn Graph.has_room_in(self, partners: Partners) -> Bool {
   partners.left.size == @left_count and partners.right.size == @right_count
 }
 
@@ -182,4 +182,20 @@ pub spec fn pairs_left(pairs: [Link], left: Int) -> Bool {
 
 pub spec fn pairs_right(pairs: [Link], right: Int) -> Bool {
   any pair in pairs { pair.right == right }
+}
+
+// Some largest pairing leaves this node out.
+pub spec fn Graph.can_spare_left(self, left: Int) -> Bool {
+  0 <= left < @left_count
+    and any pairs: List<Link> { @is_largest(pairs) and not pairs_left(pairs, left) }
+}
+
+pub spec fn Graph.can_spare_right(self, right: Int) -> Bool {
+  0 <= right < @right_count
+    and any pairs: List<Link> { @is_largest(pairs) and not pairs_right(pairs, right) }
+}
+
+// Some largest pairing has this link.
+pub spec fn Graph.can_use(self, link: Link) -> Bool {
+  any pairs: List<Link> { @is_largest(pairs) and pairs.has(link) }
 }

@@ -6,31 +6,36 @@ part of bipartite
 // between them, in dependency order. So no link leads from a left node to a higher right node.
 type Ranks { left: List<u32>, right: List<u32>, last: u32 } where last > 0
 
-// The pairing has to be a largest one.
-fn Graph.rank_nodes(self, pairing: Pairing) -> Ranks {
-  claim @is_ranking(pairing.pairs, result)
+// The rank of a node that hasn't been given one. It's past the last, so the check refuses it.
+const unranked: u32 = 0xffff_ffff
 
-  // One left node needs another if it's linked to that one's partner.
-  var has_spare_link = List.filled(@left_count, false)
-  needs = directed.Graph.filled_by(@left_count, (edit edges, left) => {
-    for right in @edges.successors(left) {
-      partner = pairing.partners.right[right]
-      if partner == unpaired { has_spare_link[left] = true } else { edges.add(partner) }
-    }
-  })
+fn Graph.rank_nodes(self, pairing: Pairing) -> Ranks {
+  require @has_room_in(pairing.partners)
+  proved require @is_largest(pairing.pairs)
+  claim @is_ranking(pairing.pairs, result)
+  claim @can_spare_ends(result)
+
+  (needs, has_spare_link) = @needs(pairing)
+  components = reach.components_of(needs)
 
   // An unpaired left node can take the partner of any node that it needs, which is then unpaired in
   // its turn. In the same way, a node with a spare link can give up its partner to one that needs
   // it.
-  is_oversupplied = needs.descendants(pairing.partners.left.map(right => right == unpaired))
-  is_undersupplied = needs.ancestors(has_spare_link)
+  is_unpaired = pairing.partners.left.map(right => right == unpaired)
+  is_oversupplied = reach.descendants(needs, components, is_unpaired)
+  is_undersupplied = reach.ancestors(needs, components, has_spare_link)
 
   // The other nodes make up the blocks. A component comes after all those that it needs.
-  components = reach.components_of(needs)
-  var left_ranks = List.filled(@left_count, u32(0)), rank: u32 = 1
+  var left_ranks = is_oversupplied.map(is_first => if is_first { u32(0) } else { unranked })
+  var rank: u32 = 1
   for component in 0..components.count {
+    invariant 0 < rank <= component + 1
+    invariant every left, other in left_ranks {
+      other == unranked or 0 < other < rank or (other == 0 and is_oversupplied[left])
+    }
+
     members = components.members(component)
-    if is_oversupplied[members[0]] or is_undersupplied[members[0]] { continue }
+    if members.all(left => is_oversupplied[left] or is_undersupplied[left]) { continue }
     for left in members { left_ranks[left] = rank }
     rank += 1
   }
@@ -44,7 +49,57 @@ fn Graph.rank_nodes(self, pairing: Pairing) -> Ranks {
 
   ranks = Ranks { left: left_ranks, right: right_ranks, last: rank }
   if not @check_ranks(pairing.pairs, ranks) { panic("the order of the blocks fails its check") }
+  prove every left, other in ranks.left {
+    if other == 0 { is_reached(needs, is_unpaired, left) }
+  }
+
+  prove every left, other in ranks.left {
+    if other == ranks.last { reaches_goal(needs, has_spare_link, left) }
+  }
+
+  proof ends_can_be_spared(self, pairing.pairs, needs, is_unpaired, has_spare_link, ranks)
   ranks
+}
+
+// One left node needs another if it's linked to that one's partner. This also flags the left nodes
+// that have a spare link, which is one to an unpaired node.
+fn Graph.needs(self, pairing: Pairing) -> (directed.Graph, List<Bool>) {
+  require @has_room_in(pairing.partners)
+  claim result.0.node_count == @left_count and has_targets_below(result.0, @left_count)
+  claim result.1.size == @left_count
+  claim @are_needs(pairing.pairs, result.0) and @have_spare_links(pairing.pairs, result.1)
+
+  var needs = directed.Graph.new(), has_spare_link = List.filled(@left_count, false)
+  for left in 0..@left_count {
+    invariant needs.node_count == left and has_targets_below(needs, @left_count)
+    invariant needs.first_edge(left) == needs.targets.size
+    invariant every from in 0..left {
+      every to in needs.successors(from) { @can_take_partner(pairing.pairs, from, to) }
+    }
+
+    invariant @have_spare_links(pairing.pairs, has_spare_link)
+
+    spec before = needs
+    for right in @edges.successors(left) {
+      invariant needs.node_count == left and has_targets_below(needs, @left_count)
+      invariant every node in 0..=left { needs.first_edge(node) == before.first_edge(node) }
+      invariant before.targets.is_prefix_of(needs.targets)
+      invariant every to in needs.targets[before.targets.size..] {
+        @can_take_partner(pairing.pairs, left, to)
+      }
+
+      invariant @have_spare_links(pairing.pairs, has_spare_link)
+
+      partner = pairing.partners.right[right]
+      if partner == unpaired { has_spare_link[left] = true } else { needs.add(partner) }
+    }
+
+    needs.end_node()
+    prove needs.successors(left) == needs.targets[before.targets.size..]
+    prove every done in 0..left { needs.successors(done) == before.successors(done) }
+  }
+
+  (needs, has_spare_link)
 }
 
 fn Graph.check_ranks(self, pairs: [Link], ranks: Ranks) -> Bool {
@@ -141,4 +196,35 @@ spec fn is_level(link: Link, ranks: Ranks) -> Bool {
   0 <= link.left < ranks.left.size
     and 0 <= link.right < ranks.right.size
     and ranks.left[link.left] == ranks.right[link.right]
+}
+
+// Each edge leads from a left node to the partner of a node that it's linked to.
+spec fn Graph.are_needs(self, pairs: [Link], needs: directed.Graph) -> Bool {
+  needs.node_count == @left_count and every from in 0..needs.node_count {
+    every to in needs.successors(from) { @can_take_partner(pairs, from, to) }
+  }
+}
+
+spec fn Graph.can_take_partner(self, pairs: [Link], from: Int, to: Int) -> Bool {
+  0 <= from < @left_count and any pair in pairs {
+    pair.left == to and @links.has(Link { left: from, right: pair.right })
+  }
+}
+
+spec fn Graph.have_spare_links(self, pairs: [Link], flags: [Bool]) -> Bool {
+  every left, is_flagged in flags {
+    if is_flagged {
+      any link in @links { link.left == left and not pairs_right(pairs, link.right) }
+    }
+  }
+}
+
+// Some largest pairing leaves out any one left node of the first rank, or right node of the last.
+spec fn Graph.can_spare_ends(self, ranks: Ranks) -> Bool {
+  (every left, rank in ranks.left {
+    if rank == 0 { @can_spare_left(left) }
+  })
+    and every right, rank in ranks.right {
+      if rank == ranks.last { @can_spare_right(right) }
+    }
 }

@@ -16,6 +16,91 @@ pub fn components_of(graph: directed.Graph) -> directed.Components {
   components
 }
 
+// Flags the nodes that a start reaches. This goes down the components, which have to be in order.
+pub fn descendants(
+  graph: directed.Graph,
+  components: directed.Components,
+  is_start: [Bool],
+) -> List<Bool> {
+  require has_targets_below(graph, graph.node_count)
+  require components.labels.size == graph.node_count, is_start.size == graph.node_count
+  proved require are_strongly_connected(graph, components)
+  claim result.size == graph.node_count
+  claim every node, is_flagged in result {
+    if is_flagged { is_reached(graph, is_start, node) }
+  }
+
+  var flags = copy is_start
+  for component in reverse 0..components.count {
+    invariant every node, is_flagged in flags {
+      if is_flagged { is_reached(graph, is_start, node) }
+    }
+
+    members = components.members(component)
+    if not members.any(member => flags[member]) { continue }
+    prove every member in members { is_reached(graph, is_start, member) }
+    for member in members {
+      invariant every node, is_flagged in flags {
+        if is_flagged { is_reached(graph, is_start, node) }
+      }
+
+      flags[member] = true
+      for target in graph.successors(member) {
+        invariant every node, is_flagged in flags {
+          if is_flagged { is_reached(graph, is_start, node) }
+        }
+
+        proof edge_reaches(graph, member, target)
+        flags[target] = true
+      }
+    }
+  }
+
+  flags
+}
+
+// Flags the nodes that reach a goal. This goes up the components, so it needs no reversed graph.
+pub fn ancestors(
+  graph: directed.Graph,
+  components: directed.Components,
+  is_goal: [Bool],
+) -> List<Bool> {
+  require has_targets_below(graph, graph.node_count)
+  require components.labels.size == graph.node_count, is_goal.size == graph.node_count
+  proved require are_strongly_connected(graph, components)
+  claim result.size == graph.node_count
+  claim every node, is_flagged in result {
+    if is_flagged { reaches_goal(graph, is_goal, node) }
+  }
+
+  var flags = copy is_goal
+  for component in 0..components.count {
+    invariant every node, is_flagged in flags {
+      if is_flagged { reaches_goal(graph, is_goal, node) }
+    }
+
+    members = components.members(component)
+    exit = members.first_where(
+      member => flags[member] or graph.successors(member).any(target => flags[target])
+    ) else continue
+    prove every target in graph.successors(exit) { reaches(graph, exit, target) } by {
+      edge_reaches(graph, exit, target)
+    }
+
+    prove reaches_goal(graph, is_goal, exit)
+    for member in members {
+      invariant every node, is_flagged in flags {
+        if is_flagged { reaches_goal(graph, is_goal, node) }
+      }
+
+      prove reaches(graph, member, exit)
+      flags[member] = true
+    }
+  }
+
+  flags
+}
+
 // The last member of a component is its root. This checks that the root reaches each of the others,
 // and that each reaches the root. One pass is enough for either, since the members are in the
 // reverse of the order that a depth-first search entered them.
@@ -140,6 +225,14 @@ pub spec fn leads(graph: directed.Graph, walk: Walk, from: Int, to: Int) -> Bool
 pub spec fn reaches(graph: directed.Graph, from: Int, to: Int) -> Bool {
   opaque
   from == to or any walk: Walk { leads(graph, walk, from, to) }
+}
+
+pub spec fn is_reached(graph: directed.Graph, is_start: [Bool], node: Int) -> Bool {
+  any start in 0..is_start.size { is_start[start] and reaches(graph, start, node) }
+}
+
+pub spec fn reaches_goal(graph: directed.Graph, is_goal: [Bool], node: Int) -> Bool {
+  any goal in 0..is_goal.size { is_goal[goal] and reaches(graph, node, goal) }
 }
 
 pub spec fn all_reach(graph: directed.Graph, nodes: [u32]) -> Bool {

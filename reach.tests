@@ -22,3 +22,11 @@ test "the check refuses a component whose members don't all reach one another" {
   expect not check_components(directed.Graph.of_lists([[1], [2], [1]]), whole)  // Nor here.
   expect not check_components(directed.Graph.of_lists([[1], [0], [0]]), whole)  // No way there.
 }
+
+test "descendants and ancestors are those that the package `graph` finds" (edges: u32, chosen: u8) {
+  graph = graph_from_bits(5, Int(edges) & (Int(edges) >> 7))
+  flags = List.filled_by(5, node => (Int(chosen) >> node) & 1 == 1)
+  components = components_of(graph)
+  expect descendants(graph, components, flags) == graph.descendants(flags)
+  expect ancestors(graph, components, flags) == graph.ancestors(flags)
+}

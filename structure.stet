@@ -55,6 +55,7 @@ pub fn Graph.structure(self) -> Structure {
   claim result.usages.size == @links.size
   claim every at, link in @links { @allows_usage(link, result.usages[at]) }
   claim @only_leaves_out(result.oversupplied.left, result.undersupplied.right)
+  claim @is_oversupplied(result.oversupplied) and @is_undersupplied(result.undersupplied)
 
   // Every node can be looked up.
   claim @has_room_in(result.pairing.partners)
@@ -74,6 +75,7 @@ pub fn Graph.structure(self) -> Structure {
     + @shortages(:right, undersupplied.right, undersupplied.left)
 
   proof every_largest_follows_ranks(self, pairing.pairs, ranks)
+  proof parts_are_exact(self, pairing.pairs, ranks, oversupplied, undersupplied)
   prove every link in @links { @allows_usage(link, usage_of(link, ranks, blocks)) } by {
     usage_is_allowed(self, pairing.pairs, ranks, blocks, link)
   }
@@ -168,6 +170,28 @@ pub spec fn Graph.only_leaves_out(self, lefts: [Int], rights: [Int]) -> Bool {
         and every right in 0..@right_count { rights.has(right) or pairs_right(pairs, right) }
     }
   }
+}
+
+// These are exactly the left nodes that some largest pairing leaves out, and their neighbors.
+pub spec fn Graph.is_oversupplied(self, nodes: Nodes) -> Bool {
+  is_ascending(nodes.left)
+    and is_ascending(nodes.right)
+    and (every left: Int { nodes.left.has(left) == @can_spare_left(left) })
+    and every right: Int {
+      nodes.right.has(right)
+        == any link in @links { link.right == right and nodes.left.has(link.left) }
+    }
+}
+
+// The same, with the sides changed over.
+pub spec fn Graph.is_undersupplied(self, nodes: Nodes) -> Bool {
+  is_ascending(nodes.left)
+    and is_ascending(nodes.right)
+    and (every right: Int { nodes.right.has(right) == @can_spare_right(right) })
+    and every left: Int {
+      nodes.left.has(left)
+        == any link in @links { link.left == left and nodes.right.has(link.right) }
+    }
 }
 
 // The part or the block at this place has this node.

@@ -87,3 +87,12 @@ proof fn usage_is_allowed(
 
   every_largest_follows_ranks(graph, pairs, ranks)
 }
+
+// Only the nodes at the two ends can be left out, and their neighbors are the rest of those ranks.
+proof fn parts_are_exact(graph: Graph, pairs: List<Link>, ranks: Ranks, first: Nodes, last: Nodes) {
+  require graph.is_ranking(pairs, ranks), graph.is_pairing(pairs), graph.can_spare_ends(ranks)
+  require ranks.lists_rank(first, 0), ranks.lists_rank(last, ranks.last)
+  claim graph.is_oversupplied(first) and graph.is_undersupplied(last)
+
+  every_largest_follows_ranks(graph, pairs, ranks)
+}
