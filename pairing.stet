@@ -199,3 +199,15 @@ pub spec fn Graph.can_spare_right(self, right: Int) -> Bool {
 pub spec fn Graph.can_use(self, link: Link) -> Bool {
   any pairs: List<Link> { @is_largest(pairs) and pairs.has(link) }
 }
+
+// Some largest pairing doesn't have this link.
+pub spec fn Graph.can_avoid(self, link: Link) -> Bool {
+  any pairs: List<Link> { @is_largest(pairs) and not pairs.has(link) }
+}
+
+// No largest pairing pairs one of these nodes with a node that isn't.
+pub spec fn Graph.keeps_together(self, group: Nodes) -> Bool {
+  every link in @links {
+    if @can_use(link) { group.left.has(link.left) == group.right.has(link.right) }
+  }
+}

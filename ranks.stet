@@ -12,8 +12,8 @@ const unranked: u32 = 0xffff_ffff
 fn Graph.rank_nodes(self, pairing: Pairing) -> Ranks {
   require @has_room_in(pairing.partners)
   proved require @is_largest(pairing.pairs)
-  claim @is_ranking(pairing.pairs, result)
-  claim @can_spare_ends(result)
+  claim @is_ranking(pairing.pairs, result) and result.has_no_gap()
+  claim @can_spare_ends(result) and @can_use_level_links(result) and @has_whole_blocks(result)
 
   (needs, has_spare_link) = @needs(pairing)
   components = reach.components_of(needs)
@@ -34,9 +34,19 @@ fn Graph.rank_nodes(self, pairing: Pairing) -> Ranks {
       other == unranked or 0 < other < rank or (other == 0 and is_oversupplied[left])
     }
 
+    invariant blocks_are_connected(needs, left_ranks, rank)
+
     members = components.members(component)
     if members.all(left => is_oversupplied[left] or is_undersupplied[left]) { continue }
-    for left in members { left_ranks[left] = rank }
+    spec before = left_ranks
+    for left in members {
+      invariant every node, other in left_ranks {
+        other == before[node] or (other == rank and members.has(u32(node)))
+      }
+
+      left_ranks[left] = rank
+    }
+
     rank += 1
   }
 
@@ -58,6 +68,9 @@ fn Graph.rank_nodes(self, pairing: Pairing) -> Ranks {
   }
 
   proof ends_can_be_spared(self, pairing.pairs, needs, is_unpaired, has_spare_link, ranks)
+  prove blocks_are_connected(needs, ranks.left, ranks.last)
+  proof level_links_are_usable(self, pairing.pairs, needs, ranks)
+  proof blocks_are_whole(self, pairing.pairs, needs, ranks)
   ranks
 }
 
@@ -103,7 +116,7 @@ fn Graph.needs(self, pairing: Pairing) -> (directed.Graph, List<Bool>) {
 }
 
 fn Graph.check_ranks(self, pairs: [Link], ranks: Ranks) -> Bool {
-  claim if result { @is_ranking(pairs, ranks) }
+  claim if result { @is_ranking(pairs, ranks) and ranks.has_no_gap() }
 
   if ranks.left.size != @left_count or ranks.right.size != @right_count { return false }
 
@@ -131,7 +144,28 @@ fn Graph.check_ranks(self, pairs: [Link], ranks: Ranks) -> Bool {
     if rank != ranks.last and not is_right_paired[right] { return false }
   }
 
-  @links.all(link => ranks.right[link.right] <= ranks.left[link.left])
+  @links.all(link => ranks.right[link.right] <= ranks.left[link.left]) and ranks.check_no_gap()
+}
+
+fn Ranks.check_no_gap(self) -> Bool {
+  claim if result { @has_no_gap() }
+
+  var is_used = List.filled(@last, false)
+  for rank in @left {
+    invariant every each in 0..@last {
+      if is_used[each] {
+        any other in @left { other == each }
+      }
+    }
+
+    if rank < @last { is_used[rank] = true }
+  }
+
+  for rank in 1..@last {
+    if not is_used[rank] { return false }
+  }
+
+  true
 }
 
 fn Ranks.is_block(self, rank: u32) -> Bool { 0 < rank < @last }
@@ -227,4 +261,38 @@ spec fn Graph.can_spare_ends(self, ranks: Ranks) -> Bool {
     and every right, rank in ranks.right {
       if rank == ranks.last { @can_spare_right(right) }
     }
+}
+
+spec fn Ranks.has_no_gap(self) -> Bool {
+  every rank in 1..@last {
+    any other in @left { other == rank }
+  }
+}
+
+// The left nodes of each block all reach one another.
+spec fn blocks_are_connected(needs: directed.Graph, ranks: [u32], last: u32) -> Bool {
+  every from, rank in ranks {
+    every to, other in ranks {
+      if 0 < rank < last and rank == other { reaches(needs, from, to) }
+    }
+  }
+}
+
+spec fn Graph.can_use_level_links(self, ranks: Ranks) -> Bool {
+  every link in @links {
+    if is_level(link, ranks) { @can_use(link) }
+  }
+}
+
+// A group that's always paired among itself has all of a block's left nodes, or none.
+spec fn Graph.has_whole_blocks(self, ranks: Ranks) -> Bool {
+  every group: Nodes {
+    if @keeps_together(group) {
+      every from, rank in ranks.left {
+        every to, other in ranks.left {
+          if 0 < rank < ranks.last and rank == other and group.left.has(from) { group.left.has(to) }
+        }
+      }
+    }
+  }
 }

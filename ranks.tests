@@ -12,5 +12,6 @@ test "the check refuses ranks that are out of order" {
   expect not passes([1, 2, 1], [1, 2, 3])  // An unpaired left node is in a block.
   expect not passes([1, 2, 0], [1, 2, 2])  // An unpaired right node is in a block.
   expect not passes([1, 4, 0], [1, 4, 3])  // A rank is past the last.
+  expect not passes([0, 2, 0], [0, 2, 3])  // A block has no nodes.
   expect not passes([1, 2], [1, 2, 3])     // A node has no rank.
 }

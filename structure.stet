@@ -52,8 +52,12 @@ pub fn Graph.structure(self) -> Structure {
   claim result.pairing.cover.size() == result.pairing.pairs.size
   claim every shortage in result.shortages { @is_shortage(shortage) }
   claim @is_in_dependency_order(result.blocks) and @has_exact_needs(result.blocks)
+  claim every block in result.blocks {
+    @is_block(block) and every pair in block.pairs { result.pairing.pairs.has(pair) }
+  }
+
   claim result.usages.size == @links.size
-  claim every at, link in @links { @allows_usage(link, result.usages[at]) }
+  claim every at, link in @links { @has_usage(link, result.usages[at]) }
   claim @only_leaves_out(result.oversupplied.left, result.undersupplied.right)
   claim @is_oversupplied(result.oversupplied) and @is_undersupplied(result.undersupplied)
 
@@ -75,9 +79,13 @@ pub fn Graph.structure(self) -> Structure {
     + @shortages(:right, undersupplied.right, undersupplied.left)
 
   proof every_largest_follows_ranks(self, pairing.pairs, ranks)
+  prove every at, block in blocks { @is_block(block) } by {
+    block_is_right(self, pairing.pairs, ranks, blocks, at)
+  }
+
   proof parts_are_exact(self, pairing.pairs, ranks, oversupplied, undersupplied)
-  prove every link in @links { @allows_usage(link, usage_of(link, ranks, blocks)) } by {
-    usage_is_allowed(self, pairing.pairs, ranks, blocks, link)
+  prove every link in @links { @has_usage(link, usage_of(link, ranks, blocks)) } by {
+    usage_is_right(self, pairing.pairs, ranks, blocks, link)
   }
 
   Structure {
@@ -114,7 +122,7 @@ fn usage_of(link: Link, ranks: Ranks, blocks: [Block]) -> Usage {
 }
 
 fn Graph.blocks(self, pairs: [Link], ranks: Ranks) -> List<Block> {
-  proved require @is_ranking(pairs, ranks)
+  proved require @is_ranking(pairs, ranks), @is_pairing(pairs)
   claim are_blocks_of(pairs, ranks, result)
   claim @is_in_dependency_order(result) and @has_exact_needs(result)
 
@@ -148,18 +156,32 @@ fn Graph.blocks(self, pairs: [Link], ranks: Ranks) -> List<Block> {
   blocks
 }
 
-// A forced link is in every largest pairing, and an unusable one is in none. This says nothing of
-// an optional one.
-pub spec fn Graph.allows_usage(self, link: Link, usage: Usage) -> Bool {
-  every pairs: List<Link> {
-    if @is_largest(pairs) {
-      match usage {
-        :forced => pairs.has(link)
-        :optional => true
-        :unusable => not pairs.has(link)
+// A forced link is in every largest pairing, an optional one is in some but not all, and an
+// unusable one is in none.
+pub spec fn Graph.has_usage(self, link: Link, usage: Usage) -> Bool {
+  match usage {
+    :forced => not @can_avoid(link)
+    :optional => @can_use(link) and @can_avoid(link)
+    :unusable => not @can_use(link)
+  }
+}
+
+// Every largest pairing pairs the block's nodes among themselves, and no smaller group of them.
+pub spec fn Graph.is_block(self, block: Block) -> Bool {
+  block.pairs.size > 0
+    and @is_pairing(block.pairs)
+    and (every link in @links {
+      if @can_use(link) {
+        pairs_left(block.pairs, link.left) == pairs_right(block.pairs, link.right)
+      }
+    })
+    and every group: Nodes {
+      if @keeps_together(group) {
+        every pair in block.pairs {
+          group.left.has(pair.left) == group.left.has(block.pairs[0].left)
+        }
       }
     }
-  }
 }
 
 // Every largest pairing pairs all the nodes but these.
@@ -257,7 +279,7 @@ spec fn needs_come_first(blocks: [Block]) -> Bool {
 spec fn are_blocks_of(pairs: [Link], ranks: Ranks, blocks: [Block]) -> Bool {
   blocks.size == ranks.last - 1
     and (every at, block in blocks {
-      every pair in block.pairs {
+      block.pairs.all_distinct(pair => pair.left) and every pair in block.pairs {
         pairs.has(pair) and is_level(pair, ranks) and ranks.left[pair.left] == at + 1
       }
     })

@@ -28,3 +28,14 @@ proof fn needs_follow_from_ranks(graph: Graph, pairs: [Link], ranks: Ranks, bloc
     block_has_its_rank(pairs, ranks, blocks, other)
   }
 }
+
+proof fn block_is_right(graph: Graph, pairs: List<Link>, ranks: Ranks, blocks: [Block], at: Int) {
+  require graph.is_ranking(pairs, ranks),
+    graph.is_pairing(pairs),
+    are_blocks_of(pairs, ranks, blocks)
+  require ranks.has_no_gap(), graph.has_whole_blocks(ranks), 0 <= at < blocks.size
+  claim graph.is_block(blocks[at])
+
+  every_largest_follows_ranks(graph, pairs, ranks)
+  block_has_its_rank(pairs, ranks, blocks, at)
+}

@@ -55,3 +55,31 @@ proof fn later_leads_to_last(graph: directed.Graph, members: [u32], at: Int) {
     later_leads_to_last(graph, members, later)
   }
 }
+
+// A walk that leaves a group of nodes has an edge that leaves it.
+pub proof fn walk_leaves_by_edge(graph: directed.Graph, group: [Int], from: Int, to: Int) {
+  require reaches(graph, from, to), group.has(from), not group.has(to)
+  claim has_exit(graph, group, from, to)
+
+  unfold reaches(graph, from, to)
+  prove every walk: Walk {
+    if leads(graph, walk, from, to) { has_exit(graph, group, from, to) }
+  } by {
+    if walk.nodes.find_where(node => not group.has(node)) is some(at) {
+      walk_reaches(graph, Walk { nodes: walk.nodes[..at] }, from, walk.nodes[at - 1])
+      walk_reaches(graph, Walk { nodes: walk.nodes[at..] }, walk.nodes[at], to)
+      prove has_edge(graph, walk.nodes[at - 1], walk.nodes[at])
+    }
+  }
+}
+
+pub spec fn has_exit(graph: directed.Graph, group: [Int], from: Int, to: Int) -> Bool {
+  any inside in 0..graph.node_count {
+    any outside in graph.successors(inside) {
+      group.has(inside)
+        and not group.has(outside)
+        and reaches(graph, from, inside)
+        and reaches(graph, outside, to)
+    }
+  }
+}

@@ -172,3 +172,92 @@ proof fn ends_can_be_spared(
     pair_is_traded(graph, pairs, needs, pair, link)
   }
 }
+
+// A link can take the place of a pair, if a largest pairing leaves out one of its two nodes.
+proof fn link_is_swapped_in(graph: Graph, pairs: List<Link>, link: Link) {
+  require graph.is_largest(pairs), graph.links.has(link)
+  require not pairs_left(pairs, link.left) or not pairs_right(pairs, link.right)
+  claim graph.can_use(link)
+
+  if pairs.find_where(pair => pair.left == link.left or pair.right == link.right) is some(at) {
+    as_large_is_largest(graph, pairs, pairs.with_item_at(at, link))
+  } else {
+    pigeonhole_in_range(pairs, pair => pair.left, 0, graph.left_count)
+    as_large_is_largest(graph, pairs, pairs + [link])
+  }
+}
+
+// In an unbalanced part, one of a link's nodes can be freed. In a block, the link closes a cycle.
+proof fn level_links_are_usable(
+  graph: Graph,
+  pairs: List<Link>,
+  needs: directed.Graph,
+  ranks: Ranks,
+) {
+  require graph.is_largest(pairs), graph.is_ranking(pairs, ranks), graph.are_needs(pairs, needs)
+  require graph.can_spare_ends(ranks), blocks_are_connected(needs, ranks.left, ranks.last)
+  claim graph.can_use_level_links(ranks)
+
+  prove every link in graph.links {
+    every other: List<Link> {
+      if graph.is_largest(other)
+          and (not pairs_left(other, link.left) or not pairs_right(other, link.right)) {
+        graph.can_use(link)
+      }
+    }
+  } by {
+    link_is_swapped_in(graph, other, link)
+  }
+
+  cycles_are_usable(graph, pairs, needs)
+}
+
+proof fn cycles_are_usable(graph: Graph, pairs: List<Link>, needs: directed.Graph) {
+  require graph.is_largest(pairs), graph.are_needs(pairs, needs)
+  claim every link in graph.links {
+    every pair in pairs {
+      if pair.right == link.right and reaches(needs, pair.left, link.left) { graph.can_use(link) }
+    }
+  } by {
+    pair_is_traded(graph, pairs, needs, pair, link)
+  }
+}
+
+// An edge that left the group would be on a cycle, so its link would be usable.
+proof fn group_has_cycles(
+  graph: Graph,
+  pairs: List<Link>,
+  needs: directed.Graph,
+  group: Nodes,
+  from: Int,
+  to: Int,
+) {
+  require graph.is_largest(pairs), graph.are_needs(pairs, needs), graph.keeps_together(group)
+  require reaches(needs, from, to), reaches(needs, to, from), group.left.has(from)
+  claim group.left.has(to)
+
+  if group.left.has(to) { return }
+  reach.walk_leaves_by_edge(needs, group.left, from, to)
+  cycles_are_usable(graph, pairs, needs)
+}
+
+proof fn blocks_are_whole(graph: Graph, pairs: List<Link>, needs: directed.Graph, ranks: Ranks) {
+  require graph.is_largest(pairs), graph.are_needs(pairs, needs)
+  require blocks_are_connected(needs, ranks.left, ranks.last)
+  claim graph.has_whole_blocks(ranks)
+
+  prove every group: Nodes {
+    every from in 0..ranks.left.size {
+      every to in 0..ranks.left.size {
+        if graph.keeps_together(group)
+            and reaches(needs, from, to)
+            and reaches(needs, to, from)
+            and group.left.has(from) {
+          group.left.has(to)
+        }
+      }
+    }
+  } by {
+    group_has_cycles(graph, pairs, needs, group, from, to)
+  }
+}

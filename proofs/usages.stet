@@ -74,18 +74,31 @@ proof fn every_largest_follows_ranks(graph: Graph, pairs: List<Link>, ranks: Ran
 }
 
 // An unusable link isn't level. A forced one is the only level link that its left node has.
-proof fn usage_is_allowed(
+proof fn usage_is_right(
   graph: Graph,
   pairs: List<Link>,
   ranks: Ranks,
   blocks: [Block],
   link: Link,
 ) {
-  require graph.is_ranking(pairs, ranks), graph.is_pairing(pairs), graph.links.has(link)
+  require graph.is_ranking(pairs, ranks), graph.is_largest(pairs), graph.links.has(link)
+  require graph.can_spare_ends(ranks),
+    graph.can_use_level_links(ranks),
+    graph.has_whole_blocks(ranks)
   require are_blocks_of(pairs, ranks, blocks)
-  claim graph.allows_usage(link, usage_of(link, ranks, blocks))
+  claim graph.has_usage(link, usage_of(link, ranks, blocks))
 
   every_largest_follows_ranks(graph, pairs, ranks)
+
+  // The two nodes of a link that can't be avoided are a group by themselves, and so a whole block.
+  if not graph.can_avoid(link) {
+    group = Nodes { left: [link.left], right: [link.right] }
+    prove graph.keeps_together(group)
+    prove pairs.has(link) and 0 < ranks.left[link.left] < ranks.last
+    block = blocks[ranks.left[link.left] - 1]
+    prove every pair in block.pairs { pair.left == link.left }
+    pigeonhole(block.pairs, pair => pair.left, [link.left])
+  }
 }
 
 // Only the nodes at the two ends can be left out, and their neighbors are the rest of those ranks.
