@@ -11,6 +11,7 @@ part shortages
 part structure
 part proofs/blocks
 part proofs/covers
+part proofs/pieces
 part proofs/swaps
 part proofs/usages
 

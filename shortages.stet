@@ -36,78 +36,141 @@ fn Graph.far_count(self, side: Side) -> Count {
 // Splits an unbalanced part into its connected pieces, in order of their first members. `members`
 // and `neighbors` are the part's nodes on its larger and its smaller side.
 fn Graph.shortages(self, side: Side, members: [Int], neighbors: [Int]) -> List<Shortage> {
-  claim every shortage in result { @is_shortage(shortage) }
+  proved require @is_unbalanced(side, members, neighbors), @uses_up(side, members, neighbors)
+  claim every shortage in result {
+    shortage.side == side and @is_shortage(shortage) and @is_piece(shortage)
+  }
+
+  claim @lists_every_spare(side, result) and are_apart(result)
 
   if members.is_empty() { return [] }
 
-  // Here the nodes of both sides are numbered together, and the members' side comes first. The root
-  // of a piece is its lowest number, so it's the piece's first member.
   first_far = @near_count(side)
-  is_member = flags_of(members, first_far)
-  var pieces = directed.UnionFind.new()
-  for link in @links {
-    if is_member[link.near(side)] {
-      _ = pieces.union(link.near(side), first_far + link.far(side))
-    }
-  }
+  roots = @roots(side, flags_of(members, first_far))
 
+  // A piece's root is its first member, so that's the one that starts its shortage.
   var shortages = List<Shortage>(), position_of_root = List.filled(first_far, -1)
-  for member in members {
-    root = pieces.find(member)
+  spec var firsts = List<Int>()
+  for done, member in members {
+    invariant firsts.size == shortages.size and is_ascending(firsts)
+    invariant every at, first in firsts {
+      members[..done].has(first) and roots[first] == first and position_of_root[first] == at
+    }
+
+    invariant every each in members[..done] { firsts.has(roots[each]) }
+    invariant every at, shortage in shortages {
+      shortage.side == side
+        and shortage.neighbors.is_empty()
+        and has_root(members[..done], 0, roots, firsts[at], shortage.members)
+    }
+
+    root = roots[member]
     if root == member {
       position_of_root[root] = shortages.size
       shortages.push(Shortage { side, members: [], neighbors: [] })
+      spec firsts = firsts + [root]
     }
 
     shortages[position_of_root[root]].members.push(member)
   }
 
-  for neighbor in neighbors {
-    shortages[position_of_root[pieces.find(first_far + neighbor)]].neighbors.push(neighbor)
+  for done, neighbor in neighbors {
+    invariant firsts.size == shortages.size
+    invariant every at, shortage in shortages {
+      shortage.side == side
+        and has_root(members, 0, roots, firsts[at], shortage.members)
+        and has_root(neighbors[..done], first_far, roots, firsts[at], shortage.neighbors)
+    }
+
+    shortages[position_of_root[roots[first_far + neighbor]]].neighbors.push(neighbor)
   }
 
-  if not @check_shortages(side, shortages) { panic("a shortage fails its check") }
+  prove every at, shortage in shortages { @is_shortage(shortage) and @is_piece(shortage) } by {
+    piece_is_shortage(self, side, members, neighbors, roots, firsts[at], shortage)
+  }
+
   shortages
 }
 
-fn Graph.check_shortages(self, side: Side, shortages: [Shortage]) -> Bool {
-  claim if result {
-    every shortage in shortages { @is_shortage(shortage) }
-  }
+// Here the nodes of both sides are numbered together, and the members' side comes first. This gives
+// each node the lowest number that the members' links connect it to.
+fn Graph.roots(self, side: Side, is_member: [Bool]) -> List<Size> {
+  require is_member.size == @near_count(side)
+  proved require every node, is_flagged in is_member { is_flagged == @can_spare(side, node) }
+  claim @are_roots(side, @links, result)
 
-  if not shortages.all(each => each.side == side and each.neighbors.size < each.members.size) {
-    return false
-  }
+  first_far = @near_count(side)
+  count = first_far + @far_count(side)
+  var pieces = directed.UnionFind.new()
+  for done, link in @links {
+    invariant @are_roots(side, @links[..done], roots_in(pieces, count))
 
-  member_of = owners(shortages.map(each => each.members), @near_count(side)) else return false
-  neighbor_of = owners(shortages.map(each => each.neighbors), @far_count(side)) else return false
-  @links.all(link => {
-    owner = member_of[link.near(side)]
-    owner == -1 or owner == neighbor_of[link.far(side)]
-  })
-}
-
-// For each of `count` nodes, the position of the group that lists it, or -1. Returns none if a node
-// doesn't exist, or is listed twice.
-fn owners(groups: [List<Int>], count: Size) -> List<Int>? {
-  claim if result is some(owner) {
-    owner.size == count
-      and (every at, group in groups {
-        group.all_distinct(node => node)
-          and every node in group { 0 <= node < count and owner[node] == at }
-      })
-      and every node, at in owner { at == -1 or (0 <= at < groups.size and groups[at].has(node)) }
-  }
-
-  var owner = List.filled(count, -1)
-  for at, group in groups {
-    for node in group {
-      if owner.get(node) != -1 { return none }
-      owner[node] = at
+    if is_member[link.near(side)] {
+      spec before = roots_in(pieces, count)
+      _ = pieces.union(link.near(side), first_far + link.far(side))
+      proof union_keeps_roots(self, side, done, before, roots_in(pieces, count))
     }
   }
 
-  owner
+  pieces.labels(count)
+}
+
+// Two nodes have the same root if one of the members' links joins them, and only if some chain of
+// those links does.
+spec fn Graph.are_roots(self, side: Side, links: [Link], roots: [Int]) -> Bool {
+  first_far = @near_count(side)
+  roots.size == first_far + @far_count(side)
+    and (every node, root in roots {
+      0 <= root <= node and roots[root] == root and (root == node or @can_spare(side, root))
+    })
+    and (every link in links {
+      if @can_spare(side, link.end(side)) and 0 <= link.end(side.other()) < @far_count(side) {
+        roots[link.end(side)] == roots[first_far + link.end(side.other())]
+      }
+    })
+    and every group: Nodes {
+      if @has_whole_pieces(side, group) {
+        every node, root in roots {
+          @has_number(side, group, node) == @has_number(side, group, root)
+        }
+      }
+    }
+}
+
+spec fn roots_in(pieces: directed.UnionFind, count: Int) -> [Int] {
+  range_list(0, count).map(node => pieces.smallest_in_set(node))
+}
+
+spec fn Graph.has_number(self, side: Side, group: Nodes, number: Int) -> Bool {
+  if number < @near_count(side) {
+    group.on(side).has(number)
+  } else {
+    group.on(side.other()).has(number - @near_count(side))
+  }
+}
+
+// `listed` has exactly those of `nodes` that have this root. Their numbers start at `first`.
+spec fn has_root(nodes: [Int], first: Int, roots: [Int], root: Int, listed: [Int]) -> Bool {
+  is_ascending(listed)
+    and (every node in listed {
+      nodes.has(node) and 0 <= first + node < roots.size and roots[first + node] == root
+    })
+    and every node in nodes {
+      0 <= first + node < roots.size and (roots[first + node] != root or listed.has(node))
+    }
+}
+
+// Every largest pairing pairs each of the neighbors with one of the members.
+spec fn Graph.uses_up(self, side: Side, members: [Int], neighbors: [Int]) -> Bool {
+  every pairs: List<Link> {
+    if @is_largest(pairs) {
+      every neighbor in neighbors {
+        any pair in pairs {
+          pair.end(side.other()) == neighbor and members.has(pair.end(side))
+        }
+      }
+    }
+  }
 }
 
 // The members are different nodes of the graph, all their neighbors are listed, and that list is
@@ -122,4 +185,77 @@ pub spec fn Graph.is_shortage(self, shortage: Shortage) -> Bool {
       if members.has(link.right) { neighbors.has(link.left) }
     }
   }
+}
+
+// Any member can be left out, each neighbor is linked to a member, and the members are connected.
+pub spec fn Graph.is_piece(self, shortage: Shortage) -> Bool {
+  Shortage { side, members, neighbors } = shortage
+  is_ascending(members)
+    and is_ascending(neighbors)
+    and (every member in members { @can_spare(side, member) })
+    and (every neighbor in neighbors { @is_neighbor(side, members, neighbor) })
+    and every group: Nodes {
+      if @has_whole_pieces(side, group) {
+        every member in members { group.on(side).has(member) == group.on(side).has(members[0]) }
+      }
+    }
+}
+
+// No link of this side's unbalanced part leads into the group or out of it.
+pub spec fn Graph.has_whole_pieces(self, side: Side, group: Nodes) -> Bool {
+  every link in @links {
+    if @can_spare(side, link.end(side)) { group.left.has(link.left) == group.right.has(link.right) }
+  }
+}
+
+// Each node of this side that some largest pairing leaves out is a member of a shortage.
+pub spec fn Graph.lists_every_spare(self, side: Side, shortages: [Shortage]) -> Bool {
+  every node: Int {
+    if @can_spare(side, node) {
+      any shortage in shortages { shortage.side == side and shortage.members.has(node) }
+    }
+  }
+}
+
+// No two shortages of one side share a member or a neighbor.
+pub spec fn are_apart(shortages: [Shortage]) -> Bool {
+  every later, shortage in shortages {
+    every at in 0..later {
+      if shortages[at].side == shortage.side {
+        (every member in shortage.members { not shortages[at].members.has(member) })
+          and every neighbor in shortage.neighbors { not shortages[at].neighbors.has(neighbor) }
+      }
+    }
+  }
+}
+
+// The members are exactly the nodes of this side that some largest pairing leaves out, and the
+// neighbors are exactly theirs.
+pub spec fn Graph.is_unbalanced(self, side: Side, members: [Int], neighbors: [Int]) -> Bool {
+  is_ascending(members)
+    and is_ascending(neighbors)
+    and (every node: Int { members.has(node) == @can_spare(side, node) })
+    and every node: Int { neighbors.has(node) == @is_neighbor(side, members, node) }
+}
+
+pub spec fn Graph.is_neighbor(self, side: Side, members: [Int], node: Int) -> Bool {
+  any link in @links {
+    members.has(link.end(side)) and link.end(side.other()) == node
+  }
+}
+
+pub spec fn Graph.can_spare(self, side: Side, node: Int) -> Bool {
+  if side == :left { @can_spare_left(node) } else { @can_spare_right(node) }
+}
+
+pub spec fn Side.other(self) -> Side {
+  if self == :left { :right } else { :left }
+}
+
+pub spec fn Link.end(self, side: Side) -> Int {
+  if side == :left { @left } else { @right }
+}
+
+pub spec fn Nodes.on(self, side: Side) -> [Int] {
+  if side == :left { @left } else { @right }
 }

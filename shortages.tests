@@ -11,17 +11,3 @@ test "a node with no links is a shortage by itself" {
   expect Graph(2, 1, [(0, 0)]).structure().shortages
     == [Shortage { side: :left, members: [1], neighbors: [] }]
 }
-
-fn passes(side: Side, members: List<Int>, neighbors: List<Int>) -> Bool {
-  Graph(3, 2, [(0, 0), (1, 0), (2, 1)])
-    .check_shortages(side, [Shortage { side, members, neighbors }])
-}
-
-test "the check refuses a group that isn't short" {
-  expect passes(:left, [0, 1], [0])
-  expect not passes(:left, [2], [1])      // It has enough neighbors.
-  expect not passes(:left, [0, 2], [0])   // A neighbor is left out.
-  expect not passes(:left, [2, 2], [1])   // A member is counted twice.
-  expect not passes(:left, [2, 3], [1])   // A member doesn't exist.
-  expect not passes(:right, [0, 1], [0])  // The members are on the other side.
-}

@@ -50,7 +50,9 @@ pub fn Graph.structure(self) -> Structure {
   claim @is_largest(result.pairing.pairs)
   claim @is_cover(result.pairing.cover)
   claim result.pairing.cover.size() == result.pairing.pairs.size
-  claim every shortage in result.shortages { @is_shortage(shortage) }
+  claim every shortage in result.shortages { @is_shortage(shortage) and @is_piece(shortage) }
+  claim @lists_every_spare(:left, result.shortages) and @lists_every_spare(:right, result.shortages)
+  claim are_apart(result.shortages)
   claim @is_in_dependency_order(result.blocks) and @has_exact_needs(result.blocks)
   claim every block in result.blocks {
     @is_block(block) and every pair in block.pairs { result.pairing.pairs.has(pair) }
@@ -59,7 +61,8 @@ pub fn Graph.structure(self) -> Structure {
   claim result.usages.size == @links.size
   claim every at, link in @links { @has_usage(link, result.usages[at]) }
   claim @only_leaves_out(result.oversupplied.left, result.undersupplied.right)
-  claim @is_oversupplied(result.oversupplied) and @is_undersupplied(result.undersupplied)
+  claim @is_unbalanced(:left, result.oversupplied.left, result.oversupplied.right)
+  claim @is_unbalanced(:right, result.undersupplied.right, result.undersupplied.left)
 
   // Every node can be looked up.
   claim @has_room_in(result.pairing.partners)
@@ -75,6 +78,7 @@ pub fn Graph.structure(self) -> Structure {
   blocks = @blocks(pairing.pairs, ranks)
   oversupplied = ranks.nodes_at(0)
   undersupplied = ranks.nodes_at(ranks.last)
+  proof parts_are_exact(self, pairing.pairs, ranks, oversupplied, undersupplied)
   shortages = @shortages(:left, oversupplied.left, oversupplied.right)
     + @shortages(:right, undersupplied.right, undersupplied.left)
 
@@ -83,7 +87,6 @@ pub fn Graph.structure(self) -> Structure {
     block_is_right(self, pairing.pairs, ranks, blocks, at)
   }
 
-  proof parts_are_exact(self, pairing.pairs, ranks, oversupplied, undersupplied)
   prove every link in @links { @has_usage(link, usage_of(link, ranks, blocks)) } by {
     usage_is_right(self, pairing.pairs, ranks, blocks, link)
   }
@@ -192,28 +195,6 @@ pub spec fn Graph.only_leaves_out(self, lefts: [Int], rights: [Int]) -> Bool {
         and every right in 0..@right_count { rights.has(right) or pairs_right(pairs, right) }
     }
   }
-}
-
-// These are exactly the left nodes that some largest pairing leaves out, and their neighbors.
-pub spec fn Graph.is_oversupplied(self, nodes: Nodes) -> Bool {
-  is_ascending(nodes.left)
-    and is_ascending(nodes.right)
-    and (every left: Int { nodes.left.has(left) == @can_spare_left(left) })
-    and every right: Int {
-      nodes.right.has(right)
-        == any link in @links { link.right == right and nodes.left.has(link.left) }
-    }
-}
-
-// The same, with the sides changed over.
-pub spec fn Graph.is_undersupplied(self, nodes: Nodes) -> Bool {
-  is_ascending(nodes.left)
-    and is_ascending(nodes.right)
-    and (every right: Int { nodes.right.has(right) == @can_spare_right(right) })
-    and every left: Int {
-      nodes.left.has(left)
-        == any link in @links { link.left == left and nodes.right.has(link.right) }
-    }
 }
 
 // The part or the block at this place has this node.

@@ -105,7 +105,9 @@ proof fn usage_is_right(
 proof fn parts_are_exact(graph: Graph, pairs: List<Link>, ranks: Ranks, first: Nodes, last: Nodes) {
   require graph.is_ranking(pairs, ranks), graph.is_pairing(pairs), graph.can_spare_ends(ranks)
   require ranks.lists_rank(first, 0), ranks.lists_rank(last, ranks.last)
-  claim graph.is_oversupplied(first) and graph.is_undersupplied(last)
+  claim graph.is_unbalanced(:left, first.left, first.right)
+  claim graph.is_unbalanced(:right, last.right, last.left)
+  claim graph.uses_up(:left, first.left, first.right), graph.uses_up(:right, last.right, last.left)
 
   every_largest_follows_ranks(graph, pairs, ranks)
 }
