@@ -4,6 +4,10 @@
 
 pub module
 
+// Every index and sum has to be proved safe, and every loop to end.
+must only panic explicitly
+must terminate
+
 part builder
 part pairing
 part ranks
@@ -70,6 +74,8 @@ GraphError is Shown {
 
 // Each link is written as (left, right). One that's listed twice is still just one link.
 pub fn Graph.new(left_count: Int, right_count: Int, links: [(Int, Int)]) -> Graph fails GraphError {
+  claim never panics
+  claim terminates
   claim succeeds
     == (0 <= left_count <= max_count
       and 0 <= right_count <= max_count
@@ -90,7 +96,7 @@ pub fn Graph.new(left_count: Int, right_count: Int, links: [(Int, Int)]) -> Grap
     if not (0 <= left < lefts and 0 <= right < rights) { fail :bad_link(at) }
   }
 
-  edges = directed.Graph.from_edges(max(lefts, rights), links) else panic("the links were checked")
+  edges = directed.Graph.from_edges(max(lefts, rights), links) else never
   Graph {
     left_count: lefts,
     right_count: rights,
@@ -101,7 +107,7 @@ pub fn Graph.new(left_count: Int, right_count: Int, links: [(Int, Int)]) -> Grap
 
 // A repeated edge would hide that a node has only one choice, and so slow the search down.
 fn without_repeats(edges: directed.Graph, target_count: Count) -> directed.Graph {
-  require has_targets_below(edges, target_count)
+  proved require has_targets_below(edges, target_count)
   claim result.node_count == edges.node_count and has_targets_below(result, target_count)
   claim every source in 0..edges.node_count { has_same_successors(edges, result, source) }
 

@@ -17,6 +17,7 @@ pub type Pairing {
 
 // Takes O(links × sqrt(nodes)) time at worst.
 pub fn Graph.largest_pairing(self) -> Pairing {
+  claim terminates
   claim @is_largest(result.pairs)
   claim @is_cover(result.cover) and result.cover.size() == result.pairs.size
   claim @has_room_in(result.partners)
@@ -120,6 +121,9 @@ fn Graph.partners_in(self, pairs: [Link]) -> Partners? {
 fn Graph.check_cover(self, cover: Nodes) -> Bool {
   claim if result { @is_cover(cover) }
 
+  if not cover.left.all(left => 0 <= left < @left_count) { return false }
+  if not cover.right.all(right => 0 <= right < @right_count) { return false }
+
   has_left = flags_of(cover.left, @left_count)
   has_right = flags_of(cover.right, @right_count)
   @links.all(link => has_left[link.left] or has_right[link.right])
@@ -127,6 +131,7 @@ fn Graph.check_cover(self, cover: Nodes) -> Bool {
 
 // A flag for each of `count` nodes, which is set if the node is listed.
 fn flags_of(nodes: [Int], count: Size) -> List<Bool> {
+  proved require every node in nodes { 0 <= node < count }
   claim result.size == count
   claim every node in 0..count { result[node] == nodes.has(node) }
 

@@ -45,10 +45,12 @@ test "the check refuses a node that's paired twice, and a pair that isn't a link
   expect graph.partners_in(links_of([(2, 0)])) is none
 }
 
-test "the check refuses a cover that misses a link, or is larger than the pairing" {
+test "the check refuses a cover that misses a link, names no node, or is larger than the pairing" {
   graph = Graph(2, 2, [(0, 0), (0, 1), (1, 0)])
   good = graph.largest_pairing()
   expect graph.checked_pairing(good.pairs, good.cover) == good
   expect graph.checked_pairing(good.pairs, Nodes { left: [0], right: [1] }) is none
+  expect graph.checked_pairing(good.pairs, Nodes { left: [0, 2], right: [] }) is none
+  expect graph.checked_pairing(good.pairs, Nodes { left: [], right: [-1, 0] }) is none
   expect graph.checked_pairing(links_of([(0, 0)]), good.cover) is none
 }

@@ -116,6 +116,7 @@ fn Graph.needs(self, pairing: Pairing) -> (directed.Graph, List<Bool>) {
 }
 
 fn Graph.check_ranks(self, pairs: [Link], ranks: Ranks) -> Bool {
+  proved require @is_pairing(pairs)
   claim if result { @is_ranking(pairs, ranks) and ranks.has_no_gap() }
 
   if ranks.left.size != @left_count or ranks.right.size != @right_count { return false }

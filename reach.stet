@@ -8,7 +8,7 @@ import graph as directed
 // Components whose members are known to all reach one another. Each comes after the others that it
 // reaches.
 pub fn components_of(graph: directed.Graph) -> directed.Components {
-  require has_targets_below(graph, graph.node_count)
+  proved require has_targets_below(graph, graph.node_count)
   claim result.labels.size == graph.node_count and are_strongly_connected(graph, result)
 
   components = graph.strongly_connected_components()
@@ -22,7 +22,7 @@ pub fn descendants(
   components: directed.Components,
   is_start: [Bool],
 ) -> List<Bool> {
-  require has_targets_below(graph, graph.node_count)
+  proved require has_targets_below(graph, graph.node_count)
   require components.labels.size == graph.node_count, is_start.size == graph.node_count
   proved require are_strongly_connected(graph, components)
   claim result.size == graph.node_count
@@ -65,7 +65,7 @@ pub fn ancestors(
   components: directed.Components,
   is_goal: [Bool],
 ) -> List<Bool> {
-  require has_targets_below(graph, graph.node_count)
+  proved require has_targets_below(graph, graph.node_count)
   require components.labels.size == graph.node_count, is_goal.size == graph.node_count
   proved require are_strongly_connected(graph, components)
   claim result.size == graph.node_count
@@ -105,7 +105,8 @@ pub fn ancestors(
 // and that each reaches the root. One pass is enough for either, since the members are in the
 // reverse of the order that a depth-first search entered them.
 fn check_components(graph: directed.Graph, components: directed.Components) -> Bool {
-  require has_targets_below(graph, graph.node_count), components.labels.size == graph.node_count
+  proved require has_targets_below(graph, graph.node_count)
+  require components.labels.size == graph.node_count
   claim if result { are_strongly_connected(graph, components) }
 
   var sources = List.filled_by(graph.node_count, node => u32(node))
@@ -126,7 +127,8 @@ fn check_components(graph: directed.Graph, components: directed.Components) -> B
 
 // Each member has to have an edge from a later one. `sources` has a node that reaches each node.
 fn root_reaches_all(graph: directed.Graph, members: [u32], edit sources: [u32]) -> Bool {
-  require has_targets_below(graph, graph.node_count), sources.size == graph.node_count
+  proved require has_targets_below(graph, graph.node_count)
+  require sources.size == graph.node_count
   require members.size > 0, members.all(member => member < graph.node_count)
   proved require are_sources(graph, sources)
   claim are_sources(graph, sources)
@@ -156,7 +158,8 @@ fn root_reaches_all(graph: directed.Graph, members: [u32], edit sources: [u32]) 
 // Each member but the root has to reach a later one. `furthest` has the position of the last member
 // that a node is known to reach, counted from 1. It's all 0 between calls.
 fn all_reach_root(graph: directed.Graph, members: [u32], edit furthest: [Int]) -> Bool {
-  require has_targets_below(graph, graph.node_count), furthest.size == graph.node_count
+  proved require has_targets_below(graph, graph.node_count)
+  require furthest.size == graph.node_count
   require members.size > 0, members.all(member => member < graph.node_count)
   proved require every position in furthest { position == 0 }
   claim if result {

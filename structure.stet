@@ -47,6 +47,7 @@ pub type Structure {
 
 // Finds a largest pairing, and explains it. The explanation takes about linear time.
 pub fn Graph.structure(self) -> Structure {
+  claim terminates
   claim @is_largest(result.pairing.pairs)
   claim @is_cover(result.pairing.cover)
   claim result.pairing.cover.size() == result.pairing.pairs.size
@@ -119,6 +120,9 @@ pub fn Structure.place_of_right(self, right: Int) -> Place {
 // Every largest pairing stays within the parts and blocks. Inside one of those, any link can be
 // chosen, and any can be avoided unless it's all that a block has.
 fn usage_of(link: Link, ranks: Ranks, blocks: [Block]) -> Usage {
+  proved require 0 <= link.left < ranks.left.size, 0 <= link.right < ranks.right.size
+  proved require blocks.size == ranks.last - 1
+
   rank = ranks.left[link.left]
   if rank != ranks.right[link.right] { return :unusable }
   if ranks.place(rank) is :block(at) and blocks[at].pairs.size == 1 { :forced } else { :optional }
