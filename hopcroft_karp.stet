@@ -26,6 +26,9 @@ pub data Found {
 
   // Whether an alternating path still reaches each right node. All that it reaches are paired.
   is_right_reached: List<Bool>,
+
+  // How many rounds added pairs. Only the tests look at this.
+  rounds: Size,
 }
 
 // A left node on the path that's being tried, and how many of its edges have been tried.
@@ -54,27 +57,27 @@ pub fn search(edges: directed.Graph, take partners: Partners) -> Found {
   }
 
   var state = Search { depths: List.filled(partners.right.size, unreached), partners }
+  var rounds: Size = 0
   while state.measure_depths(edges, starts) {
     decreases starts.size
+    invariant rounds + starts.size <= state.partners.left.size
     invariant state.is_within(edges) and state.partners.has_sizes_of(old partners)
     invariant starts.size <= state.partners.left.size
       and starts.all(start => start < state.partners.left.size)
 
     waiting = starts.size
-    starts.retain(start => {
-      invariant state.is_within(edges) and state.partners.has_sizes_of(old partners)
-
-      not state.pair_up(edges, start)
-    })
-
+    state.pair_all_up(edges, edit starts)
     if starts.size == waiting {
       panic("a round missed the unpaired node that it had reached")
     }
+
+    rounds += 1
   }
 
   Found {
     is_right_reached: state.depths.map(depth => depth != unreached),
     partners: take state.partners,
+    rounds,
   }
 }
 
@@ -113,6 +116,19 @@ fn Search.measure_depths(edit self, edges: directed.Graph, starts: [u32]) -> Boo
   }
 
   can_grow
+}
+
+// Tries each start in turn, and keeps those that are still unpaired.
+fn Search.pair_all_up(edit self, edges: directed.Graph, edit starts: List<u32>) {
+  proved require @is_within(edges), starts.all(start => start < @partners.left.size)
+  claim @is_within(edges) and @partners.has_sizes_of(old @partners)
+  claim starts.size <= old starts.size and starts.all(start => start < @partners.left.size)
+
+  starts.retain(start => {
+    invariant @is_within(edges) and @partners.has_sizes_of(old @partners)
+
+    not @pair_up(edges, start)
+  })
 }
 
 // Searches depth first for a path from `start` that goes one deeper at each step, and ends at an
