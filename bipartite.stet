@@ -4,9 +4,10 @@
 
 pub module
 
-// Every index and sum has to be proved safe, and every loop to end.
+// Every index and sum has to be proved safe. Keep those proofs to `where`, `require` and short
+// claims, and give each loop a plain limit. If a guard needed more, whoever adds the package would
+// have to prove its claims again. test/add.sh checks that.
 must only panic explicitly
-must terminate
 
 part builder
 part pairing
@@ -47,12 +48,9 @@ pub type Graph {
   // The same links without repeats, as edges from a left node's number to a right node's.
   edges: directed.Graph,
 }
-  claim every link in @links {
-    0 <= link.left < @left_count and 0 <= link.right < @right_count
-  }
-
-  claim @edges.node_count == max(@left_count, @right_count)
-    and has_targets_below(@edges, @right_count)
+  where are_within(links, left_count, right_count),
+    edges.node_count == max(left_count, right_count),
+    has_targets_below(edges, right_count)
   claim every left in 0..@edges.node_count {
     every right in @edges.successors(left) { @links.has(Link { left, right }) }
   }
@@ -92,24 +90,46 @@ pub fn Graph.new(left_count: Int, right_count: Int, links: [(Int, Int)]) -> Grap
   lefts = Count.of(left_count) else fail :bad_count(left_count)
   rights = Count.of(right_count) else fail :bad_count(right_count)
   if links.size > max_count { fail :bad_count(links.size) }
+
+  var checked = List<Link>()
+  checked.reserve(links.size)
   for at, (left, right) in links {
+    invariant are_within(checked, lefts, rights)
+
     if not (0 <= left < lefts and 0 <= right < rights) { fail :bad_link(at) }
+    checked.push(Link { left, right })
   }
 
-  edges = directed.Graph.from_edges(max(lefts, rights), links) else never
-  Graph {
-    left_count: lefts,
-    right_count: rights,
-    links: links.map(((left, right)) => Link { left, right }),
-    edges: without_repeats(edges, rights),
-  }
+  edges = edges_of(links, lefts, rights) else panic("the links were checked")
+  Graph { left_count: lefts, right_count: rights, links: checked, edges }
 }
 
-// A repeated edge would hide that a node has only one choice, and so slow the search down.
-fn without_repeats(edges: directed.Graph, target_count: Count) -> directed.Graph {
-  proved require has_targets_below(edges, target_count)
-  claim result.node_count == edges.node_count and has_targets_below(result, target_count)
-  claim every source in 0..edges.node_count { has_same_successors(edges, result, source) }
+// Each link names nodes that exist.
+fn are_within(links: [Link], left_count: Size, right_count: Size) -> Bool {
+  links.all(link => 0 <= link.left < left_count and 0 <= link.right < right_count)
+}
+
+// The links as edges, without repeats. A repeated edge would hide that a node has only one choice,
+// and so slow the search down. Returns none if a link names a node that doesn't exist.
+fn edges_of(links: [(Int, Int)], left_count: Count, right_count: Count) -> directed.Graph? {
+  claim if result is some(edges) { edges.node_count == max(left_count, right_count) }
+  claim if result is some(edges) { has_targets_below(edges, right_count) }
+
+  without_repeats(try directed.Graph.from_edges(max(left_count, right_count), links), right_count)
+}
+
+fn without_repeats(edges: directed.Graph, target_count: Count) -> directed.Graph? {
+  claim if result is some(kept) {
+    kept.node_count == edges.node_count and has_targets_below(kept, target_count)
+  }
+
+  claim if result is some(kept) {
+    every source in 0..edges.node_count { has_same_successors(edges, kept, source) }
+  }
+
+  claim result is not none or any source in 0..edges.node_count {
+    any target in edges.successors(source) { target >= target_count }
+  }
 
   var last_source = List.filled(target_count, i32(-1)), kept = directed.Graph.new()
   for source in 0..edges.node_count {
@@ -130,7 +150,7 @@ fn without_repeats(edges: directed.Graph, target_count: Count) -> directed.Graph
         last < source or (last == source and kept.targets[start..].has(u32(each)))
       }
 
-      if last_source[target] != source { kept.add(target) }
+      if (try last_source.get(target)) != source { kept.add(target) }
       last_source[target] = i32(source)
     }
 

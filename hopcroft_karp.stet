@@ -31,8 +31,8 @@ pub data Found {
   rounds: Size,
 }
 
-// A left node on the path that's being tried, and how many of its edges have been tried.
-type Step { left: u32, tried: Size }
+// A left node on the path, the right node that it's trying, and how many of its edges are untried.
+type Step { left: u32, right: u32, untried: Size }
 
 type Search {
   partners: Partners,
@@ -47,9 +47,8 @@ type Search {
 
 // Grows a pairing into a largest one. An edge leads from a left node's number to a right node's.
 pub fn search(edges: directed.Graph, take partners: Partners) -> Found {
-  proved require partners.are_within(edges)
-  claim result.partners.are_within(edges) and result.partners.has_sizes_of(old partners)
-  claim result.is_right_reached.size == result.partners.right.size
+  require partners.fit(edges)
+  claim result.partners.left.all(right => right == unpaired or right < result.is_right_reached.size)
 
   var starts = List<u32>()
   for left, right in partners.left {
@@ -58,15 +57,13 @@ pub fn search(edges: directed.Graph, take partners: Partners) -> Found {
 
   var state = Search { depths: List.filled(partners.right.size, unreached), partners }
   var rounds: Size = 0
+  start_count = starts.size
   while state.measure_depths(edges, starts) {
     decreases starts.size
-    invariant rounds + starts.size <= state.partners.left.size
-    invariant state.is_within(edges) and state.partners.has_sizes_of(old partners)
-    invariant starts.size <= state.partners.left.size
-      and starts.all(start => start < state.partners.left.size)
+    invariant rounds + starts.size <= start_count
 
     waiting = starts.size
-    state.pair_all_up(edges, edit starts)
+    state.pair_up(edges, edit starts)
     if starts.size == waiting {
       panic("a round missed the unpaired node that it had reached")
     }
@@ -84,141 +81,110 @@ pub fn search(edges: directed.Graph, take partners: Partners) -> Found {
 // Searches breadth first from the unpaired left nodes, and returns whether that reached an unpaired
 // right node.
 fn Search.measure_depths(edit self, edges: directed.Graph, starts: [u32]) -> Bool {
-  proved require @is_within(edges), starts.size <= @partners.left.size
-  proved require starts.all(start => start < @partners.left.size)
-  claim @is_within(edges) and @partners == old @partners
+  require @fits(edges, starts)
+  claim @fits(edges, starts)
 
   @depths.fill(unreached)
   @queue.clear()
   @queue.extend(starts)
 
-  var can_grow = false, depth: u32 = 0, layer_start = 0
-  while layer_start < @queue.size {
-    decreases unreached - depth
-    invariant @can_hold_queue() and 0 <= depth <= layer_start <= @queue.size
+  // Each layer but the last reaches a new right node.
+  var can_grow = false, layer_start = 0
+  for depth in 0..@depths.size + 1 {
+    invariant layer_start == @queue.size
+      or depth + @depths.count(each => each == unreached) <= @depths.size
 
     layer_end = @queue.size
+    if layer_start == layer_end { break }
+    spec before = @depths.count(each => each == unreached) + @queue.size
     for at in layer_start..layer_end {
-      invariant @can_hold_queue() and layer_end <= @queue.size
+      invariant @depths.count(each => each == unreached) + @queue.size <= before
 
       for right in edges.successors(@queue[at]) {
-        invariant @can_hold_queue() and layer_end <= @queue.size
+        invariant @depths.count(each => each == unreached) + @queue.size <= before
 
         if @depths[right] != unreached { continue }
-        @depths[right] = depth
+        @depths[right] = u32(depth)
         partner = @partners.right[right]
         if partner == unpaired { can_grow = true } else { @queue.push(partner) }
       }
     }
 
     layer_start = layer_end
-    depth += 1
   }
 
+  // So the loop's limit never cuts the search short.
+  prove layer_start == @queue.size
   can_grow
 }
 
-// Tries each start in turn, and keeps those that are still unpaired.
-fn Search.pair_all_up(edit self, edges: directed.Graph, edit starts: List<u32>) {
-  proved require @is_within(edges), starts.all(start => start < @partners.left.size)
-  claim @is_within(edges) and @partners.has_sizes_of(old @partners)
-  claim starts.size <= old starts.size and starts.all(start => start < @partners.left.size)
+// From each start, this searches depth first for a path that goes one deeper at each step, and ends
+// at an unpaired right node. If there is one, it swaps along it, and drops that start.
+fn Search.pair_up(edit self, edges: directed.Graph, edit starts: List<u32>) {
+  require @fits(edges, starts)
+  claim @fits(edges, starts) and starts.size <= old starts.size
 
-  starts.retain(start => {
-    invariant @is_within(edges) and @partners.has_sizes_of(old @partners)
+  for start in starts {
+    invariant @fits(edges, starts)
 
-    not @pair_up(edges, start)
-  })
-}
+    @path.clear()
+    var left = start, untried = edges.successors(start)
 
-// Searches depth first for a path from `start` that goes one deeper at each step, and ends at an
-// unpaired right node. If there is one, this swaps along it and returns true.
-fn Search.pair_up(edit self, edges: directed.Graph, start: u32) -> Bool {
-  proved require @is_within(edges), start < @partners.left.size
-  claim @is_within(edges) and @partners.has_sizes_of(old @partners)
+    // The path goes forward through a right node at most once, and back through it at most once. So
+    // this always ends by a break, as its first invariant shows.
+    for moves in 0..2 * @depths.size + 1 {
+      invariant moves + @path.size + 2 * @depths.count(each => each != unreached)
+        <= 2 * @depths.size
+      invariant left < @partners.left.size and untried.all(right => right < @depths.size)
+      invariant @path.all(step => step.left < @partners.left.size and step.right < @depths.size)
 
-  @path.clear()
-  @path.push(Step { left: start, tried: 0 })
+      depth = @path.size
+      skipped = untried.find_where(right => @depths[right] == depth) else {
+        step = @path.pop() else break
+        left = step.left
+        untried = edges.successors(left).last_items(step.untried)
+        continue
+      }
 
-  // Each step forward uses up a right node. The count shows those who add the package that the loop
-  // ends, without their having to prove its claims.
-  var steps_left: Size = @depths.size
-  while not @path.is_empty() {
-    decreases 2 * steps_left + @path.size
-    invariant @is_within(edges)
-      and @partners == old @partners
-      and @has_path_within(edges, @path.size - 1)
-    invariant @depths.count(depth => depth != unreached) <= steps_left
-    invariant @path.size + steps_left <= @depths.size + 1
+      right = untried[skipped]
+      @go_through(Step { left, right, untried: untried.size - skipped - 1 })
 
-    depth = @path.size - 1
-    step = @path[depth]
-    untried = edges.successors(step.left)[step.tried..]
-    skipped = untried.find_where(right => @depths[right] == depth) else {
-      _ = @path.pop()
-      continue
+      left = @partners.right[right]
+      if left == unpaired { break }
+      untried = edges.successors(left)
     }
 
-    right = untried[skipped]
-    @path[depth].tried += skipped + 1
-    @depths[right] = unreached
-    steps_left -= 1
+    // The path is empty if it led nowhere.
+    for step in @path {
+      invariant @fits(edges, starts)
 
-    partner = @partners.right[right]
-    if partner == unpaired {
-      @swap_along_path(edges)
-      return true
+      @partners.left[step.left] = step.right
+      @partners.right[step.right] = step.left
     }
-
-    @path.push(Step { left: partner, tried: 0 })
   }
 
-  false
+  starts.retain(start => @partners.left[start] == unpaired)
 }
 
-// Pairs each left node on the path with the right node that it tried last.
-fn Search.swap_along_path(edit self, edges: directed.Graph) {
-  proved require @is_within(edges), @has_path_within(edges, @path.size)
-  claim @is_within(edges) and @partners.has_sizes_of(old @partners)
+// Adds a step to the path. Nothing else will try its right node in this round.
+inline fn Search.go_through(edit self, step: Step) {
+  require step.left < @partners.left.size
 
-  for step in @path {
-    invariant @is_within(edges) and @partners.has_sizes_of(old @partners)
-
-    right = edges.successors(step.left)[step.tried - 1]
-    @partners.left[step.left] = right
-    @partners.right[right] = step.left
-  }
+  @path.push(step)
+  @depths[step.right] = unreached
 }
 
-// Each partner and each edge's target is a node that exists.
-pub spec fn Partners.are_within(self, edges: directed.Graph) -> Bool {
+// Each partner and each edge's target is a node that exists. A development build tests this at
+// each `require`, so don't require it of a function that's called for each node.
+pub fn Partners.fit(self, edges: directed.Graph) -> Bool {
   max(@left.size, @right.size) <= edges.node_count
     and has_targets_below(edges, @right.size)
-    and (every partner in @left { partner == unpaired or partner < @right.size })
-    and every partner in @right { partner == unpaired or partner < @left.size }
+    and @left.all(partner => partner == unpaired or partner < @right.size)
+    and @right.all(partner => partner == unpaired or partner < @left.size)
 }
 
-pub spec fn Partners.has_sizes_of(self, other: Partners) -> Bool {
-  @left.size == other.left.size and @right.size == other.right.size
-}
-
-spec fn Search.is_within(self, edges: directed.Graph) -> Bool {
-  @partners.are_within(edges) and @depths.size == @partners.right.size
-}
-
-// The queue has the starts, and at most one left node for each right node that's been reached.
-spec fn Search.can_hold_queue(self) -> Bool {
-  @depths.size == @partners.right.size
-    and @queue.size + @depths.count(depth => depth == unreached)
-      <= @partners.left.size + @depths.size
-    and every left in @queue { left < @partners.left.size }
-}
-
-// The path's nodes and edges exist, and its first `taken` steps have each tried an edge.
-spec fn Search.has_path_within(self, edges: directed.Graph, taken: Int) -> Bool {
-  every at, step in @path {
-    step.left < min(@partners.left.size, edges.node_count)
-      and step.tried <= edges.successors(step.left).size
-      and (at >= taken or step.tried > 0)
-  }
+fn Search.fits(self, edges: directed.Graph, starts: [u32]) -> Bool {
+  @partners.fit(edges)
+    and @depths.size == @partners.right.size
+    and starts.all(start => start < @partners.left.size)
 }

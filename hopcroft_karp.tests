@@ -162,7 +162,7 @@ fn expect_rounds_to_lengthen_paths(problem: Problem) {
     }
 
     before = state.depths.map(depth => Int(depth))
-    state.pair_all_up(edges, edit starts)
+    state.pair_up(edges, edit starts)
     rounds += 1
   }
 

@@ -21,25 +21,23 @@ type Side {
 
 // An edge leads from a left node's number to a right node's, and none should be repeated.
 pub fn guess(edges: directed.Graph, left_count: Size, right_count: Size) -> Partners {
-  proved require max(left_count, right_count) <= edges.node_count
-  proved require has_targets_below(edges, right_count)
-  claim result.are_within(edges)
-    and result.left.size == left_count
-    and result.right.size == right_count
+  require max(left_count, right_count) <= edges.node_count, has_targets_below(edges, right_count)
+  claim result.fit(edges)
 
   back_edges = edges.reversed()
-  if not has_targets_below(back_edges, left_count) { panic("only left nodes have edges") }
+  if not has_targets_below(back_edges, left_count)
+      or max(edges.targets.size, back_edges.targets.size) > u32.max_value() {
+    panic("a graph has at most 2^30 edges, which all start at left nodes")
+  }
 
   var left = Side(edges, left_count), right = Side(back_edges, right_count), next_guess = 0
 
-  // Each node waits at most once, and each left node is guessed at once. The count shows those who
-  // add the package that the loop ends, without their having to prove its claims.
-  var turns_left: Size = 2 * left_count + right_count
-  loop {
-    decreases turns_left
-    invariant left.waits_left() + right.waits_left() + left_count - next_guess <= turns_left
+  // Each node waits at most once, and each left node is guessed at once.
+  turns = 2 * left_count + right_count
+  for turn in 0..turns {
+    invariant turn + left.waits_left() + right.waits_left() + left_count - next_guess <= turns
+    invariant next_guess <= left_count
     invariant left.is_within(left_count, right_count) and right.is_within(right_count, left_count)
-    invariant 0 <= next_guess <= left_count
 
     if left.waiting.pop() is some(node) {
       pair_off(node, edit left, edit right, edges, back_edges)
@@ -49,21 +47,21 @@ pub fn guess(edges: directed.Graph, left_count: Size, right_count: Size) -> Part
       pair_off(u32(next_guess), edit left, edit right, edges, back_edges)
       next_guess += 1
     } else {
-      return Partners { left: take left.partners, right: take right.partners }
+      break
     }
-
-    turns_left -= 1
   }
+
+  // So the loop's limit never cuts the guess short.
+  prove left.waiting.is_empty() and right.waiting.is_empty() and next_guess == left_count
+  Partners { left: take left.partners, right: take right.partners }
 }
 
 fn Side.new(edges: directed.Graph, count: Size) -> Side {
-  require count <= edges.node_count
-  claim result.is_within(count, 0) and result.waits_left() <= count
+  require count <= edges.node_count, edges.targets.size <= u32.max_value()
+  claim result.is_within(count, 0)
+  claim result.waits_left() <= count
 
-  choices = List.filled_by(
-    count,
-    node => u32.of(edges.successors(node).size) else panic("a graph has at most 2^30 edges"),
-  )
+  choices = List.filled_by(count, node => u32(edges.successors(node).size))
   var waiting = List<u32>()
   for node in 0..count {
     invariant choices[..node].count(each => each > 1) + waiting.size <= node
@@ -75,27 +73,20 @@ fn Side.new(edges: directed.Graph, count: Size) -> Side {
 }
 
 // Pairs a node of the near side with the neighbor that has the fewest choices, if it still can.
-fn pair_off(
+// It's `inline` so that its indexes are proved from what `guess` knows.
+inline fn pair_off(
   node: u32,
   edit near: Side,
   edit far: Side,
   edges: directed.Graph,
   back_edges: directed.Graph,
 ) {
-  spec near_count = old near.choices.size
-  spec far_count = old far.choices.size
-  proved require near.is_within(near_count, far_count), far.is_within(far_count, near_count)
-  proved require node < near_count <= edges.node_count, far_count <= back_edges.node_count
-  proved require has_targets_below(edges, far_count), has_targets_below(back_edges, near_count)
-  claim near.is_within(near_count, far_count) and far.is_within(far_count, near_count)
   claim near.waits_left() <= (old near).waits_left() and far.waits_left() <= (old far).waits_left()
 
   if near.choices[node] == 0 { return }
 
   var partner = unpaired, fewest = u32.max_value()
   for neighbor in edges.successors(node) {
-    invariant partner == unpaired or partner < far_count
-
     choices = far.choices[neighbor]
     if 0 < choices < fewest { (partner, fewest) = (neighbor, choices) }
   }
@@ -109,15 +100,11 @@ fn pair_off(
   near.lose_a_choice(back_edges.successors(partner))
 }
 
-fn Side.lose_a_choice(edit self, nodes: [u32]) {
-  proved require every node in nodes + @waiting { node < @choices.size }
-  claim @choices.size == old @choices.size and @partners == old @partners
-  claim every node in @waiting { node < @choices.size }
+inline fn Side.lose_a_choice(edit self, nodes: [u32]) {
   claim @waits_left() <= (old self).waits_left()
 
   for node in nodes {
     invariant @waits_left() <= (old self).waits_left()
-    invariant every each in @waiting { each < @choices.size }
 
     if @choices[node] == 0 { continue }
     @choices[node] -= 1
@@ -126,11 +113,11 @@ fn Side.lose_a_choice(edit self, nodes: [u32]) {
 }
 
 // This side has `count` nodes, and names no node that doesn't exist.
-spec fn Side.is_within(self, count: Int, other_count: Int) -> Bool {
+fn Side.is_within(self, count: Size, other_count: Size) -> Bool {
   @choices.size == count
     and @partners.size == count
-    and (every node in @waiting { node < count })
-    and every partner in @partners { partner == unpaired or partner < other_count }
+    and @waiting.all(node => node < count)
+    and @partners.all(partner => partner == unpaired or partner < other_count)
 }
 
 // A node only starts to wait when its choices come down to one, so this never grows.

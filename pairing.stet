@@ -13,6 +13,8 @@ pub type Pairing {
 
   partners: Partners,
 }
+  where are_within(pairs, partners.left.size, partners.right.size),
+    partners.right.all(left => left == unpaired or left < partners.left.size)
   claim are_partners_in(@pairs, @partners)
 
 // Takes O(links × sqrt(nodes)) time at worst.
@@ -68,14 +70,14 @@ pub fn Nodes.size(self) -> Int { @left.size + @right.size }
 
 // Returns none unless the pairs are a pairing, and the cover shows that it's a largest one.
 fn Graph.checked_pairing(self, take pairs: List<Link>, take cover: Nodes) -> Pairing? {
-  claim if result is some(pairing) {
-    pairing.pairs == pairs and @is_pairing(pairs) and @has_room_in(pairing.partners)
-  }
+  claim if result is some(pairing) { @has_room_in(pairing.partners) }
+  claim if result is some(pairing) { pairing.pairs == pairs and @is_pairing(pairs) }
 
   claim if result is some(pairing) {
     pairing.cover == cover and @is_cover(cover) and cover.size() == pairs.size
   }
 
+  if not are_within(pairs, @left_count, @right_count) { return none }
   partners = try @partners_in(pairs)
   if cover.size() != pairs.size or not @check_cover(cover) { return none }
   Pairing { pairs, cover, partners }
@@ -83,9 +85,12 @@ fn Graph.checked_pairing(self, take pairs: List<Link>, take cover: Nodes) -> Pai
 
 // Each node's partner. Returns none if a node is in two of the pairs, or a pair isn't a link.
 fn Graph.partners_in(self, pairs: [Link]) -> Partners? {
+  claim if result is some(partners) { @has_room_in(partners) }
   claim if result is some(partners) {
-    @is_pairing(pairs) and @has_room_in(partners) and are_partners_in(pairs, partners)
+    partners.right.all(left => left == unpaired or left < @left_count)
   }
+
+  claim if result is some(partners) { @is_pairing(pairs) and are_partners_in(pairs, partners) }
 
   var partners = Partners {
     left: List.filled(@left_count, unpaired),
@@ -115,7 +120,7 @@ fn Graph.partners_in(self, pairs: [Link]) -> Partners? {
     if partners.left[link.left] == link.right { is_linked[link.left] = true }
   }
 
-  if pairs.all(pair => is_linked[pair.left]) { partners } else { none }
+  if pairs.all(pair => is_linked.get(pair.left) == true) { partners } else { none }
 }
 
 fn Graph.check_cover(self, cover: Nodes) -> Bool {
@@ -131,7 +136,7 @@ fn Graph.check_cover(self, cover: Nodes) -> Bool {
 
 // A flag for each of `count` nodes, which is set if the node is listed.
 fn flags_of(nodes: [Int], count: Size) -> List<Bool> {
-  proved require every node in nodes { 0 <= node < count }
+  require nodes.all(node => 0 <= node < count)
   claim result.size == count
   claim every node in 0..count { result[node] == nodes.has(node) }
 

@@ -12,6 +12,7 @@ const unranked: u32 = 0xffff_ffff
 fn Graph.rank_nodes(self, pairing: Pairing) -> Ranks {
   require @has_room_in(pairing.partners)
   proved require @is_largest(pairing.pairs)
+  claim result.left.size == @left_count and result.right.size == @right_count
   claim @is_ranking(pairing.pairs, result) and result.has_no_gap()
   claim @can_spare_ends(result) and @can_use_level_links(result) and @has_whole_blocks(result)
 
@@ -116,7 +117,7 @@ fn Graph.needs(self, pairing: Pairing) -> (directed.Graph, List<Bool>) {
 }
 
 fn Graph.check_ranks(self, pairs: [Link], ranks: Ranks) -> Bool {
-  proved require @is_pairing(pairs)
+  require are_within(pairs, @left_count, @right_count)
   claim if result { @is_ranking(pairs, ranks) and ranks.has_no_gap() }
 
   if ranks.left.size != @left_count or ranks.right.size != @right_count { return false }
@@ -182,12 +183,15 @@ fn Ranks.place(self, rank: u32) -> Place {
 }
 
 fn Ranks.nodes_at(self, rank: u32) -> Nodes {
+  claim result.left.all(left => 0 <= left < @left.size)
+  claim result.right.all(right => 0 <= right < @right.size)
   claim @lists_rank(result, rank)
 
   Nodes { left: positions_of(rank, @left), right: positions_of(rank, @right) }
 }
 
 fn positions_of(rank: u32, ranks: [u32]) -> List<Int> {
+  claim result.all(node => 0 <= node < ranks.size)
   claim are_positions_of(rank, ranks, result)
 
   var nodes = List<Int>()

@@ -8,8 +8,9 @@ import graph as directed
 // Components whose members are known to all reach one another. Each comes after the others that it
 // reaches.
 pub fn components_of(graph: directed.Graph) -> directed.Components {
-  proved require has_targets_below(graph, graph.node_count)
-  claim result.labels.size == graph.node_count and are_strongly_connected(graph, result)
+  require has_targets_below(graph, graph.node_count)
+  claim result.labels.size == graph.node_count
+  claim are_strongly_connected(graph, result)
 
   components = graph.strongly_connected_components()
   if not check_components(graph, components) { panic("a component fails its check") }
@@ -17,12 +18,13 @@ pub fn components_of(graph: directed.Graph) -> directed.Components {
 }
 
 // Flags the nodes that a start reaches. This goes down the components, which have to be in order.
-pub fn descendants(
+// It isn't `pub`, or each program that adds the package would have to prove its `proved require`.
+internal fn descendants(
   graph: directed.Graph,
   components: directed.Components,
   is_start: [Bool],
 ) -> List<Bool> {
-  proved require has_targets_below(graph, graph.node_count)
+  require has_targets_below(graph, graph.node_count)
   require components.labels.size == graph.node_count, is_start.size == graph.node_count
   proved require are_strongly_connected(graph, components)
   claim result.size == graph.node_count
@@ -60,12 +62,12 @@ pub fn descendants(
 }
 
 // Flags the nodes that reach a goal. This goes up the components, so it needs no reversed graph.
-pub fn ancestors(
+internal fn ancestors(
   graph: directed.Graph,
   components: directed.Components,
   is_goal: [Bool],
 ) -> List<Bool> {
-  proved require has_targets_below(graph, graph.node_count)
+  require has_targets_below(graph, graph.node_count)
   require components.labels.size == graph.node_count, is_goal.size == graph.node_count
   proved require are_strongly_connected(graph, components)
   claim result.size == graph.node_count
@@ -105,7 +107,7 @@ pub fn ancestors(
 // and that each reaches the root. One pass is enough for either, since the members are in the
 // reverse of the order that a depth-first search entered them.
 fn check_components(graph: directed.Graph, components: directed.Components) -> Bool {
-  proved require has_targets_below(graph, graph.node_count)
+  require has_targets_below(graph, graph.node_count)
   require components.labels.size == graph.node_count
   claim if result { are_strongly_connected(graph, components) }
 
@@ -126,8 +128,7 @@ fn check_components(graph: directed.Graph, components: directed.Components) -> B
 }
 
 // Each member has to have an edge from a later one. `sources` has a node that reaches each node.
-fn root_reaches_all(graph: directed.Graph, members: [u32], edit sources: [u32]) -> Bool {
-  proved require has_targets_below(graph, graph.node_count)
+inline fn root_reaches_all(graph: directed.Graph, members: [u32], edit sources: [u32]) -> Bool {
   require sources.size == graph.node_count
   require members.size > 0, members.all(member => member < graph.node_count)
   proved require are_sources(graph, sources)
@@ -157,8 +158,7 @@ fn root_reaches_all(graph: directed.Graph, members: [u32], edit sources: [u32]) 
 
 // Each member but the root has to reach a later one. `furthest` has the position of the last member
 // that a node is known to reach, counted from 1. It's all 0 between calls.
-fn all_reach_root(graph: directed.Graph, members: [u32], edit furthest: [Int]) -> Bool {
-  proved require has_targets_below(graph, graph.node_count)
+inline fn all_reach_root(graph: directed.Graph, members: [u32], edit furthest: [Int]) -> Bool {
   require furthest.size == graph.node_count
   require members.size > 0, members.all(member => member < graph.node_count)
   proved require every position in furthest { position == 0 }
@@ -186,10 +186,6 @@ fn all_reach_root(graph: directed.Graph, members: [u32], edit furthest: [Int]) -
         or (0 < position <= members.size and reaches(graph, member, members[position - 1]))
 
       proof edge_reaches(graph, member, target)
-      proof if furthest[target] > 0 {
-        reach_joins(graph, member, target, members[furthest[target] - 1])
-      }
-
       position = max(position, furthest[target])
     }
 

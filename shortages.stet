@@ -36,7 +36,10 @@ fn Graph.far_count(self, side: Side) -> Count {
 // Splits an unbalanced part into its connected pieces, in order of their first members. `members`
 // and `neighbors` are the part's nodes on its larger and its smaller side.
 fn Graph.shortages(self, side: Side, members: [Int], neighbors: [Int]) -> List<Shortage> {
+  require members.all(node => 0 <= node < @near_count(side))
+  require neighbors.all(node => 0 <= node < @far_count(side))
   proved require @is_unbalanced(side, members, neighbors), @uses_up(side, members, neighbors)
+  claim never panics
   claim every shortage in result {
     shortage.side == side and @is_shortage(shortage) and @is_piece(shortage)
   }
@@ -66,12 +69,12 @@ fn Graph.shortages(self, side: Side, members: [Int], neighbors: [Int]) -> List<S
 
     root = roots[member]
     if root == member {
-      position_of_root[root] = shortages.size
+      position_of_root[member] = shortages.size
       shortages.push(Shortage { side, members: [], neighbors: [] })
       spec firsts = firsts + [root]
     }
 
-    shortages[position_of_root[root]].members.push(member)
+    shortage_of(edit shortages, position_of_root, root).members.push(member)
   }
 
   for done, neighbor in neighbors {
@@ -82,7 +85,8 @@ fn Graph.shortages(self, side: Side, members: [Int], neighbors: [Int]) -> List<S
         and has_root(neighbors[..done], first_far, roots, firsts[at], shortage.neighbors)
     }
 
-    shortages[position_of_root[roots[first_far + neighbor]]].neighbors.push(neighbor)
+    shortage_of(edit shortages, position_of_root, roots[first_far + neighbor]).neighbors
+      .push(neighbor)
   }
 
   prove every at, shortage in shortages { @is_shortage(shortage) and @is_piece(shortage) } by {
@@ -92,11 +96,16 @@ fn Graph.shortages(self, side: Side, members: [Int], neighbors: [Int]) -> List<S
   shortages
 }
 
+fn shortage_of(shortages: [Shortage], position_of_root: [Int], root: Size) -> edit Shortage {
+  shortages.get(position_of_root.get(root) else -1) else panic("a root has started its shortage")
+}
+
 // Here the nodes of both sides are numbered together, and the members' side comes first. This gives
 // each node the lowest number that the members' links connect it to.
 fn Graph.roots(self, side: Side, is_member: [Bool]) -> List<Size> {
   require is_member.size == @near_count(side)
   proved require every node, is_flagged in is_member { is_flagged == @can_spare(side, node) }
+  claim result.size == @near_count(side) + @far_count(side)
   claim @are_roots(side, @links, result)
 
   first_far = @near_count(side)

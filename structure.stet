@@ -120,8 +120,8 @@ pub fn Structure.place_of_right(self, right: Int) -> Place {
 // Every largest pairing stays within the parts and blocks. Inside one of those, any link can be
 // chosen, and any can be avoided unless it's all that a block has.
 fn usage_of(link: Link, ranks: Ranks, blocks: [Block]) -> Usage {
-  proved require 0 <= link.left < ranks.left.size, 0 <= link.right < ranks.right.size
-  proved require blocks.size == ranks.last - 1
+  require 0 <= link.left < ranks.left.size, 0 <= link.right < ranks.right.size
+  require blocks.size == ranks.last - 1
 
   rank = ranks.left[link.left]
   if rank != ranks.right[link.right] { return :unusable }
@@ -129,7 +129,10 @@ fn usage_of(link: Link, ranks: Ranks, blocks: [Block]) -> Usage {
 }
 
 fn Graph.blocks(self, pairs: [Link], ranks: Ranks) -> List<Block> {
+  require ranks.left.size == @left_count, ranks.right.size == @right_count
+  require are_within(pairs, @left_count, @right_count)
   proved require @is_ranking(pairs, ranks), @is_pairing(pairs)
+  claim result.size == ranks.last - 1
   claim are_blocks_of(pairs, ranks, result)
   claim @is_in_dependency_order(result) and @has_exact_needs(result)
 
