@@ -2,6 +2,16 @@
 
 part of bipartite
 
+// An `every` or an `any` over lists only covers those that code could hold, and a pairing is one.
+proof fn pairing_is_short(graph: Graph, pairs: [Link]) {
+  about graph.is_pairing(pairs)
+  claim if graph.is_pairing(pairs) { pairs.size <= graph.left_count }
+
+  if graph.is_pairing(pairs) {
+    pigeonhole_in_range(pairs, pair => pair.left, 0, graph.left_count)
+  }
+}
+
 // To count the nodes of both sides together, each gets a key: even on the left, odd on the right.
 spec fn left_key(node: Int) -> Int { 2 * node }
 spec fn right_key(node: Int) -> Int { 2 * node + 1 }

@@ -4,15 +4,16 @@ part of bipartite
 
 // Each node of the walk takes the next one's partner. If a node comes twice, the loop is left out.
 spec fn shifted(pairs: [Link], walk: [Int]) -> [Link] {
-  require every node in walk { 0 <= node < max_count }
   decreases walk.size
 
   if walk.size <= 1 { return pairs }
   before = walk[..walk.size - 1]
   last = walk[walk.size - 1]
   if before.find(last) is some(at) { return shifted(pairs, walk[..at + 1]) }
+  taker = walk[walk.size - 2]
+  if not 0 <= taker < max_count { return pairs }
   shifted(pairs, before)
-    .map(pair => if pair.left == last { Link { ..pair, left: walk[walk.size - 2] } } else { pair })
+    .map(pair => if pair.left == last { Link { ..pair, left: taker } } else { pair })
 }
 
 // If the walk's first node was unpaired, then its last one is now. The right nodes stay paired.

@@ -1,0 +1,28 @@
+#!/bin/sh
+# A user who builds a claim on the package's has to prove those again, in their own project. A proof
+# that only just passes here can fail there, so run this from the package's folder after changing one.
+set -eu
+
+package=$PWD
+project=$(mktemp -d)
+trap 'rm -rf "$project"' EXIT
+
+cd "$project"
+stet new . tool empty
+stet add "$package" scope/bipartite
+cat > src/main.stet <<'END'
+import scope/bipartite { Graph, Usage }
+
+fn usages(graph: Graph) -> List<Usage> {
+  claim result.size == graph.links.size
+  claim every at, link in graph.links {
+    if result[at] == :optional { graph.can_use(link) and graph.can_avoid(link) }
+  }
+
+  graph.structure().usages
+}
+
+fn main() { Console.print("{usages(Graph(Env.args().size, 1, []))}") }
+END
+
+stet prove
