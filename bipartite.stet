@@ -133,19 +133,10 @@ fn without_repeats(edges: directed.Graph, target_count: Count) -> directed.Graph
 
   var last_source = List.filled(target_count, i32(-1)), kept = directed.Graph.new()
   for source in 0..edges.node_count {
-    invariant kept.node_count == source and has_targets_below(kept, target_count)
     invariant kept.first_edge(source) == kept.targets.size
-    invariant every done in 0..source { has_same_successors(edges, kept, done) }
-    invariant every last in last_source { last < source }
 
-    spec before = kept
     spec start = kept.targets.size
-    for at, target in edges.successors(source) {
-      invariant kept.node_count == source and has_targets_below(kept, target_count)
-      invariant every node in 0..=source { kept.first_edge(node) == before.first_edge(node) }
-      invariant before.targets.is_prefix_of(kept.targets)
-      invariant every each in kept.targets[start..] { edges.successors(source).has(each) }
-      invariant every each in edges.successors(source)[..at] { last_source[each] == source }
+    for target in edges.successors(source) {
       invariant every each, last in last_source {
         last < source or (last == source and kept.targets[start..].has(u32(each)))
       }
@@ -155,8 +146,6 @@ fn without_repeats(edges: directed.Graph, target_count: Count) -> directed.Graph
     }
 
     kept.end_node()
-    prove kept.successors(source) == kept.targets[start..]
-    prove every done in 0..source { kept.successors(done) == before.successors(done) }
   }
 
   kept

@@ -98,8 +98,6 @@ fn Search.measure_depths(edit self, edges: directed.Graph, starts: [u32]) -> Boo
     if layer_start == layer_end { break }
     spec before = @depths.count(each => each == unreached) + @queue.size
     for at in layer_start..layer_end {
-      invariant @depths.count(each => each == unreached) + @queue.size <= before
-
       for right in edges.successors(@queue[at]) {
         invariant @depths.count(each => each == unreached) + @queue.size <= before
 
@@ -135,8 +133,6 @@ fn Search.pair_up(edit self, edges: directed.Graph, edit starts: List<u32>) {
     for moves in 0..2 * @depths.size + 1 {
       invariant moves + @path.size + 2 * @depths.count(each => each != unreached)
         <= 2 * @depths.size
-      invariant left < @partners.left.size and untried.all(right => right < @depths.size)
-      invariant @path.all(step => step.left < @partners.left.size and step.right < @depths.size)
 
       depth = @path.size
       skipped = untried.find_where(right => @depths[right] == depth) else {
@@ -156,8 +152,6 @@ fn Search.pair_up(edit self, edges: directed.Graph, edit starts: List<u32>) {
 
     // The path is empty if it led nowhere.
     for step in @path {
-      invariant @fits(edges, starts)
-
       @partners.left[step.left] = step.right
       @partners.right[step.right] = step.left
     }

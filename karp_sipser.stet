@@ -104,8 +104,6 @@ inline fn Side.lose_a_choice(edit self, nodes: [u32]) {
   claim @waits_left() <= (old self).waits_left()
 
   for node in nodes {
-    invariant @waits_left() <= (old self).waits_left()
-
     if @choices[node] == 0 { continue }
     @choices[node] -= 1
     if @choices[node] == 1 { @waiting.push(node) }

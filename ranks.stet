@@ -30,11 +30,11 @@ fn Graph.rank_nodes(self, pairing: Pairing) -> Ranks {
   var left_ranks = is_oversupplied.map(is_first => if is_first { u32(0) } else { unranked })
   var rank: u32 = 1
   for component in 0..components.count {
-    invariant 0 < rank <= component + 1
     invariant every left, other in left_ranks {
       other == unranked or 0 < other < rank or (other == 0 and is_oversupplied[left])
     }
 
+    // Each rank so far went to the members of one component.
     invariant blocks_are_connected(needs, left_ranks, rank)
 
     members = components.members(component)
@@ -60,16 +60,8 @@ fn Graph.rank_nodes(self, pairing: Pairing) -> Ranks {
 
   ranks = Ranks { left: left_ranks, right: right_ranks, last: rank }
   if not @check_ranks(pairing.pairs, ranks) { panic("the order of the blocks fails its check") }
-  prove every left, other in ranks.left {
-    if other == 0 { is_reached(needs, is_unpaired, left) }
-  }
-
-  prove every left, other in ranks.left {
-    if other == ranks.last { reaches_goal(needs, has_spare_link, left) }
-  }
 
   proof ends_can_be_spared(self, pairing.pairs, needs, is_unpaired, has_spare_link, ranks)
-  prove blocks_are_connected(needs, ranks.left, ranks.last)
   proof level_links_are_usable(self, pairing.pairs, needs, ranks)
   proof blocks_are_whole(self, pairing.pairs, needs, ranks)
   ranks
@@ -85,32 +77,19 @@ fn Graph.needs(self, pairing: Pairing) -> (directed.Graph, List<Bool>) {
 
   var needs = directed.Graph.new(), has_spare_link = List.filled(@left_count, false)
   for left in 0..@left_count {
-    invariant needs.node_count == left and has_targets_below(needs, @left_count)
     invariant needs.first_edge(left) == needs.targets.size
-    invariant every from in 0..left {
-      every to in needs.successors(from) { @can_take_partner(pairing.pairs, from, to) }
-    }
-
-    invariant @have_spare_links(pairing.pairs, has_spare_link)
 
     spec before = needs
     for right in @edges.successors(left) {
-      invariant needs.node_count == left and has_targets_below(needs, @left_count)
-      invariant every node in 0..=left { needs.first_edge(node) == before.first_edge(node) }
-      invariant before.targets.is_prefix_of(needs.targets)
       invariant every to in needs.targets[before.targets.size..] {
         @can_take_partner(pairing.pairs, left, to)
       }
-
-      invariant @have_spare_links(pairing.pairs, has_spare_link)
 
       partner = pairing.partners.right[right]
       if partner == unpaired { has_spare_link[left] = true } else { needs.add(partner) }
     }
 
     needs.end_node()
-    prove needs.successors(left) == needs.targets[before.targets.size..]
-    prove every done in 0..left { needs.successors(done) == before.successors(done) }
   }
 
   (needs, has_spare_link)
@@ -196,8 +175,6 @@ fn positions_of(rank: u32, ranks: [u32]) -> List<Int> {
 
   var nodes = List<Int>()
   for node, other in ranks {
-    invariant are_positions_of(rank, ranks[..node], nodes)
-
     if other == rank { nodes.push(node) }
   }
 

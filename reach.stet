@@ -34,24 +34,11 @@ internal fn descendants(
 
   var flags = copy is_start
   for component in reverse 0..components.count {
-    invariant every node, is_flagged in flags {
-      if is_flagged { is_reached(graph, is_start, node) }
-    }
-
     members = components.members(component)
     if not members.any(member => flags[member]) { continue }
-    prove every member in members { is_reached(graph, is_start, member) }
     for member in members {
-      invariant every node, is_flagged in flags {
-        if is_flagged { is_reached(graph, is_start, node) }
-      }
-
       flags[member] = true
       for target in graph.successors(member) {
-        invariant every node, is_flagged in flags {
-          if is_flagged { is_reached(graph, is_start, node) }
-        }
-
         proof edge_reaches(graph, member, target)
         flags[target] = true
       }
@@ -90,14 +77,7 @@ internal fn ancestors(
     }
 
     prove reaches_goal(graph, is_goal, exit)
-    for member in members {
-      invariant every node, is_flagged in flags {
-        if is_flagged { reaches_goal(graph, is_goal, node) }
-      }
-
-      prove reaches(graph, member, exit)
-      flags[member] = true
-    }
+    for member in members { flags[member] = true }
   }
 
   flags
@@ -114,10 +94,6 @@ fn check_components(graph: directed.Graph, components: directed.Components) -> B
   var sources = List.filled_by(graph.node_count, node => u32(node))
   var furthest = List.filled(graph.node_count, 0)
   for component in 0..components.count {
-    invariant are_sources(graph, sources)
-    invariant every position in furthest { position == 0 }
-    invariant every done in 0..component { all_reach(graph, components.members(done)) }
-
     members = components.members(component)
     if members.size <= 1 { continue }
     if not root_reaches_all(graph, members, edit sources) { return false }
@@ -140,15 +116,12 @@ inline fn root_reaches_all(graph: directed.Graph, members: [u32], edit sources: 
   root = members[members.size - 1]
   sources[root] = root
   for at, member in reverse members {
-    invariant are_sources(graph, sources)
+    // So whatever this member's edges lead to, the root reaches too.
     invariant every later in at..members.size { reaches(graph, root, members[later]) }
 
     if sources[member] != root { return false }
     for target in graph.successors(member) {
-      invariant are_sources(graph, sources)
-
       proof edge_reaches(graph, member, target)
-      proof reach_joins(graph, root, member, target)
       sources[target] = root
     }
   }
@@ -170,11 +143,7 @@ inline fn all_reach_root(graph: directed.Graph, members: [u32], edit furthest: [
     every member in members { reaches(graph, member, members[members.size - 1]) }
   }
 
-  for at, member in members {
-    invariant are_furthest(graph, members, furthest)
-
-    furthest[member] = at + 1
-  }
+  for at, member in members { furthest[member] = at + 1 }
 
   for at, member in members[..members.size - 1] {
     invariant are_furthest(graph, members, furthest)
@@ -193,9 +162,8 @@ inline fn all_reach_root(graph: directed.Graph, members: [u32], edit furthest: [
     furthest[member] = position
   }
 
-  prove every at in 0..members.size { reaches(graph, members[at], members[members.size - 1]) } by {
-    later_leads_to_last(graph, members, at)
-  }
+  // Going on to a later member each time has to end at the root.
+  prove every at in 0..members.size { reaches(graph, members[at], members[members.size - 1]) }
 
   for member in members { furthest[member] = 0 }
   true

@@ -78,7 +78,6 @@ fn Graph.shortages(self, side: Side, members: [Int], neighbors: [Int]) -> List<S
   }
 
   for done, neighbor in neighbors {
-    invariant firsts.size == shortages.size
     invariant every at, shortage in shortages {
       shortage.side == side
         and has_root(members, 0, roots, firsts[at], shortage.members)

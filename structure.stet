@@ -83,7 +83,6 @@ pub fn Graph.structure(self) -> Structure {
   shortages = @shortages(:left, oversupplied.left, oversupplied.right)
     + @shortages(:right, undersupplied.right, undersupplied.left)
 
-  proof every_largest_follows_ranks(self, pairing.pairs, ranks)
   prove every at, block in blocks { @is_block(block) } by {
     block_is_right(self, pairing.pairs, ranks, blocks, at)
   }
@@ -139,13 +138,11 @@ fn Graph.blocks(self, pairs: [Link], ranks: Ranks) -> List<Block> {
   var blocks = List.filled(ranks.last - 1, Block { pairs: [], needs: [] })
   for done, pair in pairs {
     invariant are_blocks_of(pairs[..done], ranks, blocks)
-    invariant every block in blocks { block.needs.is_empty() }
 
     if ranks.place(ranks.left[pair.left]) is :block(at) { blocks[at].pairs.push(pair) }
   }
 
   for done, link in @links {
-    invariant are_blocks_of(pairs, ranks, blocks)
     invariant every at, block in blocks { are_needs_of(@links[..done], ranks, at, block.needs) }
 
     :block(at) = ranks.place(ranks.left[link.left]) else continue
@@ -153,10 +150,8 @@ fn Graph.blocks(self, pairs: [Link], ranks: Ranks) -> List<Block> {
     if needed != at { blocks[at].needs.push(needed) }
   }
 
-  for done, edit block in blocks {
-    invariant are_blocks_of(pairs, ranks, blocks)
+  for edit block in blocks {
     invariant every at in 0..blocks.size { are_needs_of(@links, ranks, at, blocks[at].needs) }
-    invariant every at in 0..done { is_ascending(blocks[at].needs) }
 
     block.needs.sort()
     block.needs.dedup()

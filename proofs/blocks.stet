@@ -18,15 +18,6 @@ proof fn needs_follow_from_ranks(graph: Graph, pairs: [Link], ranks: Ranks, bloc
   }
 
   claim graph.is_in_dependency_order(blocks) and graph.has_exact_needs(blocks)
-
-  prove every at, block in blocks {
-    every other in 0..blocks.size {
-      block.needs.has(other) == (other != at and graph.has_link_between(block, blocks[other]))
-    }
-  } by {
-    block_has_its_rank(pairs, ranks, blocks, at)
-    block_has_its_rank(pairs, ranks, blocks, other)
-  }
 }
 
 proof fn block_is_right(graph: Graph, pairs: List<Link>, ranks: Ranks, blocks: [Block], at: Int) {

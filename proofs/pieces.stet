@@ -69,11 +69,4 @@ proof fn union_keeps_roots(graph: Graph, side: Side, at: Int, before: [Int], aft
   }
 
   claim graph.are_roots(side, graph.links[..at + 1], after)
-
-  prove graph.can_spare(side, min(near, far))
-  prove every group: Nodes {
-    if graph.has_whole_pieces(side, group) {
-      graph.has_number(side, group, near) == graph.has_number(side, group, far)
-    }
-  }
 }

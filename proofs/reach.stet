@@ -5,15 +5,11 @@ part of reach
 pub proof fn reaches_itself(graph: directed.Graph, from: Int, to: Int) {
   about reaches(graph, from, to)
   claim if from == to { reaches(graph, from, to) }
-
-  unfold reaches(graph, from, to)
 }
 
 proof fn walk_reaches(graph: directed.Graph, walk: Walk, from: Int, to: Int) {
   require leads(graph, walk, from, to)
   claim reaches(graph, from, to)
-
-  unfold reaches(graph, from, to)
 }
 
 pub proof fn edge_reaches(graph: directed.Graph, from: Int, to: Int) {
@@ -43,32 +39,17 @@ pub proof fn reach_joins(graph: directed.Graph, from: Int, through: Int, to: Int
   }
 }
 
-proof fn later_leads_to_last(graph: directed.Graph, members: [u32], at: Int) {
-  require 0 <= at < members.size,
-    every each in 0..members.size - 1 { reaches_later(graph, members, each) }
-  decreases members.size - at
-  claim reaches(graph, members[at], members[members.size - 1])
-
-  prove every later in at + 1..members.size {
-    reaches(graph, members[later], members[members.size - 1])
-  } by {
-    later_leads_to_last(graph, members, later)
-  }
-}
-
 // A walk that leaves a group of nodes has an edge that leaves it.
 pub proof fn walk_leaves_by_edge(graph: directed.Graph, group: [Int], from: Int, to: Int) {
   require reaches(graph, from, to), group.has(from), not group.has(to)
   claim has_exit(graph, group, from, to)
 
-  unfold reaches(graph, from, to)
   prove every walk: Walk {
     if leads(graph, walk, from, to) { has_exit(graph, group, from, to) }
   } by {
     if walk.nodes.find_where(node => not group.has(node)) is some(at) {
       walk_reaches(graph, Walk { nodes: walk.nodes[..at] }, from, walk.nodes[at - 1])
       walk_reaches(graph, Walk { nodes: walk.nodes[at..] }, walk.nodes[at], to)
-      prove has_edge(graph, walk.nodes[at - 1], walk.nodes[at])
     }
   }
 }

@@ -60,11 +60,7 @@ proof fn freedom_is_passed_on(
   require not pairs_left(rest, from), every pair in pairs { pair.left == from or rest.has(pair) }
   claim any other: List<Link> { graph.frees(rest, other, to) }
 
-  unfold reaches(needs, from, to)
-  if from == to {
-    prove graph.frees(rest, rest, to)
-    return
-  }
+  if from == to { return }
 
   prove every walk: Walk {
     if leads(needs, walk, from, to) {
@@ -119,8 +115,6 @@ proof fn pair_is_traded(
         graph.can_use(link) and (link.right == pair.right or graph.can_spare_right(pair.right))
       }
     } by {
-      prove not pairs_right(rest, pair.right) and not pairs_right(rest, link.right)
-      prove not pairs_right(other, pair.right) and not pairs_right(other, link.right)
       as_large_is_largest(graph, pairs, other + [link])
     }
   }
@@ -183,7 +177,6 @@ proof fn link_is_swapped_in(graph: Graph, pairs: List<Link>, link: Link) {
   if pairs.find_where(pair => pair.left == link.left or pair.right == link.right) is some(at) {
     as_large_is_largest(graph, pairs, pairs.with_item_at(at, link))
   } else {
-    pigeonhole_in_range(pairs, pair => pair.left, 0, graph.left_count)
     as_large_is_largest(graph, pairs, pairs + [link])
   }
 }
