@@ -12,6 +12,8 @@
 4. A node is in the oversupplied or the undersupplied part only if some largest pairing leaves out that node or the one that it's paired with. Every other node is in exactly one block.
 5. No block needs a block that comes after it, and no block could be split further.
 6. Every shortage names a group with fewer neighbors than members, and the shortages account for every node that's left unpaired.
+7. If I solve the oversupplied part, then the blocks in order, and then the undersupplied part, no equation mentions an unknown of a later step.
+8. Looking up a node's partner or place agrees with the pairs, parts and blocks that I get.
 
 ## Other rules
 - The same input always gives the same answer. Listing the links in another order may change which largest pairing is found, and the order of blocks that don't depend on each other.

@@ -49,24 +49,30 @@ demo/main.stet is a whole program, which explains a system of equations. Build i
 
 With equations on the left, solve the oversupplied part first, then the blocks in order, and the undersupplied part last. No equation then mentions an unknown of a later step. Looking up a node that doesn't exist is a bug in the caller, and panics.
 
-The pairing takes O(links × √nodes) time at worst, and the rest is about linear. With a million nodes on each side and 2 to 10 million links, `structure()` took 1 to 4 seconds on one core. test/large.stet times it.
+The pairing takes O(links × √nodes) time at worst, where a node that has no links counts as one link. The rest is about linear. With a million nodes on each side and 2 to 10 million links, `structure()` took 1 to 4 seconds on one core. test/large.stet times it.
 
 ## What's proved
-`Graph(…)` is proved to keep exactly the links that it was given, and to refuse only the input described above.
+`Graph(…)` keeps exactly the links that it was given, refuses only the input described above, and never panics.
 
-The searches aren't proved. Their answers are **checked on every call**, and a call would panic before it returned one that failed. It's proved that in any answer that passes:
-- No node is in two of the pairs, and every pair is a link.
-- The cover touches every link and has as many nodes as there are pairs, and no pairing is larger.
-- A forced link is in every largest pairing, and an unusable link is in none.
-- No largest pairing leaves out a left node outside the oversupplied part, or a right node outside the undersupplied part.
-- No block's left node has a link to a later block's right node, and `needs` names only earlier blocks.
-- Every reported shortage has fewer neighbors than members.
+The searches for the pairing and for the blocks aren't proved to find the right answer. What they find is **checked on every call**, and a call would panic before it returned something that failed. It's proved that in any answer that comes back:
+- **The pairing.** No node is in two of the pairs, and every pair is a link. The cover touches every link and has as many nodes as there are pairs, and no pairing is larger.
+- **The links.** A forced link is in every largest pairing, an optional one is in some but not all, and an unusable one is in none.
+- **The parts.** The oversupplied part is exactly the left nodes that some largest pairing leaves out, and their neighbors. The undersupplied part is the same for the right nodes.
+- **The blocks.** Every other node is in exactly one block, with its pair. No block is empty, every largest pairing pairs its nodes among themselves, and that's true of no smaller group of them. `needs` lists exactly the other blocks that it has links to, and they all come earlier.
+- **The solving order.** No left node has a link to a right node of a later step, counting the two parts as well as the blocks.
+- **The shortages.** Each has fewer neighbors than members, and its `neighbors` are exactly the nodes that its members are linked to. Each is one whole connected piece of its part. A node is a member of one shortage if some largest pairing leaves it out, and otherwise of none.
+- **The lookups.** Every node of the graph can be looked up. Its partner is the one that `pairs` gives it, and its place is the one part or block that lists it.
+
+No index is out of range, and no arithmetic overflows. Every call ends, though for the rounds of Hopcroft-Karp that's because each is checked to have added a pair. `stet add` still counts calls of `panic`: those are these checks, a few like them, and the `graph` package's own.
+
+A `Builder` gives each different item one number, in order of first appearance, and its graph has each link between the right two items. That's proved for the types of item that this project uses, and not for every type.
 
 ## What's only tested
-- That every call ends, without a panic.
-- That an optional link is neither forced nor unusable.
-- That the unbalanced parts hold exactly the nodes described, that every other node is in one block, that no block could be split, and that `needs` lists exactly the blocks that are needed.
-- That the shortages account for every unpaired node.
-- The lookups of partners and places, and `Builder`.
+- That no check fails, so that `largest_pairing()` and `structure()` don't panic.
+- That `pairs`, the cover, a block's pairs and the list of shortages come in the order that their comments give.
+- That the shortages are short by as many nodes in all as the pairing leaves out.
+- The time. Tests count the rounds, on graphs that need about √nodes of them, and check that each round leaves only longer paths. test/work.sh counts all the work on 14 shapes of graph at two sizes, and fails if it grows much faster than promised.
 
-The tests compare the package with slow, plain models, on every graph of up to 3 by 4 or 4 by 3 nodes, and on random ones of up to 24 by 24.
+The tests also compare the package with slow, plain models, on every graph of up to 3 by 4 or 4 by 3 nodes, and on random ones of up to 24 by 24.
+
+test/add.sh checks that someone who adds the package is told of no unproved guard or loop. slow/rely.sh checks that they can prove a claim of their own from the package's. `stet test --scripts` doesn't run that one, so run it after changing a proof.

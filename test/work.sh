@@ -19,7 +19,8 @@ work() {
       $1 == "cost" && $3 == small { at_small = $4 }
       $1 == "cost" && $3 == large { at_large = $4 }
       /PANIC|fails|error/ { is_broken = 1 }
-      END { if (is_broken || !at_small || !at_large) exit 1; print at_small, at_large }'
+      END { if (is_broken || !at_small || !at_large) exit 1; print at_small, at_large }' ||
+    { echo "This failed, or ran out of time: $2" >&2; exit 1; }
 }
 
 # Its arguments are a name, the most that the work may grow, and the work at each size.
