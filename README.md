@@ -63,7 +63,7 @@ The searches for the pairing and for the blocks aren't proved to find the right 
 - **The shortages.** Each has fewer neighbors than members, and its `neighbors` are exactly the nodes that its members are linked to. Each is one whole connected piece of its part. A node is a member of one shortage if some largest pairing leaves it out, and otherwise of none.
 - **The lookups.** Every node of the graph can be looked up. Its partner is the one that `pairs` gives it, and its place is the one part or block that lists it.
 
-No index is out of range, and no arithmetic overflows. Every call ends, though for the rounds of Hopcroft-Karp that's because each is checked to have added a pair. `stet add` still counts calls of `panic`: those are these checks, a few like them, and the `graph` package's own.
+In the package's own code, no index is out of range, and no arithmetic overflows. `Graph(…)`, `largest_pairing()` and `structure()` always end, though for the rounds of Hopcroft-Karp that's because each is checked to have added a pair. `stet add` still counts calls of `panic`: those are these checks, a few like them, and the `graph` package's own.
 
 A `Builder` gives each different item one number, in order of first appearance, and its graph has each link between the right two items. That's proved for the types of item that this project uses, and not for every type.
 
