@@ -5,18 +5,19 @@ import bipartite { Count, Graph, Structure }
 import random { Rng }
 
 type Shape =
-  | sparse   // Three random links for each node, which leaves both sides short.
-  | dense    // Ten of them.
-  | ring     // One long cycle, so one block.
-  | chain    // Each node needs the one before it.
-  | band     // Each needs three of the hundred before it.
-  | grid     // Each is linked to its neighbors on a square grid, so one block.
-  | hub      // The first needs all the others.
-  | couples  // Blocks of two, each of which needs the one before it.
-  | crowds   // Two left nodes for each even right node, so every piece is a small shortage.
+  | sparse     // Three random links for each node, which leaves both sides short.
+  | dense      // Ten of them.
+  | ring       // One long cycle, so one block.
+  | chain      // Each node needs the one before it.
+  | band       // Each needs three of the hundred before it.
+  | grid       // Each is linked to its neighbors on a square grid, so one block.
+  | honeycomb  // The same with three neighbors, which leaves the search by far the most rounds.
+  | hub        // The first needs all the others.
+  | couples    // Blocks of two, each of which needs the one before it.
+  | crowds     // Two left nodes for each even right node, so every piece is a small shortage.
 
-// Some fifty times what it takes, so that a busy machine passes and quadratic work doesn't. The
-// finer limits are in work.sh, which doesn't depend on the clock.
+// At least ten times what the default size takes, so that a busy machine passes and quadratic work
+// doesn't. The finer limits are in work.sh, which doesn't depend on the clock.
 const limit_per_link = 25us
 
 data BadArguments {}
@@ -43,6 +44,7 @@ fn links_of(shape: Shape, count: Count, edit rng: Rng) -> List<(Int, Int)> {
       :chain => [left, left - 1]
       :band => [left, left - rng.below(100), left - rng.below(100), left - rng.below(100)]
       :grid => [left, left - 1, left + 1, left - width, left + width]
+      :honeycomb => [left, left + 1, left - width]
       :hub => if left == 0 { List.filled_by(count, right => right) } else { [left] }
       :couples => [left, left ^ 1, left - 2]
       :crowds => [left - left % 2]
@@ -75,7 +77,7 @@ fn is_expected(shape: Shape, count: Count, structure: Structure) -> Bool {
   missing = structure.shortages.sum(shortage => shortage.members.size - shortage.neighbors.size)
   match shape {
     :sparse | :dense => missing == 2 * (count - structure.pairing.pairs.size)
-    :ring | :grid => missing == 0 and structure.blocks.size == 1
+    :ring | :grid | :honeycomb => missing == 0 and structure.blocks.size == 1
     :chain | :band | :hub => missing == 0 and structure.blocks.size == count
     :couples => missing == 0 and structure.blocks.size == count.ceil_div(2)
     :crowds => missing == count - count % 2 and structure.shortages.size == missing

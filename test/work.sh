@@ -37,10 +37,10 @@ for shape in short_paths all_lengths dead_end fan funnel; do
   expect_growth "search, $shape" $limit $search
 done
 
-# The whole package. A guess leaves the search a few rounds on the random shapes and on the grid.
-for shape in sparse dense grid ring chain band hub couples crowds; do
+# The whole package. A guess leaves the search some rounds on the random shapes and the lattices.
+for shape in sparse dense grid honeycomb ring chain band hub couples crowds; do
   limit=$linear
-  case $shape in sparse | dense | grid) limit=$worst_case ;; esac
+  case $shape in sparse | dense | grid | honeycomb) limit=$worst_case ;; esac
 
   # The extra nodes give it a shortage on each side at both sizes, so both do the same kinds of work.
   graph="Graph(size + 1, size + 1, sample(:$shape, size))"
