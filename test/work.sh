@@ -11,11 +11,11 @@ large=16384
 linear=24
 worst_case=72
 
-# Prints the work that an expression does at each size. Its arguments are the file, and the
-# expression in terms of `size`.
+# Prints the work that an expression does at each size. Its arguments are the file, the expression in
+# terms of `size`, and optionally another size in place of the small one.
 work() {
-  stet eval "$1" --cost "size = each($small, $large); $2" |
-    awk -v small="$small:" -v large="$large:" '
+  stet eval "$1" --cost "size = each(${3:-$small}, $large); $2" |
+    awk -v small="${3:-$small}:" -v large="$large:" '
       $1 == "cost" && $3 == small { at_small = $4 }
       $1 == "cost" && $3 == large { at_large = $4 }
       /PANIC|fails|error/ { is_broken = 1 }
@@ -50,3 +50,11 @@ for shape in sparse dense grid honeycomb ring chain band hub couples crowds; do
   expect_growth "pairing, $shape" $limit "$1" "$2"
   expect_growth "the rest, $shape" $linear $(($3 - $1)) $(($4 - $2))
 done
+
+# Nodes that have no links should add as much work to a large graph as they do to an empty one.
+lone=200000
+links="sample(:honeycomb, size)"
+without=$(work test/large.stet "Graph(size, size, $links).largest_pairing().pairs.size" 0)
+with=$(work test/large.stet "Graph(size + $lone, size, $links).largest_pairing().pairs.size" 0)
+set -- $without $with
+expect_growth "lone left nodes, honeycomb" 2 $(($3 - $1)) $(($4 - $2))
