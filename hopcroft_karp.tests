@@ -127,6 +127,24 @@ fn shaped(shape: Shape, size: Size) -> Problem {
   maze.problem()
 }
 
+// The same links, among more nodes.
+fn with_lone_nodes(problem: Problem, lone_left: Size, lone_right: Size) -> Problem {
+  Problem {
+    ..problem,
+    left_count: problem.left_count + lone_left,
+    right_count: problem.right_count + lone_right,
+  }
+}
+
+test "nodes that have no links change neither the pairs nor the rounds" {
+  problem = shaped(each(Shape.all), 100)
+  plain = search_in(problem)
+  padded = search_in(with_lone_nodes(problem, 3, 2))
+  expect padded.partners.left == plain.partners.left + List.filled(3, unpaired)
+  expect padded.is_right_reached == plain.is_right_reached + List.filled(2, false)
+  expect padded.rounds == plain.rounds
+}
+
 test "a round swaps along all the paths that don't meet, whatever their lengths" {
   found = search_in(shaped(each(:short_paths, :all_lengths, :dead_end, :fan), 2500))
   expect found.rounds == 2 and not found.partners.left.has(unpaired)

@@ -11,6 +11,9 @@ large=16384
 linear=24
 worst_case=72
 
+# How many nodes that have no links are added to a side, to see what they cost.
+lone=200000
+
 # Prints the work that an expression does at each size. Its arguments are the file, the expression in
 # terms of `size`, and optionally another size in place of the small one.
 work() {
@@ -29,12 +32,26 @@ expect_growth() {
   [ "$3" -gt 0 ] && [ "$4" -le $(($2 * $3)) ] || { echo "That's too many." >&2; exit 1; }
 }
 
+# A node that has no links is paid for once, and not in each round. So such nodes add about as much
+# work to a large graph as to an empty one. The arguments are a name, the file, and an expression in
+# terms of `size`, `lone_left` and `lone_right`.
+expect_lone_nodes_to_be_cheap() {
+  without=$(work "$2" "lone_left = 0; lone_right = 0; $3" 0)
+  on_left=$(work "$2" "lone_left = $lone; lone_right = 0; $3" 0)
+  on_right=$(work "$2" "lone_left = 0; lone_right = $lone; $3" 0)
+  set -- "$1" $without $on_left $on_right
+  expect_growth "$1, lone left nodes" 2 $(($4 - $2)) $(($5 - $3))
+  expect_growth "$1, lone right nodes" 2 $(($6 - $2)) $(($7 - $3))
+}
+
 # The search by itself, with no guess to help it.
 for shape in short_paths all_lengths dead_end fan funnel; do
   limit=$linear
   if [ $shape = funnel ]; then limit=$worst_case; fi
   search=$(work hopcroft_karp.tests "search_in(shaped(:$shape, size)).rounds")
   expect_growth "search, $shape" $limit $search
+  expect_lone_nodes_to_be_cheap "search, $shape" hopcroft_karp.tests \
+    "search_in(with_lone_nodes(shaped(:$shape, size), lone_left, lone_right)).rounds"
 done
 
 # The whole package. A guess leaves the search some rounds on the random shapes and the lattices.
@@ -49,12 +66,7 @@ for shape in sparse dense grid honeycomb ring chain band hub couples crowds; do
   set -- $pairing $structure
   expect_growth "pairing, $shape" $limit "$1" "$2"
   expect_growth "the rest, $shape" $linear $(($3 - $1)) $(($4 - $2))
-done
 
-# Nodes that have no links should add as much work to a large graph as they do to an empty one.
-lone=200000
-links="sample(:honeycomb, size)"
-without=$(work test/large.stet "Graph(size, size, $links).largest_pairing().pairs.size" 0)
-with=$(work test/large.stet "Graph(size + $lone, size, $links).largest_pairing().pairs.size" 0)
-set -- $without $with
-expect_growth "lone left nodes, honeycomb" 2 $(($3 - $1)) $(($4 - $2))
+  graph="Graph(size + 1 + lone_left, size + 1 + lone_right, sample(:$shape, size))"
+  expect_lone_nodes_to_be_cheap "structure, $shape" test/large.stet "$graph.structure().blocks.size"
+done
