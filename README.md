@@ -49,7 +49,7 @@ demo/main.stet is a whole program, which explains a system of equations. Build i
 
 With equations on the left, solve the oversupplied part first, then the blocks in order, and the undersupplied part last. No equation then mentions an unknown of a later step. Looking up a node that doesn't exist is a bug in the caller, and panics.
 
-The pairing takes O(links × √nodes) time at worst, where a node that has no links counts as one link. The rest is about linear. With a million nodes on each side and 2 to 10 million links, `structure()` took up to 4 seconds on one core for most shapes of graph. But a honeycomb whose nodes are numbered at random comes near the worst case, and took about 25. test/large.stet times them.
+The pairing takes O(nodes + links × √nodes) time at worst. The rest is about linear. With a million nodes on each side and 2 to 10 million links, `structure()` took up to 4 seconds on one core for most shapes of graph. But a honeycomb whose nodes are numbered at random comes near the worst case, and took about 25. test/large.stet times them.
 
 ## What's proved
 `Graph(…)` keeps exactly the links that it was given, refuses only the input described above, and never panics.
@@ -71,7 +71,7 @@ A `Builder` gives each different item one number, in order of first appearance, 
 - That no check fails, so that `largest_pairing()` and `structure()` don't panic.
 - That `pairs`, the cover, a block's pairs and the list of shortages come in the order that their comments give.
 - That the shortages are short by as many nodes in all as the pairing leaves out.
-- The time. Tests count the rounds, on graphs that need about √nodes of them, and check that each round leaves only longer paths. test/work.sh counts all the work on 15 shapes of graph at two sizes, and fails if it grows much faster than promised.
+- The time. Tests count the rounds, on graphs that need about √nodes of them, and check that each round leaves only longer paths. test/work.sh counts all the work on 15 shapes of graph at two sizes, and fails if it grows much faster than promised, or if nodes that have no links cost much more in a large graph than in an empty one.
 
 The tests also compare the package with slow, plain models, on every graph of up to 3 by 4 or 4 by 3 nodes, and on random ones of up to 24 by 24.
 

@@ -4,7 +4,8 @@
 // a pair, and so on. If it reaches an unpaired right node, then swapping its pairs for its other
 // links makes one more pair. Each round measures how deep the right nodes are along such paths, and
 // then swaps along as many of the shortest paths as it can. That leaves only longer paths, so there
-// are O(sqrt(nodes)) rounds, and each looks at a link at most twice.
+// are O(sqrt(nodes)) rounds, and each looks at a link at most twice. No round looks at a node that
+// has no links.
 //
 // The textbook's round stops at the nearest unpaired right node. Here it goes on to those further
 // away, each by a shortest path to it. That keeps the bound, and takes far fewer rounds.
@@ -40,6 +41,9 @@ type Search {
   // For each right node, the number of pairs on the shortest alternating path to it.
   depths: List<u32>,
 
+  // The right nodes that this round gave a depth. The next round resets only those.
+  reached: List<u32> = [],
+
   // These are scratch space. The path is a list and not a recursion, as it can pass every node.
   queue: List<u32> = [],
   path: List<Step> = [],
@@ -52,7 +56,7 @@ pub fn search(edges: directed.Graph, take partners: Partners) -> Found {
 
   var starts = List<u32>()
   for left, right in partners.left {
-    if right == unpaired { starts.push(u32(left)) }
+    if right == unpaired and not edges.successors(left).is_empty() { starts.push(u32(left)) }
   }
 
   var state = Search { depths: List.filled(partners.right.size, unreached), partners }
@@ -61,6 +65,7 @@ pub fn search(edges: directed.Graph, take partners: Partners) -> Found {
   while state.measure_depths(edges, starts) {
     decreases starts.size
     invariant rounds + starts.size <= start_count
+    invariant state.fits(edges, starts)
 
     waiting = starts.size
     state.pair_up(edges, edit starts)
@@ -80,11 +85,14 @@ pub fn search(edges: directed.Graph, take partners: Partners) -> Found {
 
 // Searches breadth first from the unpaired left nodes, and returns whether that reached an unpaired
 // right node.
-fn Search.measure_depths(edit self, edges: directed.Graph, starts: [u32]) -> Bool {
-  require @fits(edges, starts)
+//
+// This and `pair_up` are `inline` so that their indexes are proved from what `search` knows.
+inline fn Search.measure_depths(edit self, edges: directed.Graph, starts: [u32]) -> Bool {
+  proved require @fits(edges, starts)
   claim @fits(edges, starts)
 
-  @depths.fill(unreached)
+  for right in @reached { @depths[right] = unreached }
+  @reached.clear()
   @queue.clear()
   @queue.extend(starts)
 
@@ -103,6 +111,7 @@ fn Search.measure_depths(edit self, edges: directed.Graph, starts: [u32]) -> Boo
 
         if @depths[right] != unreached { continue }
         @depths[right] = u32(depth)
+        @reached.push(right)
         partner = @partners.right[right]
         if partner == unpaired { can_grow = true } else { @queue.push(partner) }
       }
@@ -118,8 +127,8 @@ fn Search.measure_depths(edit self, edges: directed.Graph, starts: [u32]) -> Boo
 
 // From each start, this searches depth first for a path that goes one deeper at each step, and ends
 // at an unpaired right node. If there is one, it swaps along it, and drops that start.
-fn Search.pair_up(edit self, edges: directed.Graph, edit starts: List<u32>) {
-  require @fits(edges, starts)
+inline fn Search.pair_up(edit self, edges: directed.Graph, edit starts: List<u32>) {
+  proved require @fits(edges, starts)
   claim @fits(edges, starts) and starts.size <= old starts.size
 
   for start in starts {
@@ -169,7 +178,7 @@ inline fn Search.go_through(edit self, step: Step) {
 }
 
 // Each partner and each edge's target is a node that exists. A development build tests this at
-// each `require`, so don't require it of a function that's called for each node.
+// each `require`, so a function that's called for each round or node has a `proved require`.
 pub fn Partners.fit(self, edges: directed.Graph) -> Bool {
   max(@left.size, @right.size) <= edges.node_count
     and has_targets_below(edges, @right.size)
@@ -180,5 +189,6 @@ pub fn Partners.fit(self, edges: directed.Graph) -> Bool {
 fn Search.fits(self, edges: directed.Graph, starts: [u32]) -> Bool {
   @partners.fit(edges)
     and @depths.size == @partners.right.size
+    and @reached.all(right => right < @depths.size)
     and starts.all(start => start < @partners.left.size)
 }

@@ -17,7 +17,7 @@ pub type Pairing {
     partners.right.all(left => left == unpaired or left < partners.left.size)
   claim are_partners_in(@pairs, @partners)
 
-// Takes O(links × sqrt(nodes)) time at worst, where a node that has no links counts as one link.
+// Takes O(nodes + links × sqrt(nodes)) time at worst.
 pub fn Graph.largest_pairing(self) -> Pairing {
   claim terminates
   claim @is_largest(result.pairs)
