@@ -14,24 +14,49 @@ fn no_pairs(problem: Problem) -> Partners {
 
 fn search_in(problem: Problem) -> Found { search(edges_of(problem), no_pairs(problem)) }
 
-test "on every small graph, it finds one of the largest pairings" {
-  model.each_small_problem(problem => {
-    found = search_in(problem)
-    var pairs = List<(Int, Int)>()
-    for left, right in found.partners.left {
-      if right != unpaired { pairs.push((left, Int(right))) }
-    }
+// The pairs that the search ends with, if it starts from as many of these links as fit together. A
+// real call starts from a guess, but on graphs as small as these that leaves it little to do.
+fn pairs_grown_from(links: [(Int, Int)], problem: Problem) -> List<(Int, Int)> {
+  var start = no_pairs(problem)
+  for (left, right) in links {
+    if start.left[left] != unpaired or start.right[right] != unpaired { continue }
+    start.left[left] = u32(right)
+    start.right[right] = u32(left)
+  }
 
-    expect model.largest_pairings(problem).has(pairs)
-    expect pairs.all(((left, right)) => found.partners.right[right] == left)
-    expect found.partners.right.count(left => left != unpaired) == pairs.size
+  found = search(edges_of(problem), start)
+  var pairs = List<(Int, Int)>()
+  for left, right in found.partners.left {
+    if right != unpaired { pairs.push((left, Int(right))) }
+  }
+
+  expect pairs.all(((left, right)) => found.partners.right[right] == left)
+  expect found.partners.right.count(left => left != unpaired) == pairs.size
+
+  // The cover is read off what's still reached, and has to touch every link.
+  expect problem.links.all(((left, right)) => {
+    partner = found.partners.left[left]
+    found.is_right_reached[right] or (partner != unpaired and not found.is_right_reached[partner])
+  })
+
+  pairs
+}
+
+test "on every small graph, it grows every pairing into a largest one" {
+  model.each_small_problem(problem => {
+    largest = model.largest_pairings(problem)
+    for start in model.all_pairings(problem) {
+      expect largest.has(pairs_grown_from(start, problem))
+    }
   })
 }
 
-test "on larger graphs, it finds as many pairs as the model does" (seed: Int) {
+test "on larger graphs, it finds as many pairs as the model does, from any start" (seed: Int) {
   problem = model.random_problem(seed)
-  expect search_in(problem).partners.left.count(right => right != unpaired)
-    == model.largest_size(problem.links)
+
+  // The links are in a random order.
+  start = problem.links.first_items(each(0, 2, 10, problem.links.size))
+  expect pairs_grown_from(start, problem).size == model.largest_size(problem.links)
 }
 
 test "a path can pass through every node" {

@@ -45,7 +45,7 @@ pub fn random_problem(seed: Int) -> Problem {
 }
 
 // Lists every pairing, by taking or leaving each link in turn.
-fn all_pairings(problem: Problem) -> List<List<(Int, Int)>> {
+pub fn all_pairings(problem: Problem) -> List<List<(Int, Int)>> {
   var pairings: List<List<(Int, Int)>> = [[]]
   for link in Set.of(problem.links) {
     with_room = pairings.filter(pairs => pairs.all(pair => pair.0 != link.0 and pair.1 != link.1))
