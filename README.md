@@ -61,6 +61,7 @@ The searches for the pairing and for the blocks aren't proved to find the right 
 - **The blocks.** Every other node is in exactly one block, with its pair. No block is empty, every largest pairing pairs its nodes among themselves, and that's true of no smaller group of them. `needs` lists exactly the other blocks that it has links to, and they all come earlier.
 - **The solving order.** No left node has a link to a right node of a later step, counting the two parts as well as the blocks.
 - **The shortages.** Each has fewer neighbors than members, and its `neighbors` are exactly the nodes that its members are linked to. Each is one whole connected piece of its part. A node is a member of one shortage if some largest pairing leaves it out, and otherwise of none.
+- **The order of the lists.** `pairs` and each block's pairs are in order of their left nodes. Every list of nodes, and `needs`, is in ascending order. The left side's shortages come first, and each side's are in order of their first members.
 - **The lookups.** Every node of the graph can be looked up. Its partner is the one that `pairs` gives it, and its place is the one part or block that lists it.
 
 In the package's own code, no index is out of range, and no arithmetic overflows. `Graph(…)`, `largest_pairing()` and `structure()` always end, though for the rounds of Hopcroft-Karp that's because each is checked to have added a pair. `stet add` still counts calls of `panic`: those are these checks, a few like them, and the `graph` package's own.
@@ -69,7 +70,6 @@ A `Builder` gives each different item one number, in order of first appearance, 
 
 ## What's only tested
 - That no check fails, so that `largest_pairing()` and `structure()` don't panic.
-- That `pairs`, the cover, a block's pairs and the list of shortages come in the order that their comments give.
 - That the shortages are short by as many nodes in all as the pairing leaves out.
 - The time. Tests count the rounds, on graphs that need about √nodes of them, and check that each round leaves only longer paths. test/work.sh counts all the work on 15 shapes of graph at two sizes, and fails if it grows much faster than promised, or if nodes that have no links cost much more in a large graph than in an empty one.
 

@@ -23,6 +23,8 @@ pub fn Graph.largest_pairing(self) -> Pairing {
   claim @is_largest(result.pairs)
   claim @is_cover(result.cover) and result.cover.size() == result.pairs.size
   claim @has_room_in(result.partners)
+  claim are_in_order(result.pairs)
+  claim is_ascending(result.cover.left) and is_ascending(result.cover.right)
 
   found = hopcroft_karp.search(@edges, karp_sipser.guess(@edges, @left_count, @right_count))
 
@@ -30,12 +32,17 @@ pub fn Graph.largest_pairing(self) -> Pairing {
   // otherwise its left one.
   var pairs = List<Link>(), cover = Nodes { left: [], right: [] }
   for left, right in found.partners.left {
+    invariant are_in_order(pairs) and every pair in pairs { pair.left < left }
+    invariant is_ascending(cover.left) and every node in cover.left { node < left }
+
     if right == unpaired { continue }
     pairs.push(Link { left, right })
     if not found.is_right_reached[right] { cover.left.push(left) }
   }
 
   for right, is_covered in found.is_right_reached {
+    invariant is_ascending(cover.right) and every node in cover.right { node < right }
+
     if is_covered { cover.right.push(right) }
   }
 
@@ -183,6 +190,13 @@ spec fn are_partners_in(pairs: [Link], partners: Partners) -> Bool {
       right == unpaired or pairs.has(Link { left, right })
     })
     and every right, left in partners.right { left == unpaired or pairs.has(Link { left, right }) }
+}
+
+// The pairs are in order of their left nodes.
+pub spec fn are_in_order(pairs: [Link]) -> Bool {
+  every later in 0..pairs.size {
+    every at in 0..later { pairs[at].left < pairs[later].left }
+  }
 }
 
 // Whether one of the pairs has this node.

@@ -45,6 +45,7 @@ fn Graph.shortages(self, side: Side, members: [Int], neighbors: [Int]) -> List<S
   }
 
   claim @lists_every_spare(side, result) and are_apart(result)
+  claim are_listed_in_order(result)
 
   if members.is_empty() { return [] }
 
@@ -232,6 +233,20 @@ pub spec fn are_apart(shortages: [Shortage]) -> Bool {
       if shortages[at].side == shortage.side {
         (every member in shortage.members { not shortages[at].members.has(member) })
           and every neighbor in shortage.neighbors { not shortages[at].neighbors.has(neighbor) }
+      }
+    }
+  }
+}
+
+// The left side's shortages come first, and each side's are in order of their first members.
+pub spec fn are_listed_in_order(shortages: [Shortage]) -> Bool {
+  every later, shortage in shortages {
+    every at in 0..later {
+      if shortages[at].side == shortage.side {
+        shortages[at].members.first() is some(first)
+          and every member in shortage.members { first < member }
+      } else {
+        shortages[at].side == :left
       }
     }
   }

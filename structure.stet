@@ -38,6 +38,7 @@ pub type Structure {
   pub readonly blocks: List<Block>,
 
   // One for each connected piece of the oversupplied part, and then of the undersupplied part.
+  // Those of a part are in order of their first members.
   pub readonly shortages: List<Shortage>,
 
   ranks: Ranks,
@@ -51,14 +52,17 @@ pub fn Graph.structure(self) -> Structure {
   claim @is_largest(result.pairing.pairs)
   claim @is_cover(result.pairing.cover)
   claim result.pairing.cover.size() == result.pairing.pairs.size
+  claim are_in_order(result.pairing.pairs)
+  claim is_ascending(result.pairing.cover.left) and is_ascending(result.pairing.cover.right)
   claim every shortage in result.shortages { @is_shortage(shortage) and @is_piece(shortage) }
   claim @lists_every_spare(:left, result.shortages) and @lists_every_spare(:right, result.shortages)
-  claim are_apart(result.shortages)
+  claim are_apart(result.shortages) and are_listed_in_order(result.shortages)
   claim @is_in_dependency_order(result.blocks) and @has_exact_needs(result.blocks)
   claim every block in result.blocks {
     @is_block(block) and every pair in block.pairs { result.pairing.pairs.has(pair) }
   }
 
+  claim every block in result.blocks { are_in_order(block.pairs) }
   claim result.usages.size == @links.size
   claim every at, link in @links { @has_usage(link, result.usages[at]) }
   claim @only_leaves_out(result.oversupplied.left, result.undersupplied.right)
@@ -130,14 +134,16 @@ fn usage_of(link: Link, ranks: Ranks, blocks: [Block]) -> Usage {
 fn Graph.blocks(self, pairs: [Link], ranks: Ranks) -> List<Block> {
   require ranks.left.size == @left_count, ranks.right.size == @right_count
   require are_within(pairs, @left_count, @right_count)
-  proved require @is_ranking(pairs, ranks), @is_pairing(pairs)
+  proved require @is_ranking(pairs, ranks), @is_pairing(pairs), are_in_order(pairs)
   claim result.size == ranks.last - 1
+  claim every block in result { are_in_order(block.pairs) }
   claim are_blocks_of(pairs, ranks, result)
   claim @is_in_dependency_order(result) and @has_exact_needs(result)
 
   var blocks = List.filled(ranks.last - 1, Block { pairs: [], needs: [] })
   for done, pair in pairs {
     invariant are_blocks_of(pairs[..done], ranks, blocks)
+    invariant every block in blocks { are_in_order(block.pairs) }
 
     if ranks.place(ranks.left[pair.left]) is :block(at) { blocks[at].pairs.push(pair) }
   }
