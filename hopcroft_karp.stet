@@ -65,6 +65,8 @@ pub fn search(edges: directed.Graph, take partners: Partners) -> Found {
   while state.measure_depths(edges, starts) {
     decreases starts.size
     invariant rounds + starts.size <= start_count
+
+    // This is why every index in a round is in range.
     invariant state.fits(edges, starts)
 
     waiting = starts.size

@@ -37,6 +37,8 @@ pub fn guess(edges: directed.Graph, left_count: Size, right_count: Size) -> Part
   for turn in 0..turns {
     invariant turn + left.waits_left() + right.waits_left() + left_count - next_guess <= turns
     invariant next_guess <= left_count
+
+    // This is why every index in `pair_off` is in range.
     invariant left.is_within(left_count, right_count) and right.is_within(right_count, left_count)
 
     if left.waiting.pop() is some(node) {

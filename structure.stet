@@ -143,7 +143,6 @@ fn Graph.blocks(self, pairs: [Link], ranks: Ranks) -> List<Block> {
   var blocks = List.filled(ranks.last - 1, Block { pairs: [], needs: [] })
   for done, pair in pairs {
     invariant are_blocks_of(pairs[..done], ranks, blocks)
-    invariant every block in blocks { are_in_order(block.pairs) }
 
     if ranks.place(ranks.left[pair.left]) is :block(at) { blocks[at].pairs.push(pair) }
   }

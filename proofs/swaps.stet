@@ -67,6 +67,7 @@ proof fn freedom_is_passed_on(
       any other: List<Link> { graph.frees(rest, other, to) }
     }
   } by {
+    // Each edge of the walk lets one node take the next one's partner.
     prove every at in 1..walk.nodes.size {
       graph.can_take_partner(pairs, walk.nodes[at - 1], walk.nodes[at])
     }
