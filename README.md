@@ -75,4 +75,4 @@ A `Builder` gives each different item one number, in order of first appearance, 
 
 The tests also compare the package with slow, plain models, on every graph of up to 3 by 4 or 4 by 3 nodes, and on random ones of up to 24 by 24.
 
-test/add.sh checks that someone who adds the package is told of no unproved guard or loop. slow/rely.sh checks that they can prove a claim of their own from the package's. `stet test --scripts` doesn't run that one, so run it after changing a proof.
+test/add.sh checks that someone who adds the package is told of no unproved guard or loop. test/rely.sh checks that they can prove a claim of their own from the package's, and that all the package's claims are proved in their project too.

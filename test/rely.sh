@@ -1,6 +1,6 @@
 #!/bin/sh
 # A user who builds a claim on the package's has to prove those again, in their own project. A proof
-# that only just passes here can fail there, so run this from the package's folder after changing one.
+# that only just passes here can fail there, so this proves them all there too.
 set -eu
 
 package=$PWD
@@ -26,3 +26,4 @@ fn main() { Console.print("{usages(Graph(Env.args().size, 1, []))}") }
 END
 
 stet prove
+stet prove deps
