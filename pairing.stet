@@ -22,7 +22,7 @@ pub fn Graph.largest_pairing(self) -> Pairing {
   claim terminates
   claim @is_largest(result.pairs)
   claim @is_cover(result.cover) and result.cover.size() == result.pairs.size
-  claim @has_room_in(result.partners)
+  claim @has_room_in(result.partners) and @has_every_partner_in(result)
   claim are_in_order(result.pairs)
   claim is_ascending(result.cover.left) and is_ascending(result.cover.right)
 
@@ -174,6 +174,16 @@ pub spec fn Graph.is_cover(self, nodes: Nodes) -> Bool {
 // Every node of the graph can be looked up.
 fn Graph.has_room_in(self, partners: Partners) -> Bool {
   partners.left.size == @left_count and partners.right.size == @right_count
+}
+
+// The lookups take every node of the graph, and find a partner for just those that are paired.
+spec fn Graph.has_every_partner_in(self, pairing: Pairing) -> Bool {
+  (every left in 0..@left_count {
+    (pairing.partner_of_left(left) is not none) == pairs_left(pairing.pairs, left)
+  })
+    and every right in 0..@right_count {
+      (pairing.partner_of_right(right) is not none) == pairs_right(pairing.pairs, right)
+    }
 }
 
 // Two nodes are each other's partners exactly if they're one of the pairs.

@@ -70,8 +70,10 @@ pub fn Graph.structure(self) -> Structure {
   claim @is_unbalanced(:right, result.undersupplied.right, result.undersupplied.left)
 
   // Every node can be looked up.
-  claim @has_room_in(result.pairing.partners)
+  claim @has_room_in(result.pairing.partners) and @has_every_partner_in(result.pairing)
   claim result.ranks.left.size == @left_count and result.ranks.right.size == @right_count
+  claim every left in 0..@left_count { result.lists_left(result.place_of_left(left), left) }
+  claim every right in 0..@right_count { result.lists_right(result.place_of_right(right), right) }
 
   // No equation mentions an unknown of a later step.
   claim every link in @links {
