@@ -4,6 +4,7 @@
 - **Which side is the supply?** SPEC.md doesn't say. The left side is: the oversupplied part has more left nodes than right ones, and the undersupplied part has fewer. With equations on the left, those are the overdetermined and the underdetermined part.
 - **Which way does dependency run?** A block needs another if one of its left nodes is linked to a right node of the other, as an equation needs the unknowns that it mentions. The block that's needed comes first.
 - **Which shortages are reported?** There can be exponentially many groups with too few neighbors. One is reported for each connected piece of the oversupplied and the undersupplied part. It holds every node of that piece that could be left unpaired, so it isn't always the smallest group that's short.
+- **Is it enough that the searches are checked on every call?** A wrong answer can't come back, but a bug in a search would be a panic. The alternative is to prove Hopcroft-Karp and the order of the blocks outright, which would take a proof of the `graph` package's components too, or a search of our own.
 
 ## Rules that must always hold
 1. No node is paired twice, and every pair is a link that I gave.

@@ -51,6 +51,8 @@ With equations on the left, solve the oversupplied part first, then the blocks i
 
 The pairing takes O(nodes + links × √nodes) time at worst. The rest is about linear. With a million nodes on each side and 2 to 10 million links, `structure()` took up to 4 seconds on one core for most shapes of graph. But a honeycomb whose nodes are numbered at random comes near the worst case, and took about 25. test/large.stet times them.
 
+Every number below a side's count is a node, even if no link names it. Such a node is a shortage by itself, and takes about 150 bytes. So if your ids have gaps, or come from outside, let a `Builder` number them.
+
 ## What's proved
 `Graph(…)` keeps exactly the links that it was given, refuses only the input described above, and never panics.
 
