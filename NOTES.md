@@ -1,10 +1,7 @@
 # Notes
 
 ## Open questions
-- **Which side is the supply?** SPEC.md doesn't say. The left side is: the oversupplied part has more left nodes than right ones, and the undersupplied part has fewer. With equations on the left, those are the overdetermined and the underdetermined part.
-- **Which way does dependency run?** A block needs another if one of its left nodes is linked to a right node of the other, as an equation needs the unknowns that it mentions. The block that's needed comes first.
-- **Which shortages are reported?** There can be exponentially many groups with too few neighbors. One is reported for each connected piece of the oversupplied and the undersupplied part. It holds every node of that piece that could be left unpaired, so it isn't always the smallest group that's short.
-- **Is it enough that the searches are checked on every call?** A wrong answer can't come back, but a bug in a search would be a panic. The alternative is to prove Hopcroft-Karp and the order of the blocks outright, which would take a proof of the `graph` package's components too, or a search of our own.
+None.
 
 ## Rules that must always hold
 1. No node is paired twice, and every pair is a link that I gave.
@@ -15,6 +12,10 @@
 6. Every shortage names a group with fewer neighbors than members, and the shortages account for every node that's left unpaired.
 7. If I solve the oversupplied part, then the blocks in order, and then the undersupplied part, no equation mentions an unknown of a later step.
 8. Looking up a node's partner or place agrees with the pairs, parts and blocks that I get.
+9. Priorities never cost a pair: a settlement's pairing is a largest one, and comes with an equally large set of nodes that touches every link.
+10. A node is left out only for a true reason: a group with fewer neighbors than members, in which it ranks last, and within which no smaller group is short.
+11. Who is left out, their reasons, and which nodes share a step never depend on the order of the links, or on repeats.
 
 ## Other rules
-- The same input always gives the same answer. Listing the links in another order may change which largest pairing is found, and the order of blocks that don't depend on each other.
+- The same input always gives the same answer. Listing the links in another order may change which largest pairing is found, and the order of blocks or steps that don't depend on each other.
+- A priority is any Int, from the smallest to the largest. An empty list of priorities is a list like any other, so it's refused unless its side has no nodes.
