@@ -152,3 +152,44 @@ pub fn connected(links: [(Int, Int)], start: Int) -> List<Int> {
     lefts = more
   }
 }
+
+// Priorities with many ties, or with few, and now and then the smallest and the largest of all.
+pub fn random_priorities(count: Size, seed: Int) -> List<Int> {
+  var rng = random.new(seed)
+  spread = if rng.below(2) == 0 { 3 } else { 100 }
+  List.filled_by(count, _ => match rng.below(12) {
+    0 => Int.min_value()
+    1 => Int.max_value()
+    else => rng.below(spread) - spread / 2
+  })
+}
+
+pub fn outranks(priorities: [Int], node: Int, other: Int) -> Bool {
+  if priorities[node] == priorities[other] {
+    node < other
+  } else {
+    priorities[node] > priorities[other]
+  }
+}
+
+// Whether some pairing pairs all of these left nodes.
+pub fn can_pair_all(links: [(Int, Int)], lefts: [Int]) -> Bool {
+  largest_size(links.filter(link => lefts.has(link.0))) == lefts.size
+}
+
+// From the highest rank down, a left node is kept if it can be paired along with those already
+// kept.
+pub fn kept(links: [(Int, Int)], priorities: [Int]) -> List<Int> {
+  var ranked = numbers(priorities.size), so_far = List<Int>()
+  ranked.sort_with((node, other) => outranks(priorities, node, other))
+  for node in ranked {
+    if can_pair_all(links, so_far + [node]) { so_far.push(node) }
+  }
+
+  so_far.sorted()
+}
+
+// The kept left nodes that could give up their place to this one.
+pub fn could_yield_to(links: [(Int, Int)], kept_nodes: [Int], node: Int) -> List<Int> {
+  kept_nodes.filter(giver => can_pair_all(links, kept_nodes.filter(each => each != giver) + [node]))
+}

@@ -1,0 +1,57 @@
+import ./model { Problem }
+
+// Runs the search from a largest pairing that's grown from `start`.
+fn expect_agreement(problem: Problem, priorities: [Int], start: [(Int, Int)]) {
+  node_count = max(problem.left_count, problem.right_count)
+  edges = directed.Graph.from_edges(node_count, problem.links) else panic("the links are in range")
+  var partners = Partners {
+    left: List.filled(problem.left_count, unpaired),
+    right: List.filled(problem.right_count, unpaired),
+  }
+
+  for (left, right) in start {
+    partners.left[left] = u32(right)
+    partners.right[right] = u32(left)
+  }
+
+  partners = hopcroft_karp.search(edges, partners).partners
+  was_paired = partners.right.map(left => left != unpaired)
+  rivals = search(edges, priorities, edit partners)
+  expect partners.right.map(left => left != unpaired) == was_paired
+
+  kept = model.kept(problem.links, priorities)
+  for left, right in partners.left {
+    expect (right != unpaired) == kept.has(left)
+    if right == unpaired { continue }
+    expect problem.links.has((left, Int(right))) and partners.right[right] == left
+  }
+
+  expect rivals == rivals_in(problem, priorities, kept)
+}
+
+fn rivals_in(problem: Problem, priorities: [Int], kept: [Int]) -> List<u32> {
+  var rivals = List.filled(problem.left_count, nobody)
+  var left_out = model.numbers(problem.left_count).filter(left => not kept.has(left))
+  left_out.sort_with((node, other) => model.outranks(priorities, other, node))
+  for node in left_out {
+    for left in model.could_yield_to(problem.links, kept, node) + [node] {
+      rivals[left] = u32(node)
+    }
+  }
+
+  rivals
+}
+
+// The small graphs come in every numbering, so one order of the nodes stands for them all.
+test "on every small graph, it keeps the highest nodes, from every largest pairing" {
+  model.each_small_problem(problem => {
+    for start in model.largest_pairings(problem) {
+      expect_agreement(problem, [1, 2, 0, 1].first_items(problem.left_count), start)
+    }
+  })
+}
+
+test "on larger graphs, it keeps the nodes that the model does" (seed: Int, priority_seed: Int) {
+  problem = model.random_problem(seed)
+  expect_agreement(problem, model.random_priorities(problem.left_count, priority_seed), [])
+}
