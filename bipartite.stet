@@ -11,7 +11,9 @@ must only panic explicitly
 
 part builder
 part pairing
+part priorities
 part ranks
+part settlement
 part shortages
 part structure
 part proofs/blocks
@@ -24,6 +26,7 @@ import graph as directed
 import ./hopcroft_karp { Partners, unpaired }
 import ./karp_sipser
 import ./reach { Walk, has_edge, has_targets_below, is_reached, reaches_goal, leads, reaches }
+import ./spencer_mayr { nobody }
 
 // The most nodes that a side can have, and the most links. The searches come from the package
 // `graph`, and this is all that it can hold.

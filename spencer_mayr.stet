@@ -18,6 +18,14 @@ pub const nobody: u32 = 0xffff_ffff
 
 const unnumbered: u32 = 0xffff_ffff
 
+pub data Favored {
+  partners: Partners,
+
+  // For each left node, the highest of the unpaired nodes that could take its place. An unpaired
+  // node is its own rival.
+  rivals: List<u32>,
+}
+
 // The left nodes that compete for partners, which are those that an alternating path reaches. They
 // get new numbers, so that nodes that are close in the graph are close in memory. That makes the
 // search several times as fast on a grid that's numbered at random.
@@ -28,10 +36,9 @@ type Crowd {
   edges: directed.Graph,
 }
 
-// Turns a largest pairing into the one that favors the higher priorities, and then the lower
-// numbers. The same right nodes stay paired. Returns each left node's rival, which is the highest
-// of the unpaired nodes that could take its place. An unpaired node is its own rival.
-pub fn search(edges: directed.Graph, priorities: [Int], edit partners: Partners) -> List<u32> {
+// Turns a largest pairing into one that favors the higher priorities, and then the lower numbers.
+// The same right nodes stay paired.
+pub fn search(edges: directed.Graph, priorities: [Int], take partners: Partners) -> Favored {
   require partners.fit(edges), priorities.size == partners.left.size
 
   crowd = Crowd(edges, partners)
@@ -68,7 +75,7 @@ pub fn search(edges: directed.Graph, priorities: [Int], edit partners: Partners)
     rivals[left] = queue[cutoffs[node]].1
   }
 
-  rivals
+  Favored { partners, rivals }
 }
 
 // Searches breadth first from each unpaired node in turn. One that has no links is no competition.

@@ -4,20 +4,19 @@ import ./model { Problem }
 fn expect_agreement(problem: Problem, priorities: [Int], start: [(Int, Int)]) {
   node_count = max(problem.left_count, problem.right_count)
   edges = directed.Graph.from_edges(node_count, problem.links) else panic("the links are in range")
-  var partners = Partners {
+  var guess = Partners {
     left: List.filled(problem.left_count, unpaired),
     right: List.filled(problem.right_count, unpaired),
   }
 
   for (left, right) in start {
-    partners.left[left] = u32(right)
-    partners.right[right] = u32(left)
+    guess.left[left] = u32(right)
+    guess.right[right] = u32(left)
   }
 
-  partners = hopcroft_karp.search(edges, partners).partners
-  was_paired = partners.right.map(left => left != unpaired)
-  rivals = search(edges, priorities, edit partners)
-  expect partners.right.map(left => left != unpaired) == was_paired
+  largest = hopcroft_karp.search(edges, guess).partners
+  Favored { partners, rivals } = search(edges, priorities, largest)
+  expect partners.right.map(left => left == unpaired) == largest.right.map(left => left == unpaired)
 
   kept = model.kept(problem.links, priorities)
   for left, right in partners.left {

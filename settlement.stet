@@ -1,0 +1,74 @@
+// Settles the shortages by priority.
+
+part of bipartite
+
+pub type Settlement {
+  // A largest pairing, of exactly the nodes that are kept.
+  pub readonly pairing: Pairing,
+
+  pub readonly left_out: Nodes,
+}
+
+// This side's list doesn't have exactly one priority for each node.
+pub data BadPriorities { side: Side }
+
+BadPriorities is Shown {
+  fn text(self) -> Text {
+    "the {@side.name} side needs exactly one priority for each node"
+  }
+}
+
+// Decides who is left out. Each side's nodes are taken from the highest priority down, and in a tie
+// from the lowest number up. A node is kept if it can be paired along with those already kept.
+//
+// Priorities are listed by node number, and a side that has no list has them all equal. This takes
+// O((nodes + links × sqrt(nodes)) × log(nodes)) time at worst.
+pub fn Graph.settle(
+  self,
+  left_priorities: [Int]? = none,
+  right_priorities: [Int]? = none,
+) -> Settlement fails BadPriorities {
+  lefts = @priorities(:left, left_priorities)
+  rights = @priorities(:right, right_priorities)
+  back_edges = @back_edges()
+
+  // Each search only changes the pairs of its own unbalanced part, so neither undoes the other.
+  Pairing { cover, partners: largest, .. } = @largest_pairing()
+  for_left = spencer_mayr.search(@edges, lefts, largest)
+  for_right = spencer_mayr.search(back_edges, rights, mirrored(for_left.partners))
+
+  pairing = @checked_pairing(pairs_of(for_right.partners.right), cover)
+    else panic("the settled pairing fails its check")
+  if not @check_rivals(:left, lefts, pairing.partners, for_left.rivals)
+      or not @check_rivals(:right, rights, mirrored(pairing.partners), for_right.rivals) {
+    panic("the choice of who is left out fails its check")
+  }
+
+  left_out = Nodes {
+    left: positions_of(unpaired, pairing.partners.left),
+    right: positions_of(unpaired, pairing.partners.right),
+  }
+
+  Settlement { pairing, left_out }
+}
+
+// The links without repeats, as edges from a right node's number to a left node's.
+fn Graph.back_edges(self) -> directed.Graph {
+  edges_of(@links.map(link => (link.right, link.left)), @right_count, @left_count)
+    else panic("the links were checked")
+}
+
+// The same partners, with the two sides swapped.
+fn mirrored(partners: Partners) -> Partners {
+  Partners { left: partners.right, right: partners.left }
+}
+
+// The pairs that give each left node this partner.
+fn pairs_of(partners: [u32]) -> List<Link> {
+  var pairs = List<Link>()
+  for left, right in partners {
+    if right != unpaired { pairs.push(Link { left, right }) }
+  }
+
+  pairs
+}

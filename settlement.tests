@@ -1,0 +1,137 @@
+import ./model { Problem }
+
+const short_chain: List<(Int, Int)> = [(0, 0), (1, 0), (1, 1), (2, 1)]
+
+// Left nodes 0 and 1 want one partner, and 2, 3 and 4 want two more.
+const two_clashes: List<(Int, Int)> = [
+  (0, 0),
+  (1, 0),
+  (2, 0),
+  (2, 1),
+  (2, 2),
+  (3, 1),
+  (3, 2),
+  (4, 2),
+]
+
+fn tuples_of(pairs: [Link]) -> List<(Int, Int)> { pairs.map(pair => (pair.left, pair.right)) }
+
+test "the lowest priority is left out" {
+  settlement = Graph(3, 2, short_chain).settle([1, 5, 3])
+  expect settlement.left_out == Nodes { left: [0], right: [] }
+}
+
+test "the two highest aren't paired with each other if that would cost a pair" {
+  settlement = Graph(2, 2, [(0, 0), (0, 1), (1, 0)]).settle([9, -9], [9, -9])
+  expect settlement.left_out.size() == 0
+  expect tuples_of(settlement.pairing.pairs) == [(0, 1), (1, 0)]
+}
+
+test "a tie goes to the lower number, and one low priority moves a whole chain over" {
+  graph = Graph(4, 3, short_chain + [(2, 2), (3, 2)])
+  tied = graph.settle()
+  expect tied.left_out == Nodes { left: [3], right: [] }
+
+  moved = graph.settle([-1, 0, 0, 0])
+  expect moved.left_out == Nodes { left: [0], right: [] }
+}
+
+test "one shortage can hold two clashes, however the links are listed" {
+  graph =
+    Graph(5, 3, each(two_clashes, two_clashes.reversed().flat_map(link => List.filled(2, link))))
+  settlement = graph.settle()
+  expect settlement.left_out == Nodes { left: [1, 4], right: [] }
+
+  structure = graph.structure()
+  expect structure.shortages.map(shortage => shortage.members.size) == [5]
+  expect structure.blocks.is_empty()
+}
+
+test "both sides are settled at once" {
+  settlement = Graph(5, 5, two_clashes + [(4, 3), (4, 4)]).settle([0, 1, 0, 0, 0], [0, 0, 0, 0, 1])
+  expect settlement.left_out == Nodes { left: [0], right: [3] }
+  expect settlement.pairing.cover.size() == 4
+}
+
+test "a node with no links is left out" {
+  settlement = Graph(2, 1, []).settle()
+  expect settlement.left_out == Nodes { left: [0, 1], right: [0] }
+}
+
+test "a graph with no nodes settles" {
+  settlement = Graph(0, 0, []).settle()
+  expect settlement.left_out == Nodes { left: [], right: [] }
+}
+
+test "a list of the wrong size is refused for its side, and the left comes first" {
+  graph = Graph(3, 2, short_chain)
+  expect graph.settle([1, 5]) fails BadPriorities { side: :left }
+  expect graph.settle([1, 5, 3], [0, 0, 0]) fails BadPriorities { side: :right }
+  expect graph.settle([1, 5], [0, 0, 0]) fails BadPriorities { side: :left }
+  expect graph.settle([]) fails BadPriorities { side: :left }
+  expect graph.settle(right_priorities: []) fails BadPriorities { side: :right }
+  expect Graph(0, 1, []).settle([], [7]).left_out.right == [0]
+}
+
+expect "{BadPriorities { side: :right }}"
+  == "the right side needs exactly one priority for each node"
+
+test "priorities can be as low or as high as an Int goes" {
+  graph = Graph(1, 2, [(0, 0), (0, 1)])
+  (least, most) = (Int.min_value(), Int.max_value())
+  (low, high) = each((least, least + 1), (least, most), (most - 1, most))
+  expect graph.settle(right_priorities: [low, high]).left_out.right == [0]
+  expect graph.settle(right_priorities: [high, low]).left_out.right == [1]
+}
+
+test "on every small graph, the settlement agrees with the model" {
+  model.each_small_problem(
+    problem => expect_settled(
+      problem,
+      [1, 2, 0, 1].first_items(problem.left_count),
+      [0, 0, 3, -1].first_items(problem.right_count),
+    )
+  )
+}
+
+test "on larger graphs, the settlement agrees with the model" (
+  seed: Int,
+  left_seed: Int,
+  right_seed: Int,
+) {
+  problem = model.random_problem(seed)
+  expect_settled(
+    Problem { ..problem, links: each(problem.links, problem.links.reversed() + problem.links) },
+    model.random_priorities(problem.left_count, left_seed),
+    model.random_priorities(problem.right_count, right_seed),
+  )
+}
+
+fn expect_settled(problem: Problem, left_priorities: [Int], right_priorities: [Int]) {
+  graph = Graph(problem.left_count, problem.right_count, problem.links)
+  settlement = graph.settle(left_priorities, right_priorities)
+  kept = Nodes {
+    left: model.kept(problem.links, left_priorities),
+    right: model.kept(model.mirrored(problem.links), right_priorities),
+  }
+
+  expect_kept(problem, kept, settlement)
+}
+
+fn expect_kept(problem: Problem, kept: Nodes, settlement: Settlement) {
+  expect settlement.left_out == Nodes {
+    left: model.numbers(problem.left_count).filter(left => not kept.left.has(left)),
+    right: model.numbers(problem.right_count).filter(right => not kept.right.has(right)),
+  }
+
+  Pairing { pairs, cover, .. } = settlement.pairing
+  expect pairs.map(pair => pair.left) == kept.left
+  expect pairs.map(pair => pair.right).sorted() == kept.right
+  expect pairs.size == model.largest_size(problem.links) and cover.size() == pairs.size
+  expect problem.links.all(((left, right)) => cover.left.has(left) or cover.right.has(right))
+  for (left, right) in tuples_of(pairs) {
+    expect problem.links.has((left, right))
+    expect settlement.pairing.partner_of_left(left) == right
+    expect settlement.pairing.partner_of_right(right) == left
+  }
+}
