@@ -13,6 +13,7 @@ part builder
 part pairing
 part priorities
 part ranks
+part reasons
 part settlement
 part shortages
 part structure

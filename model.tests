@@ -193,3 +193,10 @@ pub fn kept(links: [(Int, Int)], priorities: [Int]) -> List<Int> {
 pub fn could_yield_to(links: [(Int, Int)], kept_nodes: [Int], node: Int) -> List<Int> {
   kept_nodes.filter(giver => can_pair_all(links, kept_nodes.filter(each => each != giver) + [node]))
 }
+
+// Every group of these left nodes that has fewer neighbors than members.
+pub fn short_groups(links: [(Int, Int)], lefts: [Int]) -> List<List<Int>> {
+  var groups: List<List<Int>> = [[]]
+  for left in lefts { groups.append(groups.map(group => group + [left])) }
+  groups.filter(group => neighbors(links, group).size < group.size)
+}

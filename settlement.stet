@@ -7,6 +7,9 @@ pub type Settlement {
   pub readonly pairing: Pairing,
 
   pub readonly left_out: Nodes,
+
+  left_reasons: Reasons,
+  right_reasons: Reasons,
 }
 
 // This side's list doesn't have exactly one priority for each node.
@@ -49,7 +52,34 @@ pub fn Graph.settle(
     right: positions_of(unpaired, pairing.partners.right),
   }
 
-  Settlement { pairing, left_out }
+  Settlement {
+    left_reasons: Reasons { side: :left, edges: @edges, partners: pairing.partners },
+    right_reasons: Reasons {
+      side: :right,
+      edges: back_edges,
+      partners: mirrored(pairing.partners),
+    },
+    pairing,
+    left_out,
+  }
+}
+
+// Why this left node is left out, or none if it's kept. That's the smallest group, made of the node
+// and kept ones, that has fewer neighbors than members. Its other members all outrank the node, and
+// are those that could give up their place to it.
+//
+// This takes time that goes with the members and their links.
+pub fn Settlement.reason_for_left(self, left: Int) -> Shortage? {
+  require 0 <= left < @left_reasons.partners.left.size
+
+  @left_reasons.find(left)
+}
+
+// The same, for a right node.
+pub fn Settlement.reason_for_right(self, right: Int) -> Shortage? {
+  require 0 <= right < @right_reasons.partners.left.size
+
+  @right_reasons.find(right)
 }
 
 // The links without repeats, as edges from a right node's number to a left node's.

@@ -19,6 +19,9 @@ fn tuples_of(pairs: [Link]) -> List<(Int, Int)> { pairs.map(pair => (pair.left, 
 test "the lowest priority is left out" {
   settlement = Graph(3, 2, short_chain).settle([1, 5, 3])
   expect settlement.left_out == Nodes { left: [0], right: [] }
+  expect settlement.reason_for_left(0)
+    == Shortage { side: :left, members: [0, 1, 2], neighbors: [0, 1] }
+  expect settlement.reason_for_left(1) is none
 }
 
 test "the two highest aren't paired with each other if that would cost a pair" {
@@ -29,11 +32,15 @@ test "the two highest aren't paired with each other if that would cost a pair" {
 
 test "a tie goes to the lower number, and one low priority moves a whole chain over" {
   graph = Graph(4, 3, short_chain + [(2, 2), (3, 2)])
+  reason = Shortage { side: :left, members: [0, 1, 2, 3], neighbors: [0, 1, 2] }
+
   tied = graph.settle()
   expect tied.left_out == Nodes { left: [3], right: [] }
+  expect tied.reason_for_left(3) == reason
 
   moved = graph.settle([-1, 0, 0, 0])
   expect moved.left_out == Nodes { left: [0], right: [] }
+  expect moved.reason_for_left(0) == reason
 }
 
 test "one shortage can hold two clashes, however the links are listed" {
@@ -41,6 +48,9 @@ test "one shortage can hold two clashes, however the links are listed" {
     Graph(5, 3, each(two_clashes, two_clashes.reversed().flat_map(link => List.filled(2, link))))
   settlement = graph.settle()
   expect settlement.left_out == Nodes { left: [1, 4], right: [] }
+  expect settlement.reason_for_left(1) == Shortage { side: :left, members: [0, 1], neighbors: [0] }
+  expect settlement.reason_for_left(4)
+    == Shortage { side: :left, members: [0, 2, 3, 4], neighbors: [0, 1, 2] }
 
   structure = graph.structure()
   expect structure.shortages.map(shortage => shortage.members.size) == [5]
@@ -50,12 +60,18 @@ test "one shortage can hold two clashes, however the links are listed" {
 test "both sides are settled at once" {
   settlement = Graph(5, 5, two_clashes + [(4, 3), (4, 4)]).settle([0, 1, 0, 0, 0], [0, 0, 0, 0, 1])
   expect settlement.left_out == Nodes { left: [0], right: [3] }
+  expect settlement.reason_for_left(0) == Shortage { side: :left, members: [0, 1], neighbors: [0] }
+  expect settlement.reason_for_right(3)
+    == Shortage { side: :right, members: [3, 4], neighbors: [4] }
   expect settlement.pairing.cover.size() == 4
 }
 
-test "a node with no links is left out" {
+test "a node with no links is left out, and is its own reason" {
   settlement = Graph(2, 1, []).settle()
   expect settlement.left_out == Nodes { left: [0, 1], right: [0] }
+  expect settlement.reason_for_left(0) == Shortage { side: :left, members: [0], neighbors: [] }
+  expect settlement.reason_for_left(1) == Shortage { side: :left, members: [1], neighbors: [] }
+  expect settlement.reason_for_right(0) == Shortage { side: :right, members: [0], neighbors: [] }
 }
 
 test "a graph with no nodes settles" {
@@ -116,6 +132,14 @@ fn expect_settled(problem: Problem, left_priorities: [Int], right_priorities: [I
   }
 
   expect_kept(problem, kept, settlement)
+  for left in 0..problem.left_count {
+    expect settlement.reason_for_left(left) == reason_in(:left, problem.links, kept.left, left)
+  }
+
+  for right in 0..problem.right_count {
+    expect settlement.reason_for_right(right)
+      == reason_in(:right, model.mirrored(problem.links), kept.right, right)
+  }
 }
 
 fn expect_kept(problem: Problem, kept: Nodes, settlement: Settlement) {
@@ -134,4 +158,10 @@ fn expect_kept(problem: Problem, kept: Nodes, settlement: Settlement) {
     expect settlement.pairing.partner_of_left(left) == right
     expect settlement.pairing.partner_of_right(right) == left
   }
+}
+
+fn reason_in(side: Side, links: [(Int, Int)], kept: [Int], node: Int) -> Shortage? {
+  if kept.has(node) { return none }
+  members = (model.could_yield_to(links, kept, node) + [node]).sorted()
+  Shortage { side, members, neighbors: model.neighbors(links, members) }
 }
