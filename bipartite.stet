@@ -16,6 +16,7 @@ part ranks
 part reasons
 part settlement
 part shortages
+part steps
 part structure
 part proofs/blocks
 part proofs/covers

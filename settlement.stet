@@ -8,6 +8,11 @@ pub type Settlement {
 
   pub readonly left_out: Nodes,
 
+  // The blocks of the graph that remains without the left-out nodes, in dependency order. Those
+  // from the oversupplied part come first, and those from the undersupplied part last.
+  pub readonly steps: List<Block>,
+
+  ranks: Ranks,
   left_reasons: Reasons,
   right_reasons: Reasons,
 }
@@ -36,11 +41,11 @@ pub fn Graph.settle(
   back_edges = @back_edges()
 
   // Each search only changes the pairs of its own unbalanced part, so neither undoes the other.
-  Pairing { cover, partners: largest, .. } = @largest_pairing()
-  for_left = spencer_mayr.search(@edges, lefts, largest)
+  largest = @largest_pairing()
+  for_left = spencer_mayr.search(@edges, lefts, largest.partners)
   for_right = spencer_mayr.search(back_edges, rights, mirrored(for_left.partners))
 
-  pairing = @checked_pairing(pairs_of(for_right.partners.right), cover)
+  pairing = @checked_pairing(pairs_of(for_right.partners.right), largest.cover)
     else panic("the settled pairing fails its check")
   if not @check_rivals(:left, lefts, pairing.partners, for_left.rivals)
       or not @check_rivals(:right, rights, mirrored(pairing.partners), for_right.rivals) {
@@ -52,6 +57,7 @@ pub fn Graph.settle(
     right: positions_of(unpaired, pairing.partners.right),
   }
 
+  (steps, ranks) = @steps(pairing, @rank_nodes(largest))
   Settlement {
     left_reasons: Reasons { side: :left, edges: @edges, partners: pairing.partners },
     right_reasons: Reasons {
@@ -61,6 +67,8 @@ pub fn Graph.settle(
     },
     pairing,
     left_out,
+    steps,
+    ranks,
   }
 }
 
@@ -80,6 +88,20 @@ pub fn Settlement.reason_for_right(self, right: Int) -> Shortage? {
   require 0 <= right < @right_reasons.partners.left.size
 
   @right_reasons.find(right)
+}
+
+// The position of the step that has this left node, or none if it's left out.
+pub fn Settlement.step_of_left(self, left: Int) -> Int? {
+  require 0 <= left < @ranks.left.size
+
+  if @ranks.place(@ranks.left[left]) is :block(at) { at } else { none }
+}
+
+// The same, for a right node.
+pub fn Settlement.step_of_right(self, right: Int) -> Int? {
+  require 0 <= right < @ranks.right.size
+
+  if @ranks.place(@ranks.right[right]) is :block(at) { at } else { none }
 }
 
 // The links without repeats, as edges from a right node's number to a left node's.

@@ -16,18 +16,26 @@ const two_clashes: List<(Int, Int)> = [
 
 fn tuples_of(pairs: [Link]) -> List<(Int, Int)> { pairs.map(pair => (pair.left, pair.right)) }
 
+// A step of one pair.
+fn single(left: Int, right: Int, needs: [Int]) -> Block {
+  Block { pairs: [Link { left, right }], needs }
+}
+
 test "the lowest priority is left out" {
   settlement = Graph(3, 2, short_chain).settle([1, 5, 3])
   expect settlement.left_out == Nodes { left: [0], right: [] }
   expect settlement.reason_for_left(0)
     == Shortage { side: :left, members: [0, 1, 2], neighbors: [0, 1] }
   expect settlement.reason_for_left(1) is none
+  expect settlement.step_of_left(0) is none
+  expect settlement.steps == [single(2, 1, []), single(1, 0, [0])]
 }
 
 test "the two highest aren't paired with each other if that would cost a pair" {
   settlement = Graph(2, 2, [(0, 0), (0, 1), (1, 0)]).settle([9, -9], [9, -9])
   expect settlement.left_out.size() == 0
   expect tuples_of(settlement.pairing.pairs) == [(0, 1), (1, 0)]
+  expect settlement.steps == [single(1, 0, []), single(0, 1, [0])]
 }
 
 test "a tie goes to the lower number, and one low priority moves a whole chain over" {
@@ -37,10 +45,18 @@ test "a tie goes to the lower number, and one low priority moves a whole chain o
   tied = graph.settle()
   expect tied.left_out == Nodes { left: [3], right: [] }
   expect tied.reason_for_left(3) == reason
+  expect tied.steps == [single(0, 0, []), single(1, 1, [0]), single(2, 2, [1])]
 
   moved = graph.settle([-1, 0, 0, 0])
   expect moved.left_out == Nodes { left: [0], right: [] }
   expect moved.reason_for_left(0) == reason
+  expect moved.steps == [single(3, 2, []), single(2, 1, [0]), single(1, 0, [1])]
+}
+
+// This step pairs left nodes 2 and 3 with right nodes 1 and 2, either way round, and needs step 0.
+fn is_the_couple(step: Block) -> Bool {
+  pairs = tuples_of(step.pairs)
+  step.needs == [0] and (pairs == [(2, 1), (3, 2)] or pairs == [(2, 2), (3, 1)])
 }
 
 test "one shortage can hold two clashes, however the links are listed" {
@@ -51,6 +67,9 @@ test "one shortage can hold two clashes, however the links are listed" {
   expect settlement.reason_for_left(1) == Shortage { side: :left, members: [0, 1], neighbors: [0] }
   expect settlement.reason_for_left(4)
     == Shortage { side: :left, members: [0, 2, 3, 4], neighbors: [0, 1, 2] }
+
+  expect settlement.steps.size == 2 and settlement.steps[0] == single(0, 0, [])
+  expect is_the_couple(settlement.steps[1])
 
   structure = graph.structure()
   expect structure.shortages.map(shortage => shortage.members.size) == [5]
@@ -64,6 +83,8 @@ test "both sides are settled at once" {
   expect settlement.reason_for_right(3)
     == Shortage { side: :right, members: [3, 4], neighbors: [4] }
   expect settlement.pairing.cover.size() == 4
+  expect settlement.steps.size == 3 and settlement.steps[0] == single(1, 0, [])
+  expect is_the_couple(settlement.steps[1]) and settlement.steps[2] == single(4, 4, [1])
 }
 
 test "a node with no links is left out, and is its own reason" {
@@ -72,11 +93,18 @@ test "a node with no links is left out, and is its own reason" {
   expect settlement.reason_for_left(0) == Shortage { side: :left, members: [0], neighbors: [] }
   expect settlement.reason_for_left(1) == Shortage { side: :left, members: [1], neighbors: [] }
   expect settlement.reason_for_right(0) == Shortage { side: :right, members: [0], neighbors: [] }
+  expect settlement.steps.is_empty()
 }
 
 test "a graph with no nodes settles" {
   settlement = Graph(0, 0, []).settle()
   expect settlement.left_out == Nodes { left: [], right: [] }
+  expect settlement.steps.is_empty()
+}
+
+test "the steps are in order of their parts, even if none needs another" {
+  settlement = Graph(4, 4, [(0, 0), (0, 1), (1, 2), (2, 3), (3, 3)]).settle()
+  expect settlement.steps == [single(2, 3, []), single(1, 2, []), single(0, 0, [])]
 }
 
 test "a list of the wrong size is refused for its side, and the left comes first" {
@@ -132,6 +160,8 @@ fn expect_settled(problem: Problem, left_priorities: [Int], right_priorities: [I
   }
 
   expect_kept(problem, kept, settlement)
+  expect_steps(problem, kept, settlement)
+  expect_parts_in_order(graph.structure(), settlement.steps)
   for left in 0..problem.left_count {
     expect settlement.reason_for_left(left) == reason_in(:left, problem.links, kept.left, left)
   }
@@ -164,4 +194,41 @@ fn reason_in(side: Side, links: [(Int, Int)], kept: [Int], node: Int) -> Shortag
   if kept.has(node) { return none }
   members = (model.could_yield_to(links, kept, node) + [node]).sorted()
   Shortage { side, members, neighbors: model.neighbors(links, members) }
+}
+
+// A step is all that the usable links of the remaining graph connect to one of its nodes.
+fn expect_steps(problem: Problem, kept: Nodes, settlement: Settlement) {
+  links = problem.links.filter(((left, right)) => kept.left.has(left) and kept.right.has(right))
+  usable = model.facts_by_removal(Problem { ..problem, links }).usable.keys()
+  steps = settlement.steps
+  expect steps.flat_map(step => tuples_of(step.pairs)).sorted()
+    == tuples_of(settlement.pairing.pairs)
+  for at, step in steps {
+    lefts = step.pairs.map(pair => pair.left)
+    expect lefts == model.connected(usable, lefts[0])
+
+    rights = model.neighbors(links, lefts)
+    linked = model.numbers(steps.size)
+      .filter(other => steps[other].pairs.any(pair => rights.has(pair.right)))
+    expect linked == step.needs + [at]
+  }
+
+  for left in 0..problem.left_count {
+    expect settlement.step_of_left(left)
+      == steps.find_where(step => step.pairs.any(pair => pair.left == left))
+  }
+
+  for right in 0..problem.right_count {
+    expect settlement.step_of_right(right)
+      == steps.find_where(step => step.pairs.any(pair => pair.right == right))
+  }
+}
+
+fn expect_parts_in_order(structure: Structure, steps: [Block]) {
+  places = steps.map(step => structure.place_of_left(step.pairs[0].left))
+  first = places.count(place => place == :oversupplied)
+  end = first + structure.blocks.size
+  expect places[..first].all(place => place == :oversupplied)
+  expect steps[first..end].map(step => step.pairs) == structure.blocks.map(block => block.pairs)
+  expect places[end..].all(place => place == :undersupplied)
 }
