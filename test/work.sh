@@ -70,3 +70,25 @@ for shape in sparse dense grid honeycomb ring chain band hub couples crowds; do
   graph="Graph(size + 1 + lone_left, size + 1 + lone_right, sample(:$shape, size))"
   expect_lone_nodes_to_be_cheap "structure, $shape" test/large.stet "$graph.structure().blocks.size"
 done
+
+# Settling runs a search for each bit of the size, so its work grows a further 14/10 times.
+for shape in chain star mesh grid; do
+  limit=$linear
+  case $shape in mesh | grid) limit=$worst_case ;; esac
+  for trend in rising falling random; do
+    given="sample(:$shape, :$trend, size)"
+    building=$(work test/settle.stet "$given.graph.left_count")
+    settling=$(work test/settle.stet "$given.settle().steps.size")
+    set -- $building $settling
+    expect_growth "settling, $shape, $trend" $((limit * 14 / 10)) $(($3 - $1)) $(($4 - $2))
+  done
+done
+
+# A chain has one reason as long as itself, and a star has a reason of two for nearly every node.
+for shape in chain star; do
+  settled="settled = sample(:$shape, :rising, size).settle()"
+  settling=$(work test/settle.stet "$settled; settled.steps.size")
+  asking=$(work test/settle.stet "$settled; count_members(settled, settled.left_out.left)")
+  set -- $settling $asking
+  expect_growth "reasons, $shape" $linear $(($3 - $1)) $(($4 - $2))
+done
