@@ -53,6 +53,9 @@ type Search {
 pub fn search(edges: directed.Graph, take partners: Partners) -> Found {
   require partners.fit(edges)
   claim result.partners.left.all(right => right == unpaired or right < result.is_right_reached.size)
+  claim result.partners.fit(edges) and result.is_right_reached.size == result.partners.right.size
+  claim result.partners.left.size == old partners.left.size
+  claim result.partners.right.size == old partners.right.size
 
   var starts = List<u32>()
   for left, right in partners.left {

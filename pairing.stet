@@ -14,6 +14,7 @@ pub type Pairing {
   partners: Partners,
 }
   where are_within(pairs, partners.left.size, partners.right.size),
+    partners.left.all(right => right == unpaired or right < partners.right.size),
     partners.right.all(left => left == unpaired or left < partners.left.size)
   claim are_partners_in(@pairs, @partners)
 
@@ -94,7 +95,8 @@ fn Graph.checked_pairing(self, take pairs: List<Link>, take cover: Nodes) -> Pai
 fn Graph.partners_in(self, pairs: [Link]) -> Partners? {
   claim if result is some(partners) { @has_room_in(partners) }
   claim if result is some(partners) {
-    partners.right.all(left => left == unpaired or left < @left_count)
+    partners.left.all(right => right == unpaired or right < @right_count)
+      and partners.right.all(left => left == unpaired or left < @left_count)
   }
 
   claim if result is some(partners) { @is_pairing(pairs) and are_partners_in(pairs, partners) }

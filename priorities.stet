@@ -27,6 +27,8 @@ fn Graph.check_rivals(
   partners: Partners,
   rivals: [u32],
 ) -> Bool {
+  require partners.left.size == @near_count(side), partners.right.size == @far_count(side)
+
   if rivals.size != partners.left.size { return false }
   for node, rival in rivals {
     if partners.left[node] == unpaired and rival != node { return false }
@@ -36,6 +38,6 @@ fn Graph.check_rivals(
   @links.all(link => {
     rival = rivals[link.near(side)]
     holder = partners.right[link.far(side)]
-    rival == nobody or (holder != unpaired and is_as_high(priorities, rivals[holder], rival))
+    rival == nobody or (rivals.get(holder) is some(next) and is_as_high(priorities, next, rival))
   })
 }

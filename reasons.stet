@@ -4,7 +4,7 @@ part of bipartite
 
 // What it takes to find the reasons of one side. That side is the left one of `edges` and
 // `partners`.
-type Reasons { side: Side, edges: directed.Graph, partners: Partners }
+type Reasons { side: Side, edges: directed.Graph, partners: Partners } where partners.fit(edges)
 
 // An unpaired node could take the place of any that it reaches by an alternating path, and those
 // are its reason. Nothing here may take time that goes with the whole graph.
@@ -17,7 +17,9 @@ fn Reasons.find(self, node: Int) -> Shortage? {
   for done in 0..@partners.right.size + 1 {
     member = members.get(done) else break
     for neighbor in @edges.successors(member) {
-      if neighbors.add(neighbor) { members.push(@partners.right[neighbor]) }
+      holder = @partners.right[neighbor]
+      if holder == unpaired { panic("a largest pairing has no path to an unpaired node") }
+      if neighbors.add(neighbor) { members.push(holder) }
     }
   }
 

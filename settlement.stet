@@ -106,6 +106,8 @@ pub fn Settlement.step_of_right(self, right: Int) -> Int? {
 
 // The links without repeats, as edges from a right node's number to a left node's.
 fn Graph.back_edges(self) -> directed.Graph {
+  claim result.node_count == @edges.node_count and has_targets_below(result, @left_count)
+
   edges_of(@links.map(link => (link.right, link.left)), @right_count, @left_count)
     else panic("the links were checked")
 }

@@ -16,7 +16,7 @@ import ./reach { has_targets_below }
 // The rival of a node that every largest pairing pairs.
 pub const nobody: u32 = 0xffff_ffff
 
-const unnumbered: u32 = 0xffff_ffff
+const unnumbered = -1
 
 pub data Favored {
   partners: Partners,
@@ -34,22 +34,19 @@ type Crowd {
   lefts: List<u32>,
 
   edges: directed.Graph,
-}
+} where edges.node_count == lefts.size, has_targets_below(edges, lefts.size)
 
 // Turns a largest pairing into one that favors the higher priorities, and then the lower numbers.
 // The same right nodes stay paired.
 pub fn search(edges: directed.Graph, priorities: [Int], take partners: Partners) -> Favored {
   require partners.fit(edges), priorities.size == partners.left.size
+  claim result.partners.fit(edges)
+  claim result.partners.left.size == old partners.left.size
+  claim result.partners.right.size == old partners.right.size
 
   crowd = Crowd(edges, partners)
-  count = crowd.lefts.size
-
-  // Negating the smallest priority would overflow.
-  var queue =
-    List.filled_by(count, node => (-1 - priorities[crowd.lefts[node]], crowd.lefts[node], node))
-  queue.sort()
-  var turns = List.filled(count, u32(0))
-  for turn, (_, _, node) in queue { turns[node] = u32(turn) }
+  (ranked, turns) = take_turns(crowd.lefts, priorities)
+  count = turns.size
 
   rights = crowd.lefts.map(left => partners.left[left])
   same = List.filled_by(count, node => if rights[node] == unpaired { unpaired } else { u32(node) })
@@ -67,31 +64,60 @@ pub fn search(edges: directed.Graph, priorities: [Int], take partners: Partners)
     nobody
   })
 
-  for node, holder in found.right {
-    if holder == unpaired { continue }
-    left = crowd.lefts[holder]
-    partners.left[left] = rights[node]
-    partners.right[rights[node]] = left
-    rivals[left] = queue[cutoffs[node]].1
+  for node, right in rights {
+    if right == unpaired { continue }
+    left = crowd.lefts.get(found.right[node]) else panic("a right node stays paired")
+    partners.left[left] = right
+    partners.right[right] = left
+    rivals[left] = ranked.get(cutoffs[node]) else panic("a cutoff is some node's turn")
   }
 
   Favored { partners, rivals }
 }
 
+// Returns these nodes from the highest down, and the position that each of them has in that order.
+fn take_turns(lefts: [u32], priorities: [Int]) -> (List<u32>, List<u32>) {
+  require lefts.size <= u32.max_value(), lefts.all(left => left < priorities.size)
+  claim result.1.size == lefts.size
+
+  // Negating the smallest priority would overflow.
+  var queue = List.filled_by(lefts.size, at => (-1 - priorities[lefts[at]], lefts[at], at))
+  queue.sort()
+
+  var turns = List.filled(lefts.size, u32(0))
+  for turn, (_, _, at) in queue {
+    edit slot = turns.get(at) else panic("a sort keeps its items")
+    slot = u32(turn)
+  }
+
+  (queue.map(((_, left, _)) => left), turns)
+}
+
 // Searches breadth first from each unpaired node in turn. One that has no links is no competition.
 fn Crowd.new(edges: directed.Graph, partners: Partners) -> Crowd {
   require partners.fit(edges)
+  claim result.lefts.all(left => left < partners.left.size)
 
   var lefts = List<u32>(), inside = directed.Graph.new()
   var numbers = List.filled(partners.right.size, unnumbered)
   for start, partner in partners.left {
+    invariant inside.node_count == lefts.size
+
     if partner != unpaired or edges.successors(start).is_empty() { continue }
     lefts.push(u32(start))
     while lefts.get(inside.node_count) is some(left) {
+      decreases u32.max_value() - inside.node_count
+      invariant inside.node_count <= lefts.size
+
       for right in edges.successors(left) {
+        invariant numbers.all(number => number < lefts.size)
+          and has_targets_below(inside, lefts.size)
+
         if numbers[right] == unnumbered {
-          numbers[right] = u32(lefts.size)
-          lefts.push(partners.right[right])
+          holder = partners.right[right]
+          if holder == unpaired { panic("a largest pairing has no path to an unpaired node") }
+          numbers[right] = lefts.size
+          lefts.push(holder)
         }
 
         inside.add(numbers[right])
@@ -113,6 +139,12 @@ fn halve(
   edit partners: Partners,
   edit cutoffs: [u32],
 ) {
+  require partners.fit(edges), 0 < half <= 1 << 30
+  require turns.size == edges.node_count, partners.left.size == turns.size
+  require partners.right.size == cutoffs.size
+  claim partners.fit(edges)
+  claim partners.left.size == turns.size and partners.right.size == cutoffs.size
+
   // The nodes whose turns come after the middle of their range let go of their partners.
   var early_edges = directed.Graph.new(), early = partners
   for left, turn in turns {
