@@ -41,3 +41,8 @@ fn Graph.check_rivals(
     rival == nobody or (rivals.get(holder) is some(next) and is_as_high(priorities, next, rival))
   })
 }
+
+// Either there's no list, or it has one priority for each node.
+pub spec fn has_one_each(priorities: [Int]?, count: Int) -> Bool {
+  if priorities is some(given) { given.size == count } else { true }
+}

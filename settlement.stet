@@ -16,6 +16,8 @@ pub type Settlement {
   left_reasons: Reasons,
   right_reasons: Reasons,
 }
+  claim @ranks.fits(@pairing.pairs) and @ranks.has_blocks_for(@pairing.pairs)
+  claim are_blocks_of(@pairing.pairs, @ranks, @steps)
 
 // This side's list doesn't have exactly one priority for each node.
 pub data BadPriorities { side: Side }
@@ -36,6 +38,60 @@ pub fn Graph.settle(
   left_priorities: [Int]? = none,
   right_priorities: [Int]? = none,
 ) -> Settlement fails BadPriorities {
+  claim terminates
+  claim if not has_one_each(left_priorities, @left_count) {
+    fails BadPriorities { side: :left }
+  } else if not has_one_each(right_priorities, @right_count) {
+    fails BadPriorities { side: :right }
+  } else {
+    succeeds
+  }
+
+  // Priorities never cost a pair.
+  claim if succeeds {
+    @is_largest(result.pairing.pairs) and @is_cover(result.pairing.cover)
+  }
+
+  claim if succeeds { result.pairing.cover.size() == result.pairing.pairs.size }
+  claim if succeeds {
+    are_in_order(result.pairing.pairs)
+      and is_ascending(result.pairing.cover.left)
+      and is_ascending(result.pairing.cover.right)
+  }
+
+  claim if succeeds { @are_unpaired(result.pairing.pairs, result.left_out) }
+
+  claim if succeeds {
+    any rest: Graph {
+      @leaves(result.pairing.pairs, rest) and rest.has_blocks(result.steps)
+    }
+  }
+
+  claim if succeeds { @has_parts_in_order(result.steps) }
+  claim if succeeds {
+    every step in result.steps {
+      every pair in step.pairs { result.pairing.pairs.has(pair) }
+    }
+  }
+
+  // Every node can be looked up.
+  claim if succeeds {
+    @has_room_in(result.pairing.partners) and @has_every_partner_in(result.pairing)
+  }
+
+  claim if succeeds {
+    result.ranks.left.size == @left_count and result.ranks.right.size == @right_count
+  }
+
+  claim if succeeds {
+    (every left in 0..@left_count {
+      (result.step_of_left(left) is none) == result.left_out.left.has(left)
+    })
+      and every right in 0..@right_count {
+        (result.step_of_right(right) is none) == result.left_out.right.has(right)
+      }
+  }
+
   lefts = @priorities(:left, left_priorities)
   rights = @priorities(:right, right_priorities)
   back_edges = @back_edges()
@@ -47,6 +103,7 @@ pub fn Graph.settle(
 
   pairing = @checked_pairing(pairs_of(for_right.partners.right), largest.cover)
     else panic("the settled pairing fails its check")
+  proof equal_cover_shows_largest(self, pairing.pairs, pairing.cover)
   if not @check_rivals(:left, lefts, pairing.partners, for_left.rivals)
       or not @check_rivals(:right, rights, mirrored(pairing.partners), for_right.rivals) {
     panic("the choice of who is left out fails its check")
@@ -57,7 +114,9 @@ pub fn Graph.settle(
     right: positions_of(unpaired, pairing.partners.right),
   }
 
-  (steps, ranks) = @steps(pairing, @rank_nodes(largest))
+  places = @rank_nodes(largest)
+  (steps, ranks) = @steps(pairing, places)
+  proof parts_follow_from_places(self, largest.pairs, places, pairing.pairs, steps)
   Settlement {
     left_reasons: Reasons { side: :left, edges: @edges, partners: pairing.partners },
     right_reasons: Reasons {
@@ -93,6 +152,9 @@ pub fn Settlement.reason_for_right(self, right: Int) -> Shortage? {
 // The position of the step that has this left node, or none if it's left out.
 pub fn Settlement.step_of_left(self, left: Int) -> Int? {
   require 0 <= left < @ranks.left.size
+  claim (result is not none) == pairs_left(@pairing.pairs, left)
+  claim if result is some(at) { 0 <= at < @steps.size }
+  claim every at, step in @steps { pairs_left(step.pairs, left) == (result == at) }
 
   if @ranks.place(@ranks.left[left]) is :block(at) { at } else { none }
 }
@@ -100,6 +162,9 @@ pub fn Settlement.step_of_left(self, left: Int) -> Int? {
 // The same, for a right node.
 pub fn Settlement.step_of_right(self, right: Int) -> Int? {
   require 0 <= right < @ranks.right.size
+  claim (result is not none) == pairs_right(@pairing.pairs, right)
+  claim if result is some(at) { 0 <= at < @steps.size }
+  claim every at, step in @steps { pairs_right(step.pairs, right) == (result == at) }
 
   if @ranks.place(@ranks.right[right]) is :block(at) { at } else { none }
 }
@@ -119,10 +184,26 @@ fn mirrored(partners: Partners) -> Partners {
 
 // The pairs that give each left node this partner.
 fn pairs_of(partners: [u32]) -> List<Link> {
+  claim are_in_order(result)
+
   var pairs = List<Link>()
   for left, right in partners {
+    invariant are_in_order(pairs) and every pair in pairs { pair.left < left }
+
     if right != unpaired { pairs.push(Link { left, right }) }
   }
 
   pairs
+}
+
+// These are exactly the nodes that are in none of the pairs, in ascending order.
+pub spec fn Graph.are_unpaired(self, pairs: [Link], nodes: Nodes) -> Bool {
+  is_ascending(nodes.left)
+    and is_ascending(nodes.right)
+    and (every left: Int {
+      nodes.left.has(left) == (0 <= left < @left_count and not pairs_left(pairs, left))
+    })
+    and every right: Int {
+      nodes.right.has(right) == (0 <= right < @right_count and not pairs_right(pairs, right))
+    }
 }
