@@ -21,6 +21,7 @@ part structure
 part proofs/blocks
 part proofs/covers
 part proofs/pieces
+part proofs/priorities
 part proofs/steps
 part proofs/swaps
 part proofs/usages

@@ -59,6 +59,11 @@ pub fn Graph.settle(
       and is_ascending(result.pairing.cover.right)
   }
 
+  claim if succeeds { @keeps_by_rank(:left, left_priorities, result.pairing.pairs) }
+  claim if succeeds {
+    @keeps_by_rank(:right, right_priorities, result.pairing.pairs)
+  }
+
   claim if succeeds { @are_unpaired(result.pairing.pairs, result.left_out) }
 
   claim if succeeds {
@@ -104,10 +109,19 @@ pub fn Graph.settle(
   pairing = @checked_pairing(pairs_of(for_right.partners.right), largest.cover)
     else panic("the settled pairing fails its check")
   proof equal_cover_shows_largest(self, pairing.pairs, pairing.cover)
+
+  back_partners = mirrored(pairing.partners)
   if not @check_rivals(:left, lefts, pairing.partners, for_left.rivals)
-      or not @check_rivals(:right, rights, mirrored(pairing.partners), for_right.rivals) {
+      or not @check_rivals(:right, rights, back_partners, for_right.rivals) {
     panic("the choice of who is left out fails its check")
   }
+
+  proof rivals_show_who_is_kept(
+    self, :left, left_priorities, pairing.pairs, pairing.partners, for_left.rivals,
+  )
+  proof rivals_show_who_is_kept(
+    self, :right, right_priorities, pairing.pairs, back_partners, for_right.rivals,
+  )
 
   left_out = Nodes {
     left: positions_of(unpaired, pairing.partners.left),
@@ -119,11 +133,7 @@ pub fn Graph.settle(
   proof parts_follow_from_places(self, largest.pairs, places, pairing.pairs, steps)
   Settlement {
     left_reasons: Reasons { side: :left, edges: @edges, partners: pairing.partners },
-    right_reasons: Reasons {
-      side: :right,
-      edges: back_edges,
-      partners: mirrored(pairing.partners),
-    },
+    right_reasons: Reasons { side: :right, edges: back_edges, partners: back_partners },
     pairing,
     left_out,
     steps,

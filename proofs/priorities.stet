@@ -1,0 +1,106 @@
+// Why rivals that pass the check show that the right nodes are kept.
+
+part of bipartite
+
+// An unpaired node, and the paired ones whose rivals are at least as high as it is.
+spec fn blockers(priorities: [Int]?, partners: Partners, rivals: [u32], node: Int) -> [Int] {
+  range_list(0, min(rivals.size, partners.left.size)).filter(
+    other => other == node
+      or (partners.left[other] != unpaired
+        and rivals[other] != nobody
+        and not outranks(priorities, node, rivals[other]))
+  )
+}
+
+// The blockers all outrank the node, and hold every neighbor that any of them has.
+proof fn blockers_are_closed(
+  graph: Graph,
+  side: Side,
+  priorities: [Int]?,
+  pairs: [Link],
+  partners: Partners,
+  rivals: [u32],
+  node: Int,
+) {
+  require graph.has_partners(side, pairs, partners),
+    graph.are_rivals(side, priorities, partners, rivals)
+  require 0 <= node < partners.left.size, partners.left[node] == unpaired
+
+  spec group = blockers(priorities, partners, rivals, node)
+  claim group.has(node) and group.size <= max_count and group.all_distinct(member => member)
+  claim every member in group {
+    0 <= member < partners.left.size
+      and (member == node
+        or (is_paired(pairs, side, member) and outranks(priorities, member, node)))
+  }
+
+  claim every link in graph.links {
+    if group.has(link.end(side)) { group.has(partners.right[link.end(side.other())]) }
+  }
+
+  prove every holder in partners.right {
+    holder == unpaired or (holder < partners.left.size and partners.left[holder] != unpaired)
+  }
+
+  prove every other, rival in rivals {
+    if partners.left[other] != unpaired
+        and rival != nobody
+        and not outranks(priorities, node, rival) {
+      group.has(other)
+    }
+  }
+
+  prove every member in group {
+    rivals[member] != nobody and not outranks(priorities, node, rivals[member])
+  }
+}
+
+// A pairing of all the blockers would need one neighbor more than they have.
+proof fn blockers_leave_no_room(
+  graph: Graph,
+  side: Side,
+  priorities: [Int]?,
+  pairs: [Link],
+  partners: Partners,
+  rivals: [u32],
+  node: Int,
+  other: [Link],
+) {
+  require graph.has_partners(side, pairs, partners),
+    graph.are_rivals(side, priorities, partners, rivals)
+  require 0 <= node < partners.left.size, graph.makes_room(side, priorities, pairs, node, other)
+  claim is_paired(pairs, side, node)
+
+  if partners.left[node] != unpaired { return }
+  blockers_are_closed(graph, side, priorities, pairs, partners, rivals, node)
+  group = blockers(priorities, partners, rivals, node)
+  inside = other.filter(pair => group.has(pair.end(side)))
+  pigeonhole(group, member => member, inside.map(pair => pair.end(side)))
+  pigeonhole(inside, pair => Int(partners.right.get(pair.end(side.other())) else unpaired), group)
+}
+
+proof fn rivals_show_who_is_kept(
+  graph: Graph,
+  side: Side,
+  priorities: [Int]?,
+  pairs: List<Link>,
+  partners: Partners,
+  rivals: [u32],
+) {
+  require graph.is_pairing(pairs)
+  require graph.has_partners(side, pairs, partners),
+    graph.are_rivals(side, priorities, partners, rivals)
+  claim graph.keeps_by_rank(side, priorities, pairs)
+
+  prove every node in 0..graph.near_count(side) {
+    if is_paired(pairs, side, node) { graph.makes_room(side, priorities, pairs, node, pairs) }
+  }
+
+  prove every node in 0..graph.near_count(side) {
+    every other: List<Link> {
+      if graph.makes_room(side, priorities, pairs, node, other) { is_paired(pairs, side, node) }
+    }
+  } by {
+    blockers_leave_no_room(graph, side, priorities, pairs, partners, rivals, node, other)
+  }
+}
