@@ -22,6 +22,7 @@ part proofs/blocks
 part proofs/covers
 part proofs/pieces
 part proofs/priorities
+part proofs/reasons
 part proofs/steps
 part proofs/swaps
 part proofs/usages

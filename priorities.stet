@@ -4,19 +4,17 @@ part of bipartite
 
 fn Graph.priorities(self, side: Side, given: [Int]?) -> List<Int> fails BadPriorities {
   claim if succeeds { result.size == @near_count(side) }
-  claim if succeeds {
-    every node: Int { priority_of(result, node) == priority_of(given, node) }
-  }
 
   priorities = given else return List.filled(@near_count(side), 0)
   if priorities.size != @near_count(side) { fail BadPriorities { side } }
   priorities
 }
 
-// Whether `node` outranks `other`, or is that same node. It's false if either doesn't exist.
-fn is_as_high(priorities: [Int], node: Int, other: Int) -> Bool {
-  priorities.get(node) is some(priority)
-    and priorities.get(other) is some(other_priority)
+// Whether `node` outranks `other`, or is that same node. It's false if the list lacks either.
+fn is_as_high(priorities: [Int]?, node: Int, other: Int) -> Bool {
+  given = priorities else return node <= other
+  given.get(node) is some(priority)
+    and given.get(other) is some(other_priority)
     and (priority > other_priority or (priority == other_priority and node <= other))
 }
 
@@ -26,12 +24,11 @@ fn is_as_high(priorities: [Int], node: Int, other: Int) -> Bool {
 fn Graph.check_rivals(
   self,
   side: Side,
-  priorities: [Int],
+  priorities: [Int]?,
   partners: Partners,
   rivals: [u32],
 ) -> Bool {
   require partners.left.size == @near_count(side), partners.right.size == @far_count(side)
-  require priorities.size == partners.left.size
   claim if result { @are_rivals(side, priorities, partners, rivals) }
 
   if rivals.size != partners.left.size { return false }
@@ -43,7 +40,10 @@ fn Graph.check_rivals(
   @links.all(link => {
     rival = rivals[link.near(side)]
     holder = partners.right[link.far(side)]
-    rival == nobody or (rivals.get(holder) is some(next) and is_as_high(priorities, next, rival))
+    rival == nobody
+      or (rivals.get(holder) is some(next)
+        and next != nobody
+        and is_as_high(priorities, next, rival))
   })
 }
 

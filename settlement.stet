@@ -67,6 +67,28 @@ pub fn Graph.settle(
   claim if succeeds { @are_unpaired(result.pairing.pairs, result.left_out) }
 
   claim if succeeds {
+    every left in 0..@left_count {
+      match result.reason_for_left(left) {
+        some(reason) => reason.side == :left
+          and result.left_out.left.has(left)
+          and @is_reason(left_priorities, result.pairing.pairs, left, reason)
+        none => pairs_left(result.pairing.pairs, left)
+      }
+    }
+  }
+
+  claim if succeeds {
+    every right in 0..@right_count {
+      match result.reason_for_right(right) {
+        some(reason) => reason.side == :right
+          and result.left_out.right.has(right)
+          and @is_reason(right_priorities, result.pairing.pairs, right, reason)
+        none => pairs_right(result.pairing.pairs, right)
+      }
+    }
+  }
+
+  claim if succeeds {
     any rest: Graph {
       @leaves(result.pairing.pairs, rest) and rest.has_blocks(result.steps)
     }
@@ -110,18 +132,10 @@ pub fn Graph.settle(
     else panic("the settled pairing fails its check")
   proof equal_cover_shows_largest(self, pairing.pairs, pairing.cover)
 
-  back_partners = mirrored(pairing.partners)
-  if not @check_rivals(:left, lefts, pairing.partners, for_left.rivals)
-      or not @check_rivals(:right, rights, back_partners, for_right.rivals) {
-    panic("the choice of who is left out fails its check")
-  }
-
-  proof rivals_show_who_is_kept(
-    self, :left, left_priorities, pairing.pairs, pairing.partners, for_left.rivals,
-  )
-  proof rivals_show_who_is_kept(
-    self, :right, right_priorities, pairing.pairs, back_partners, for_right.rivals,
-  )
+  left_reasons = @checked_reasons(:left, left_priorities, pairing, @edges, for_left.rivals)
+    else panic("the choice of who is left out fails its check")
+  right_reasons = @checked_reasons(:right, right_priorities, pairing, back_edges, for_right.rivals)
+    else panic("the choice of who is left out fails its check")
 
   left_out = Nodes {
     left: positions_of(unpaired, pairing.partners.left),
@@ -131,14 +145,7 @@ pub fn Graph.settle(
   places = @rank_nodes(largest)
   (steps, ranks) = @steps(pairing, places)
   proof parts_follow_from_places(self, largest.pairs, places, pairing.pairs, steps)
-  Settlement {
-    left_reasons: Reasons { side: :left, edges: @edges, partners: pairing.partners },
-    right_reasons: Reasons { side: :right, edges: back_edges, partners: back_partners },
-    pairing,
-    left_out,
-    steps,
-    ranks,
-  }
+  Settlement { pairing, left_out, steps, ranks, left_reasons, right_reasons }
 }
 
 // Why this left node is left out, or none if it's kept. That's the smallest group, made of the node
@@ -182,6 +189,7 @@ pub fn Settlement.step_of_right(self, right: Int) -> Int? {
 // The links without repeats, as edges from a right node's number to a left node's.
 fn Graph.back_edges(self) -> directed.Graph {
   claim result.node_count == @edges.node_count and has_targets_below(result, @left_count)
+  claim @has_edges(:right, result)
 
   edges_of(@links.map(link => (link.right, link.left)), @right_count, @left_count)
     else panic("the links were checked")
