@@ -23,6 +23,7 @@ part proofs/covers
 part proofs/pieces
 part proofs/priorities
 part proofs/reasons
+part proofs/sameness
 part proofs/steps
 part proofs/swaps
 part proofs/usages

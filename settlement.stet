@@ -225,3 +225,84 @@ pub spec fn Graph.are_unpaired(self, pairs: [Link], nodes: Nodes) -> Bool {
       nodes.right.has(right) == (0 <= right < @right_count and not pairs_right(pairs, right))
     }
 }
+
+// Who is left out, their reasons, and which nodes share a step don't depend on the order of the
+// links, or on repeats.
+pub proof fn settling_ignores_link_order(
+  graph: Graph,
+  twin: Graph,
+  left_priorities: [Int]?,
+  right_priorities: [Int]?,
+  settled: Settlement,
+  twin_settled: Settlement,
+) {
+  require graph.has_same_links(twin)
+  require graph.settle(left_priorities, right_priorities) returns first
+    and identical(first, settled)
+  require twin.settle(left_priorities, right_priorities) returns second
+    and identical(second, twin_settled)
+  claim settled.left_out == twin_settled.left_out
+  claim every left in 0..graph.left_count {
+    settled.reason_for_left(left) == twin_settled.reason_for_left(left)
+  }
+
+  claim every right in 0..graph.right_count {
+    settled.reason_for_right(right) == twin_settled.reason_for_right(right)
+  }
+
+  // The two graphs can trade places, so this holds the other way round too.
+  claim are_steps_within(settled.steps, twin_settled.steps)
+
+  kept = settled.pairing.pairs
+  twin_kept = twin_settled.pairing.pairs
+  same_nodes_are_kept(graph, twin, :left, left_priorities, kept, twin_kept)
+  same_ascending(settled.left_out.left, twin_settled.left_out.left)
+  prove every left in 0..graph.left_count {
+    settled.reason_for_left(left) == twin_settled.reason_for_left(left)
+  } by {
+    if settled.reason_for_left(left) is some(reason)
+        and twin_settled.reason_for_left(left) is some(twin_reason) {
+      same_reason(graph, twin, left_priorities, kept, twin_kept, left, reason, twin_reason)
+    }
+  }
+
+  same_nodes_are_kept(graph, twin, :right, right_priorities, kept, twin_kept)
+  same_ascending(settled.left_out.right, twin_settled.left_out.right)
+  prove every right in 0..graph.right_count {
+    settled.reason_for_right(right) == twin_settled.reason_for_right(right)
+  } by {
+    if settled.reason_for_right(right) is some(reason)
+        and twin_settled.reason_for_right(right) is some(twin_reason) {
+      same_reason(graph, twin, right_priorities, kept, twin_kept, right, reason, twin_reason)
+    }
+  }
+
+  prove every rest: Graph {
+    every twin_rest: Graph {
+      if graph.leaves(kept, rest)
+          and rest.has_blocks(settled.steps)
+          and twin.leaves(twin_kept, twin_rest)
+          and twin_rest.has_blocks(twin_settled.steps) {
+        are_steps_within(settled.steps, twin_settled.steps)
+      }
+    }
+  } by {
+    same_steps(graph, twin, settled, twin_settled, rest, twin_rest)
+  }
+}
+
+pub spec fn Graph.has_same_links(self, twin: Graph) -> Bool {
+  @left_count == twin.left_count
+    and @right_count == twin.right_count
+    and (every link in @links { twin.links.has(link) })
+    and every link in twin.links { @links.has(link) }
+}
+
+// Nodes that share one of `steps` also share one of `others`.
+pub spec fn are_steps_within(steps: [Block], others: [Block]) -> Bool {
+  every step in steps {
+    any other in others {
+      every pair in step.pairs { has_both_ends(other.pairs, pair) }
+    }
+  }
+}

@@ -28,6 +28,7 @@ fn main() {
   var rota = Builder<Text, (Int, Bool)>.new()
   rota.link("ann", (Env.args().size, true))
   Console.print("{rota.graph().structure().blocks.size}")
+  Console.print("{rota.graph().settle([1]).reason_for_left(0) is none}")
 }
 END
 

@@ -11,7 +11,7 @@ cd "$project"
 stet new . tool empty
 stet add "$package" scope/bipartite
 cat > src/main.stet <<'END'
-import scope/bipartite { Graph, Usage }
+import scope/bipartite { Graph, Link, Usage }
 
 fn usages(graph: Graph) -> List<Usage> {
   claim result.size == graph.links.size
@@ -22,7 +22,16 @@ fn usages(graph: Graph) -> List<Usage> {
   graph.structure().usages
 }
 
-fn main() { Console.print("{usages(Graph(Env.args().size, 1, []))}") }
+fn rota(graph: Graph, seniority: [Int]) -> List<Link> {
+  claim if succeeds { graph.is_largest(result) and graph.keeps_by_rank(:left, seniority, result) }
+
+  graph.settle(seniority).pairing.pairs
+}
+
+fn main() {
+  graph = Graph(Env.args().size, 1, [])
+  Console.print("{usages(graph)} {rota(graph, [1]).size}")
+}
 END
 
 stet prove
