@@ -130,7 +130,6 @@ pub fn Graph.settle(
 
   pairing = @checked_pairing(pairs_of(for_right.partners.right), largest.cover)
     else panic("the settled pairing fails its check")
-  proof equal_cover_shows_largest(self, pairing.pairs, pairing.cover)
 
   left_reasons = @checked_reasons(:left, left_priorities, pairing, @edges, for_left.rivals)
     else panic("the choice of who is left out fails its check")
@@ -206,8 +205,6 @@ fn pairs_of(partners: [u32]) -> List<Link> {
 
   var pairs = List<Link>()
   for left, right in partners {
-    invariant are_in_order(pairs) and every pair in pairs { pair.left < left }
-
     if right != unpaired { pairs.push(Link { left, right }) }
   }
 

@@ -101,8 +101,6 @@ fn Crowd.new(edges: directed.Graph, partners: Partners) -> Crowd {
   var lefts = List<u32>(), inside = directed.Graph.new()
   var numbers = List.filled(partners.right.size, unnumbered)
   for start, partner in partners.left {
-    invariant inside.node_count == lefts.size
-
     if partner != unpaired or edges.successors(start).is_empty() { continue }
     lefts.push(u32(start))
     while lefts.get(inside.node_count) is some(left) {

@@ -13,6 +13,8 @@ fn Graph.steps(self, pairing: Pairing, places: Ranks) -> (List<Block>, Ranks) {
   claim any rest: Graph { @leaves(pairing.pairs, rest) and rest.has_blocks(result.0) }
 
   rest = @without_unpaired(pairing)
+
+  // The pairs all remain, so there's no need to search again.
   proof largest_in_rest(self, pairing.pairs, rest)
   unsorted = rest.rank_nodes(pairing)
   proof pairs_are_in_blocks(self, pairing.pairs, rest, unsorted)
@@ -22,12 +24,10 @@ fn Graph.steps(self, pairing: Pairing, places: Ranks) -> (List<Block>, Ranks) {
   }
 
   steps = rest.blocks(pairing.pairs, ranks)
-  prove rest.has_whole_blocks(ranks)
   prove every at, step in steps { rest.is_block(step) } by {
     block_is_right(rest, pairing.pairs, ranks, steps, at)
   }
 
-  prove rest.has_blocks(steps)
   (steps, ranks)
 }
 

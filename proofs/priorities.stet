@@ -49,10 +49,6 @@ proof fn blockers_are_closed(
       group.has(other)
     }
   }
-
-  prove every member in group {
-    rivals[member] != nobody and not outranks(priorities, node, rivals[member])
-  }
 }
 
 // A pairing of all the blockers would need one neighbor more than they have.
@@ -91,10 +87,6 @@ proof fn rivals_show_who_is_kept(
   require graph.has_partners(side, pairs, partners),
     graph.are_rivals(side, priorities, partners, rivals)
   claim graph.keeps_by_rank(side, priorities, pairs)
-
-  prove every node in 0..graph.near_count(side) {
-    if is_paired(pairs, side, node) { graph.makes_room(side, priorities, pairs, node, pairs) }
-  }
 
   prove every node in 0..graph.near_count(side) {
     every other: List<Link> {

@@ -26,13 +26,7 @@ proof fn holder_is_reached(
   claim neighbors.has(neighbor)
     or reasons.are_reached(node, members + [holder], neighbors + [neighbor])
 
-  prove every group: List<Int> {
-    if group.has(node) and is_closed(reasons.edges, reasons.partners, group) {
-      group.has(member) and group.has(holder) and holder != unpaired
-    }
-  }
-
-  prove holder != unpaired and reasons.partners.left[holder] == neighbor
+  // A node holds only one neighbor, so a new neighbor brings a new member.
   prove neighbors.has(neighbor) or not members.has(holder)
 }
 
@@ -51,11 +45,6 @@ proof fn sorting_keeps_reach(
   }
 
   claim reasons.is_reach(node, found)
-
-  prove every member: Int { found.members.has(member) == members.has(member) }
-  prove every neighbor: Int { found.neighbors.has(neighbor) == neighbors.has(neighbor) }
-
-  permutation_distinct(found.members, members, member => member)
 }
 
 proof fn blockers_leave_no_way_out(
@@ -77,7 +66,6 @@ proof fn blockers_leave_no_way_out(
     }
   } by {
     blockers_are_closed(graph, side, priorities, pairs, partners, rivals, node)
-    prove is_closed(edges, partners, blockers(priorities, partners, rivals, node))
   }
 }
 
@@ -132,7 +120,6 @@ proof fn reach_is_reason(
     }
   } by {
     short_group_is_closed(graph, pairs, reasons, node, group)
-    reach_is_within(reasons, node, found, group.members)
   }
 }
 

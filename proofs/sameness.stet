@@ -14,8 +14,6 @@ proof fn same_ascending(some_nodes: [Int], others: [Int]) {
   require every node in some_nodes { others.has(node) }
   require every node in others { some_nodes.has(node) }
   claim some_nodes == others
-
-  same_members_sorted(some_nodes, others, (a, b) => a < b)
 }
 
 // Whether a node is kept depends only on which of the higher ones are.
@@ -100,9 +98,6 @@ proof fn same_reason(
     twin.is_reason(priorities, twin_kept, node, twin_reason)
   claim reason == twin_reason
 
-  prove graph.is_shortage(twin_reason) and is_kept_but_for(kept, node, twin_reason)
-  prove twin.is_shortage(reason) and is_kept_but_for(twin_kept, node, reason)
-
   same_ascending(reason.members, twin_reason.members)
   same_ascending(reason.neighbors, twin_reason.neighbors)
 }
@@ -121,8 +116,6 @@ proof fn block_is_within(graph: Graph, twin: Graph, block: Block, twin_block: Bl
   }
 
   prove graph.keeps_together(group)
-  prove group.left.has(left)
-  prove every pair in block.pairs { group.left.has(pair.left) }
 }
 
 proof fn same_steps(

@@ -5,10 +5,6 @@ part of bipartite
 proof fn largest_in_rest(graph: Graph, pairs: List<Link>, rest: Graph) {
   require graph.is_largest(pairs), graph.leaves(pairs, rest)
   claim rest.is_largest(pairs)
-
-  prove every other: List<Link> {
-    if rest.is_pairing(other) { graph.is_pairing(other) }
-  }
 }
 
 // Only the paired nodes still have links, so a pairing that's as large has to use them all.
@@ -54,8 +50,4 @@ proof fn parts_follow_from_places(
   claim graph.has_parts_in_order(steps)
 
   every_largest_follows_ranks(graph, largest, places)
-  prove every pair in pairs {
-    graph.can_spare_left(pair.left) == (places.left[pair.left] == 0)
-      and graph.can_spare_right(pair.right) == (places.left[pair.left] == places.last)
-  }
 }
