@@ -1,6 +1,7 @@
 #!/bin/sh
 # A user who builds a claim on the package's has to prove those again, in their own project. A proof
-# that only just passes here can fail there, so this proves them all there too.
+# that only just passes here can fail there, so with the argument `all`, this proves every
+# claim there too.
 set -eu
 
 package=$PWD
@@ -35,4 +36,4 @@ fn main() {
 END
 
 stet prove
-stet prove deps
+if [ "${1:-}" = all ]; then stet prove deps; fi
