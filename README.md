@@ -1,5 +1,5 @@
 # bipartite
-Finds a largest pairing between two kinds of node, such as equations and unknowns, by Hopcroft-Karp. It then says which links are forced, optional or unusable, which groups cause a shortage, and in what order the rest can be solved. That's known as the Dulmage-Mendelsohn decomposition.
+Finds a largest pairing between two kinds of node, such as equations and unknowns, by Hopcroft-Karp. It then says which links are forced, optional or unusable, which groups cause a shortage, and in what order the rest can be solved. That's known as the Dulmage-Mendelsohn decomposition. It can also settle the shortages by priority, and say why each node was left out.
 
 Add it to a project with `stet add DIR scope/bipartite`, where DIR is this folder.
 
@@ -53,10 +53,56 @@ The pairing takes O(nodes + links × √nodes) time at worst. The rest is about 
 
 Every number below a side's count is a node, even if no link names it. Such a node is a shortage by itself, and takes about 150 bytes. So if your ids have gaps, or come from outside, let a `Builder` number them.
 
+## Settling shortages by priority
+`graph.settle(left_priorities, right_priorities)` decides who is left out.
+
+```stet
+import scope/bipartite { Builder }
+
+test "seniority decides who gets a shift" {
+  var rota = Builder<Text, Text>.new()
+  rota.link("ann", "monday")
+  rota.link("bo", "monday")
+  rota.link("bo", "tuesday")
+  rota.link("cy", "tuesday")
+  years = Map<Text, Int>.of_pairs([("ann", 1), ("bo", 5), ("cy", 3)])
+
+  settlement = rota.graph().settle(left_priorities: rota.lefts.map(name => years[name]))
+  expect settlement.left_out.left.map(left => rota.lefts[left]) == ["ann"]
+
+  // These three have only two shifts between them, and Ann ranks last.
+  reason = try settlement.reason_for_left(settlement.left_out.left[0])
+  expect reason.members.map(left => rota.lefts[left]) == ["ann", "bo", "cy"]
+  expect reason.neighbors.map(right => rota.rights[right]) == ["monday", "tuesday"]
+
+  pairs = settlement.steps.flat_map(step => step.pairs)
+  expect pairs.map(pair => "{rota.lefts[pair.left]} on {rota.rights[pair.right]}")
+    == ["cy on tuesday", "bo on monday"]
+}
+```
+
+Priorities are any Ints, listed by node number. The higher one outranks the lower, and in a tie the lower node number does. Either list can be omitted, and then that side's priorities are all equal. A list without exactly one priority for each node fails with `BadPriorities { side }`, which names the left side if both are wrong.
+
+Each side's nodes are taken from the highest rank down. A node is kept if some pairing pairs it and all those already kept on its side, and otherwise it's left out.
+
+| Name | What it is |
+|-|-|
+| `left_out` | Each side's left-out nodes, in ascending order. |
+| `pairing` | A largest pairing of exactly the kept nodes, with its `pairs`, `cover` and lookups as above. |
+| `reason_for_left(node)`, `reason_for_right(node)` | None if the node is kept. Otherwise a `Shortage`: the smallest group, made of that node and kept ones, that has fewer neighbors than members. Its other members all outrank the node, and are exactly those who could give up their place to it. |
+| `steps` | The blocks of the graph that remains without the left-out nodes, each with its `pairs` and `needs`. Those from the oversupplied part come first, then those of the balanced part, and then those from the undersupplied part. |
+| `step_of_left(node)`, `step_of_right(node)` | The position of the node's step, or none if it's left out. |
+
+Here too, looking up a node that doesn't exist panics.
+
+Settling takes O((nodes + links × √nodes) × log nodes) time at worst, by Spencer and Mayr's method, which runs Hopcroft-Karp once for each halving of the ranks. With 300,000 nodes on each side and up to 1.2 million links, it took up to 2 seconds on a chain, 4 on random links, and 2 to 12 on a grid. test/settle.stet times them.
+
+A reason is only worked out when you ask for it, and each time that you do. That takes O(members × log members + their links) time, whatever the size of the graph. One reason can hold a whole side, so asking for all of them can take far longer than settling did.
+
 ## What's proved
 `Graph(…)` keeps exactly the links that it was given, refuses only the input described above, and never panics.
 
-The searches for the pairing and for the blocks aren't proved to find the right answer. What they find is **checked on every call**, and a call would panic before it returned something that failed. It's proved that in any answer that comes back:
+The searches for the pairing, the blocks, who is left out and the steps aren't proved to find the right answer. What they find is **checked on every call**, and a call would panic before it returned something that failed. It's proved that in any answer that comes back:
 - **The pairing.** No node is in two of the pairs, and every pair is a link. The cover touches every link and has as many nodes as there are pairs, and no pairing is larger.
 - **The links.** A forced link is in every largest pairing, an optional one is in some but not all, and an unusable one is in none.
 - **The parts.** The oversupplied part is exactly the left nodes that some largest pairing leaves out, and their neighbors. The undersupplied part is the same for the right nodes.
@@ -66,15 +112,25 @@ The searches for the pairing and for the blocks aren't proved to find the right 
 - **The order of the lists.** `pairs` and each block's pairs are in order of their left nodes. Every list of nodes, and `needs`, is in ascending order. The left side's shortages come first, and each side's are in order of their first members.
 - **The lookups.** Every node of the graph can be looked up. Its partner is the one that `pairs` gives it, and its place is the one part or block that lists it.
 
-In the package's own code, no index is out of range, and no arithmetic overflows. `Graph(…)`, `largest_pairing()` and `structure()` always end, though for the rounds of Hopcroft-Karp that's because each is checked to have added a pair. `stet add` still counts calls of `panic`: those are these checks, a few like them, and the `graph` package's own.
+In any settlement that comes back, it's proved that:
+- **Priorities never cost a pair.** All that's said above of the pairing, its cover, their order and the partner lookups holds here too.
+- **The right nodes are kept.** A node is paired exactly if some pairing pairs it and all the kept nodes that outrank it. `left_out` lists exactly the others, in ascending order.
+- **Each reason is true.** Every left-out node has one, no kept node does, and asking about a node of the graph never panics. The node ranks last in its reason, and the other members are kept. The neighbors are exactly theirs, and are one fewer. Every short group of that node and kept ones has all those members, so no smaller group is short.
+- **The steps are the blocks of what remains,** with exact `needs` that all come earlier, and the three parts in order. Each pair is in exactly one step, and that's the one that the lookups give.
+- **The order of the links doesn't matter,** and nor do repeats, to who is left out, their reasons, or which nodes share a step.
+
+It's also proved that `settle` refuses just the lists described above, for the side described.
+
+In the package's own code, no index is out of range, and no arithmetic overflows. `Graph(…)`, `largest_pairing()`, `structure()`, `settle(…)` and asking for a reason always end, though for the rounds of Hopcroft-Karp that's because each is checked to have added a pair. `stet add` still counts calls of `panic`: those are these checks, a few like them, and the `graph` package's own.
 
 A `Builder` gives each different item one number, in order of first appearance, and its graph has each link between the right two items. That's proved for the types of item that this project uses, and not for every type.
 
 ## What's only tested
-- That no check fails, so that `largest_pairing()` and `structure()` don't panic.
+- That no check fails, so that `largest_pairing()`, `structure()` and `settle(…)` don't panic.
+- That a reason's other members are exactly those who could give up their place, and that the steps of the balanced part group the same nodes as `blocks`.
 - That the shortages are short by as many nodes in all as the pairing leaves out.
-- The time. Tests count the rounds, on graphs that need about √nodes of them, and check that each round leaves only longer paths. test/work.sh counts all the work on 15 shapes of graph at two sizes, and fails if it grows much faster than promised, or if nodes that have no links cost much more in a large graph than in an empty one.
+- The time. Tests count the rounds, on graphs that need about √nodes of them, and check that each round leaves only longer paths. test/work.sh counts all the work on 15 shapes of graph at two sizes, and fails if it grows much faster than promised, or if nodes that have no links cost much more in a large graph than in an empty one. It checks the growth of settling on four shapes, with rising, falling and random priorities, and of long and short reasons.
 
 The tests also compare the package with slow, plain models, on every graph of up to 3 by 4 or 4 by 3 nodes, and on random ones of up to 24 by 24.
 
-test/add.sh checks that someone who adds the package is told of no unproved guard or loop. test/rely.sh checks that they can prove a claim of their own from the package's, and that all the package's claims are proved in their project too.
+test/add.sh checks that someone who adds the package is told of no unproved guard or loop. test/rely.sh checks that they can prove a claim of their own from the package's. slow/rely.sh, which the gate doesn't run, checks that all the package's claims are proved in their project too.

@@ -27,3 +27,25 @@ test "each item gets one number, and each link leads back to its items" (
     expect builder.lefts[link.left] == links[at].0 and builder.rights[link.right] == links[at].1
   }
 }
+
+// This is README.md's example.
+test "seniority decides who gets a shift" {
+  var rota = Builder<Text, Text>.new()
+  rota.link("ann", "monday")
+  rota.link("bo", "monday")
+  rota.link("bo", "tuesday")
+  rota.link("cy", "tuesday")
+  years = Map<Text, Int>.of_pairs([("ann", 1), ("bo", 5), ("cy", 3)])
+
+  settlement = rota.graph().settle(left_priorities: rota.lefts.map(name => years[name]))
+  expect settlement.left_out.left.map(left => rota.lefts[left]) == ["ann"]
+
+  // These three have only two shifts between them, and Ann ranks last.
+  reason = try settlement.reason_for_left(settlement.left_out.left[0])
+  expect reason.members.map(left => rota.lefts[left]) == ["ann", "bo", "cy"]
+  expect reason.neighbors.map(right => rota.rights[right]) == ["monday", "tuesday"]
+
+  pairs = settlement.steps.flat_map(step => step.pairs)
+  expect pairs.map(pair => "{rota.lefts[pair.left]} on {rota.rights[pair.right]}")
+    == ["cy on tuesday", "bo on monday"]
+}
