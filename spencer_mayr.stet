@@ -10,13 +10,11 @@
 // is halved in the same way. The pieces share no node, so one run of Hopcroft-Karp halves them all.
 
 import graph as directed
+import ./crowds { Crowd }
 import ./hopcroft_karp { Partners, unpaired }
-import ./reach { has_targets_below }
 
 // The rival of a node that every largest pairing pairs.
 pub const nobody: u32 = 0xffff_ffff
-
-const unnumbered = -1
 
 pub data Favored {
   partners: Partners,
@@ -26,16 +24,6 @@ pub data Favored {
   rivals: List<u32>,
 }
 
-// The left nodes that compete for partners, which are those that an alternating path reaches. They
-// get new numbers, so that nodes that are close in the graph are close in memory. That makes the
-// search several times as fast on a grid that's numbered at random.
-type Crowd {
-  // The node that each new number stands for. A right node has the same number as its partner.
-  lefts: List<u32>,
-
-  edges: directed.Graph,
-} where edges.node_count == lefts.size, has_targets_below(edges, lefts.size)
-
 // Turns a largest pairing into one that favors the higher priorities, and then the lower numbers.
 // The same right nodes stay paired.
 pub fn search(edges: directed.Graph, priorities: [Int], take partners: Partners) -> Favored {
@@ -44,7 +32,8 @@ pub fn search(edges: directed.Graph, priorities: [Int], take partners: Partners)
   claim result.partners.left.size == old partners.left.size
   claim result.partners.right.size == old partners.right.size
 
-  crowd = Crowd(edges, partners)
+  // The nodes that compete for partners are those that an unpaired one reaches.
+  crowd = Crowd(edges, partners, has_everyone: false)
   (ranked, turns) = take_turns(crowd.lefts, priorities)
   count = turns.size
 
@@ -91,41 +80,6 @@ fn take_turns(lefts: [u32], priorities: [Int]) -> (List<u32>, List<u32>) {
   }
 
   (queue.map(((_, left, _)) => left), turns)
-}
-
-// Searches breadth first from each unpaired node in turn. One that has no links is no competition.
-fn Crowd.new(edges: directed.Graph, partners: Partners) -> Crowd {
-  require partners.fit(edges)
-  claim result.lefts.all(left => left < partners.left.size)
-
-  var lefts = List<u32>(), inside = directed.Graph.new()
-  var numbers = List.filled(partners.right.size, unnumbered)
-  for start, partner in partners.left {
-    if partner != unpaired or edges.successors(start).is_empty() { continue }
-    lefts.push(u32(start))
-    while lefts.get(inside.node_count) is some(left) {
-      decreases u32.max_value() - inside.node_count
-      invariant inside.node_count <= lefts.size
-
-      for right in edges.successors(left) {
-        invariant numbers.all(number => number < lefts.size)
-          and has_targets_below(inside, lefts.size)
-
-        if numbers[right] == unnumbered {
-          holder = partners.right[right]
-          if holder == unpaired { panic("a largest pairing has no path to an unpaired node") }
-          numbers[right] = lefts.size
-          lefts.push(holder)
-        }
-
-        inside.add(numbers[right])
-      }
-
-      inside.end_node()
-    }
-  }
-
-  Crowd { lefts, edges: inside }
 }
 
 // The cutoffs are known but for their low bits, so each stands for a range of `2 * half` turns, and
