@@ -1,5 +1,6 @@
 // A slow, plain model of the spec, and small graphs to try it on. It calls nothing of the package.
 
+import graph as directed
 import random
 
 pub data Problem { left_count: Size, right_count: Size, links: List<(Int, Int)> }
@@ -199,4 +200,35 @@ pub fn short_groups(links: [(Int, Int)], lefts: [Int]) -> List<List<Int>> {
   var groups: List<List<Int>> = [[]]
   for left in lefts { groups.append(groups.map(group => group + [left])) }
   groups.filter(group => neighbors(links, group).size < group.size)
+}
+
+// Pairs that share no node, some of them repeated, and some that aren't links.
+pub fn random_agreed(problem: Problem, seed: Int) -> List<(Int, Int)> {
+  var rng = random.new(seed), offered = copy problem.links, agreed = List<(Int, Int)>()
+  for _ in 0..rng.below(4) {
+    offered.push((rng.below(problem.left_count), rng.below(problem.right_count)))
+  }
+
+  rng.shuffle(edit offered)
+  for pair in offered.first_items(1 + rng.below(2 * offered.size + 1)) {
+    if agreed.all(other => other == pair or (other.0 != pair.0 and other.1 != pair.1)) {
+      agreed.push(pair)
+    }
+  }
+
+  agreed
+}
+
+// The most agreed pairs that a largest pairing has. In the cheapest way to give every node of the
+// smaller side a partner, one that isn't a link costs more than all the others together.
+pub fn most_agreed(problem: Problem, agreed: [(Int, Int)]) -> Int {
+  Problem { left_count, right_count, links } = problem
+  var costs = List.filled(left_count * right_count, u32(left_count + 1))
+  for link in links {
+    costs[link.0 * right_count + link.1] = if agreed.has(link) { 0 } else { 1 }
+  }
+
+  chosen = directed.min_cost_assignment(left_count, right_count, costs)
+  numbers(left_count)
+    .count(left => chosen[left] is some(right) and costs[left * right_count + right] == 0)
 }

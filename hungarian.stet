@@ -1,0 +1,195 @@
+// The Hungarian search for the pairing that has the most agreed pairs, of those that pair the same
+// right nodes.
+//
+// Each node has a price, and a link's slack is what its two prices add up to, less 1 if it's
+// agreed. No slack is ever negative, and a pair's is 0. No left price is negative, and an unpaired
+// left node's is 0. So once the right nodes are all paired, no other way to pair them has more
+// agreed pairs.
+//
+// The search starts with every agreed pair in place, which leaves some right nodes waiting. Each
+// phase moves the prices until a path with no slack leads to every one of those, and then lets
+// Hopcroft-Karp swap along such paths. A node that waits for k phases needs a path that breaks at
+// least k - 1 more agreed pairs than it mends, so there are O(sqrt(nodes)) phases.
+
+import graph as directed
+import ./crowds { Crowd }
+import ./hopcroft_karp { Partners, unpaired }
+
+// The distance of a right node that no path has reached.
+const unreached: u32 = 0xffff_ffff
+
+pub data Prices { left: List<i32>, right: List<i32> }
+
+// A node that has no edges has a price of 0.
+pub data Priced { partners: Partners, prices: Prices }
+
+// These all go by a crowd's numbers.
+type Search { agreed: List<u32>, partners: Partners, prices: Prices }
+
+// `agreed` has each left node's agreed partner, which is ignored unless an edge leads to it. Each
+// right node that has an edge must be paired, by an edge. Nodes with no edges keep their partners.
+pub fn search(edges: directed.Graph, agreed: [u32], take partners: Partners) -> Priced {
+  require partners.fit(edges), agreed.size == partners.left.size
+  claim result.partners.fit(edges)
+  claim result.partners.left.size == old partners.left.size
+  claim result.partners.right.size == old partners.right.size
+
+  crowd = Crowd(edges, partners, has_everyone: true)
+  rights = crowd.lefts.map(left => partners.left[left])
+  var state = Search(crowd, rights, agreed)
+  state.pair_all(crowd.edges, rights.count(right => right != unpaired))
+
+  var prices = Prices {
+    left: List.filled(partners.left.size, i32(0)),
+    right: List.filled(partners.right.size, i32(0)),
+  }
+
+  for node, left in crowd.lefts {
+    partners.left[left] = unpaired
+    prices.left[left] = state.prices.left[node]
+  }
+
+  for node, right in rights {
+    if right == unpaired { continue }
+    left = crowd.lefts.get(state.partners.right[node]) else panic("a right node stays paired")
+    partners.left[left] = right
+    partners.right[right] = left
+    prices.right[right] = state.prices.right[node]
+  }
+
+  Priced { partners, prices }
+}
+
+// Starts with the agreed pairs, and the crowd's own pairs that don't clash with those. `rights` has
+// the right node that each number stands for.
+fn Search.new(crowd: Crowd, rights: [u32], agreed: [u32]) -> Search {
+  require rights.size == crowd.lefts.size, crowd.lefts.all(left => left < agreed.size)
+  claim result.fits(crowd.edges)
+
+  nobody = List.filled(rights.size, unpaired)
+  free = List.filled(rights.size, i32(0))
+  var partners = Partners { left: nobody, right: nobody }
+  var prices = Prices { left: free, right: free }
+  for node, left in crowd.lefts {
+    right =
+      crowd.edges.successors(node).first_where(each => rights[each] == agreed[left]) else continue
+    partners.left[node] = right
+    partners.right[right] = u32(node)
+    prices.right[right] = 1
+  }
+
+  usable = copy partners.left
+  for node, right in rights {
+    if right != unpaired and partners.left[node] == unpaired and partners.right[node] == unpaired {
+      partners.left[node] = u32(node)
+      partners.right[node] = u32(node)
+    }
+  }
+
+  Search { agreed: usable, partners, prices }
+}
+
+// Runs phases until there are this many pairs.
+fn Search.pair_all(edit self, edges: directed.Graph, pair_count: Size) {
+  require @fits(edges)
+  claim @fits(edges)
+
+  var waiting = pair_count - @partners.right.count(left => left != unpaired)
+  while waiting > 0 {
+    decreases waiting
+    invariant @fits(edges)
+
+    (distances, furthest) = @measure_distances(edges, waiting)
+    @move_prices(distances, furthest)
+    tight = edges.filter_edges((left, edge) => @slack(left, edge.target) == 0)
+    @partners = hopcroft_karp.search(tight, @partners).partners
+
+    still_waiting = pair_count - @partners.right.count(left => left != unpaired)
+    if still_waiting >= waiting {
+      panic("a phase missed the unpaired nodes that it had reached")
+    }
+
+    waiting = still_waiting
+  }
+}
+
+// Finds the least slack along an alternating path to each right node, by Dijkstra's method. It
+// stops at the distance of the furthest waiting node, and returns that too. Larger ones may be too
+// large.
+fn Search.measure_distances(self, edges: directed.Graph, waiting: Int) -> (List<u32>, Int) {
+  require @fits(edges)
+  claim result.0.size == edges.node_count
+
+  // The right nodes that have been reached at each distance. Some have since been found to be
+  // nearer.
+  var layers: List<List<u32>> = [[]], distances = List.filled(edges.node_count, unreached)
+  for left, partner in @partners.left {
+    if partner == unpaired { @reach_from(left, 0, edges, edit distances, edit layers) }
+  }
+
+  var found = 0
+  for distance in 0..edges.node_count + 1 {
+    // A layer grows while it's being read, but has no node twice.
+    for at in 0..edges.node_count {
+      right = layers.get(distance)?.get(at) else break
+      if distances[right] != distance { continue }
+      holder = @partners.right[right]
+      if holder == unpaired {
+        found += 1
+      } else {
+        @reach_from(holder, distance, edges, edit distances, edit layers)
+      }
+
+      if found == waiting { return (distances, distance) }
+    }
+  }
+
+  panic("a path leads to each waiting node, and it can't break more pairs than there are")
+}
+
+inline fn Search.reach_from(
+  self,
+  left: Int,
+  distance: Int,
+  edges: directed.Graph,
+  edit distances: [u32],
+  edit layers: List<List<u32>>,
+) {
+  for right in edges.successors(left) {
+    further = distance + @slack(left, right)
+    if further < 0 { panic("no slack is negative") }
+    if further >= distances[right] { continue }
+    distances[right] = u32(further)
+    if further >= layers.size { layers.grow_to(further + 1, []) }
+    layers[further].push(right)
+  }
+}
+
+// This leaves no slack on the shortest paths, up to the furthest distance.
+fn Search.move_prices(edit self, distances: [u32], furthest: Int) {
+  for right, distance in distances {
+    change = min(Int(distance), furthest)
+    @prices.right[right] = as_price(@prices.right[right] - change)
+    holder = @partners.right[right]
+    if holder != unpaired {
+      @prices.left[holder] = as_price(@prices.left[holder] + change)
+    }
+  }
+}
+
+fn as_price(amount: Int) -> i32 {
+  i32.of(amount) else panic("no price moves by more than the number of pairs")
+}
+
+inline fn Search.slack(self, left: Int, right: Int) -> Int {
+  Int(@prices.left[left]) + @prices.right[right] - if @agreed[left] == right { 1 } else { 0 }
+}
+
+fn Search.fits(self, edges: directed.Graph) -> Bool {
+  @partners.fit(edges)
+    and @agreed.size == edges.node_count
+    and @partners.left.size == edges.node_count
+    and @partners.right.size == edges.node_count
+    and @prices.left.size == edges.node_count
+    and @prices.right.size == edges.node_count
+}
