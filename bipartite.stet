@@ -9,6 +9,7 @@ pub module
 // have to prove its claims again. test/add.sh checks that.
 must only panic explicitly
 
+part agreed
 part builder
 part pairing
 part priorities
@@ -30,6 +31,7 @@ part proofs/usages
 
 import graph as directed
 import ./hopcroft_karp { Partners, unpaired }
+import ./hungarian { Prices }
 import ./karp_sipser
 import ./reach { Walk, has_edge, has_targets_below, is_reached, reaches_goal, leads, reaches }
 import ./spencer_mayr { nobody }

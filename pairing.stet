@@ -11,6 +11,9 @@ pub type Pairing {
   // uses up one of them, so no pairing is larger.
   pub readonly cover: Nodes,
 
+  // The agreed pairs that aren't among `pairs`, in the order given and without repeats.
+  pub readonly dropped: List<Link> = [],
+
   partners: Partners,
 }
   where are_within(pairs, partners.left.size, partners.right.size),
