@@ -23,6 +23,37 @@ pub fn Graph.largest_pairing_keeping(self, agreed: [(Int, Int)]) -> Pairing fail
   if agreed.is_empty() { largest } else { @rearranged(largest, agreement) }
 }
 
+// Leaves out the same nodes as `settle`, for the same reasons, and has the same steps. But it pairs
+// the kept nodes so as to have as many of the agreed pairs as it can. One is dropped if it isn't a
+// link, if one of its nodes is left out, or if keeping it would cost a pair.
+pub fn Graph.settle_keeping(
+  self,
+  agreed: [(Int, Int)],
+  left_priorities: [Int]? = none,
+  right_priorities: [Int]? = none,
+) -> Settlement fails BadPriorities | BadAgreedPair {
+  // Bad priorities are refused first, and a bad list before any search.
+  _ = @priorities(:left, left_priorities)
+  _ = @priorities(:right, right_priorities)
+  agreement = @agreement(agreed)
+  settled = @settle(left_priorities, right_priorities)
+  if agreed.is_empty() { return settled }
+
+  pairing = @without_unpaired(settled.pairing).rearranged(settled.pairing, agreement)
+  steps = settled.steps.map(step => step.paired_by(pairing.partners.left))
+  Settlement { ..settled, pairing, steps }
+}
+
+// The same block, with these partners for its left nodes.
+fn Block.paired_by(self, partners: [u32]) -> Block {
+  pairs = @pairs.map(pair => Link {
+    left: pair.left,
+    right: partners.get(pair.left) else panic("a step's nodes exist"),
+  })
+
+  Block { pairs, needs: @needs }
+}
+
 fn Graph.agreement(self, agreed: [(Int, Int)]) -> Agreement fails BadAgreedPair {
   claim if succeeds { @has_room_in(result.partners) }
   claim if succeeds { are_within(result.pairs, @left_count, @right_count) }

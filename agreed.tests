@@ -10,21 +10,25 @@ fn expect_pairs(pairing: Pairing, pairs: [(Int, Int)], dropped: [(Int, Int)]) {
   expect as_tuples(pairing.dropped) == dropped
 }
 
+// The pairing by itself, and that of a settlement with no priorities.
+fn both_ways(graph: Graph, agreed: [(Int, Int)]) -> List<Pairing> {
+  [graph.largest_pairing_keeping(agreed), graph.settle_keeping(agreed).pairing]
+}
+
 test "the other nodes are paired around an agreed pair" {
   graph = Graph(2, 2, square)
-  expect_pairs(graph.largest_pairing_keeping([(0, 1)]), [(0, 1), (1, 0)], dropped: [])
-  expect_pairs(graph.largest_pairing_keeping([(0, 0)]), [(0, 0), (1, 1)], dropped: [])
+  pairs: List<(Int, Int)> = each([(0, 1), (1, 0)], [(0, 0), (1, 1)])
+  expect_pairs(each(both_ways(graph, pairs[..1])), pairs, dropped: [])
+  expect graph.settle_keeping(pairs[..1]).steps.map(step => as_tuples(step.pairs)) == [pairs]
 }
 
 test "a pair that's given twice counts once, and an empty list changes nothing" {
   graph = Graph(3, 3, [(0, 0), (0, 1), (1, 1), (1, 2), (2, 2), (2, 0)])
-  expect_pairs(
-    graph.largest_pairing_keeping([(1, 2), (1, 2)]),
-    [(0, 1), (1, 2), (2, 0)],
-    dropped: [],
-  )
+  expect_pairs(each(both_ways(graph, [(1, 2), (1, 2)])), [(0, 1), (1, 2), (2, 0)], dropped: [])
   expect graph.largest_pairing_keeping([]) == graph.largest_pairing()
-  expect graph.largest_pairing().dropped.is_empty()
+  expect graph.settle_keeping([]).pairing == graph.settle().pairing
+  expect graph.settle_keeping([]).steps == graph.settle().steps
+  expect graph.largest_pairing().dropped.is_empty() and graph.settle().pairing.dropped.is_empty()
 }
 
 test "an agreed pair decides who is left out of a pairing" {
@@ -33,8 +37,31 @@ test "an agreed pair decides who is left out of a pairing" {
   expect pairing.cover == Nodes { left: [], right: [0] }
 }
 
+test "a settlement keeps an agreed pair only if the priorities keep its nodes" {
+  graph = Graph(3, 1, [(0, 0), (1, 0), (2, 0)])
+  favored = graph.settle_keeping([(2, 0)], [0, 0, 5])
+  expect_pairs(favored.pairing, [(2, 0)], dropped: [])
+  expect favored.pairing.cover == Nodes { left: [], right: [0] }
+  expect favored.left_out == Nodes { left: [0, 1], right: [] }
+
+  // Left node 0 ranks first, so there would be no true reason to leave it out.
+  outranked = graph.settle_keeping([(2, 0)], each([5, 0, 0], [0, 0, 0]))
+  expect_pairs(outranked.pairing, [(0, 0)], dropped: [(2, 0)])
+  expect outranked.reason_for_left(2) == Shortage { side: :left, members: [0, 2], neighbors: [0] }
+}
+
+test "a settlement's steps hold the agreed pairs" {
+  graph = Graph(5, 3, [(0, 0), (1, 0), (2, 0), (2, 1), (2, 2), (3, 1), (3, 2), (4, 2)])
+  couple: List<(Int, Int)> = each([(2, 2), (3, 1)], [(2, 1), (3, 2)])
+  settlement = graph.settle_keeping(couple[..1])
+  expect settlement.steps.map(step => as_tuples(step.pairs)) == [[(0, 0)], couple]
+  expect settlement.steps.map(step => step.needs) == [[], [0]]
+  expect settlement.left_out == Nodes { left: [1, 4], right: [] }
+  expect settlement.pairing.dropped.is_empty()
+}
+
 test "pairs that aren't links are dropped, in the order given" {
-  pairing = Graph(3, 3, square_and_one).largest_pairing_keeping([(2, 0), (0, 1), (1, 2), (2, 0)])
+  pairing = each(both_ways(Graph(3, 3, square_and_one), [(2, 0), (0, 1), (1, 2), (2, 0)]))
   expect_pairs(pairing, [(0, 1), (1, 0), (2, 2)], dropped: [(2, 0), (1, 2)])
 }
 
@@ -53,21 +80,27 @@ test "the first pair that names no node, or shares one, is refused by its positi
 
   (agreed, expected) = each(cases)
   expect graph.largest_pairing_keeping(agreed) fails BadAgreedPair { position: expected }
+  expect graph.settle_keeping(agreed) fails BadAgreedPair { position: expected }
+}
+
+test "bad priorities are refused before a bad pair" {
+  graph = Graph(3, 3, square_and_one)
+  expect graph.settle_keeping([(0, -1)], [1, 5]) fails BadPriorities { side: :left }
+  expect graph.settle_keeping([(0, -1)], right_priorities: []) fails BadPriorities { side: :right }
 }
 
 expect "{BadAgreedPair { position: 2 }}"
   == "agreed pair 2 names a node that doesn't exist, or that an earlier pair has"
 
 test "an agreed pair is dropped if it would cost a pair" {
-  pairing = Graph(2, 2, [(0, 0), (0, 1), (1, 0)]).largest_pairing_keeping([(0, 0)])
+  pairing = each(both_ways(Graph(2, 2, [(0, 0), (0, 1), (1, 0)]), [(0, 0)]))
   expect_pairs(pairing, [(0, 1), (1, 0)], dropped: [(0, 0)])
 }
 
 test "if some agreed pairs have to go, the fewest do" {
   // The ring has two largest pairings. One has the first agreed pair, and one has the other two.
   ring = model.numbers(5).flat_map(node => [(node, node), (node, (node + 1) % 5)])
-  pairing =
-    Graph(5, 5, each(ring, ring.reversed())).largest_pairing_keeping([(0, 0), (2, 3), (3, 4)])
+  pairing = each(both_ways(Graph(5, 5, each(ring, ring.reversed())), [(0, 0), (2, 3), (3, 4)]))
   expect_pairs(pairing, [(0, 1), (1, 2), (2, 3), (3, 4), (4, 0)], dropped: [(0, 0)])
 }
 
@@ -101,6 +134,49 @@ test "on larger graphs, the pairing agrees with the model, and is kept if it's g
   pairs = as_tuples(pairing.pairs)
   twin = Graph(problem.left_count, problem.right_count, problem.links.reversed() + problem.links)
   expect_pairs(twin.largest_pairing_keeping(pairs), pairs, dropped: [])
+}
+
+test "a settlement keeps the most agreed pairs that its nodes can, and is kept if it's given back" (
+  seed: Int,
+  agreed_seed: Int,
+  priority_seed: Int,
+) {
+  problem = model.random_problem(seed)
+  agreed = model.random_agreed(problem, agreed_seed)
+  lefts = model.random_priorities(problem.left_count, priority_seed)
+  rights = model.random_priorities(problem.right_count, ~priority_seed)
+  graph = Graph(problem.left_count, problem.right_count, problem.links)
+  settlement = graph.settle_keeping(agreed, lefts, rights)
+
+  kept_lefts = model.kept(problem.links, lefts)
+  kept_rights = model.kept(model.mirrored(problem.links), rights)
+  links = problem.links.filter(link => kept_lefts.has(link.0) and kept_rights.has(link.1))
+  expect_most_kept(Problem { ..problem, links }, agreed, settlement.pairing)
+  expect_only_pairs_differ(graph, settlement, graph.settle(lefts, rights))
+
+  pairs = as_tuples(settlement.pairing.pairs)
+  twin = Graph(problem.left_count, problem.right_count, problem.links.reversed() + problem.links)
+  expect_pairs(twin.settle_keeping(pairs, lefts, rights).pairing, pairs, dropped: [])
+}
+
+fn expect_only_pairs_differ(graph: Graph, settlement: Settlement, plain: Settlement) {
+  expect settlement.left_out == plain.left_out and settlement.pairing.cover == plain.pairing.cover
+  for left in 0..graph.left_count {
+    expect settlement.reason_for_left(left) == plain.reason_for_left(left)
+    expect settlement.step_of_left(left) == plain.step_of_left(left)
+  }
+
+  for right in 0..graph.right_count {
+    expect settlement.reason_for_right(right) == plain.reason_for_right(right)
+    expect settlement.step_of_right(right) == plain.step_of_right(right)
+  }
+
+  pairs = settlement.pairing.pairs
+  expect settlement.steps.map(step => step.needs) == plain.steps.map(step => step.needs)
+  for at, step in settlement.steps {
+    expect step.pairs == pairs.filter(pair => plain.step_of_left(pair.left) == at)
+    expect step.pairs == pairs.filter(pair => plain.step_of_right(pair.right) == at)
+  }
 }
 
 fn expect_most_kept(problem: Problem, agreed: [(Int, Int)], pairing: Pairing) {
