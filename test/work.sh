@@ -92,3 +92,14 @@ for shape in chain star; do
   set -- $settling $asking
   expect_growth "reasons, $shape" $linear $(($3 - $1)) $(($4 - $2))
 done
+
+# This is the work that agreed pairs add to a pairing. Settling adds the same search, on fewer nodes.
+for shape in ring mesh grid honeycomb; do
+  limit=$worst_case
+  if [ $shape = ring ]; then limit=$((linear * 14 / 10)); fi
+  given="given = sample(:$shape, :careless, size)"
+  plain=$(work test/agreed.stet "$given; given.graph.largest_pairing().pairs.size")
+  keeping=$(work test/agreed.stet "$given; given.graph.largest_pairing_keeping(given.agreed).pairs.size")
+  set -- $plain $keeping
+  expect_growth "agreed pairs, $shape" $limit $(($3 - $1)) $(($4 - $2))
+done

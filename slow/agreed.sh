@@ -1,0 +1,7 @@
+#!/bin/sh
+# Times keeping agreed pairs on the two lattices. Each takes about a minute.
+set -eu
+
+stet build test/agreed.stet -o tmp/agreed
+tmp/agreed grid
+tmp/agreed honeycomb

@@ -1,0 +1,144 @@
+// Times keeping agreed pairs on graphs with 300,000 nodes on each side, and fails if an answer is
+// wrong, or is far too slow. The argument is a shape. By default it tries the two quick ones.
+import bipartite { Count, Graph, Link, Pairing }
+import random { Rng }
+
+type Shape =
+  | ring       // One long cycle, which has just two largest pairings.
+  | grid       // Four neighbors each, but a few right nodes are missing.
+  | mesh       // Random links, which leave both sides short.
+  | honeycomb  // Three neighbors each. Careless pairs leave the search by far the most phases.
+
+// Where the agreed pairs come from.
+type Source =
+  | earlier   // A settlement of the graph, before it lost one link in a thousand.
+  | careless  // Any link whose nodes were both still free, so a great many have to go.
+
+data Sample { graph: Graph, agreed: List<(Int, Int)> }
+
+const full_size = 300_000
+
+// Each call has to take seconds, and not minutes. The finer limits are in work.sh.
+const limit = 90s
+
+data BadArguments {}
+data WrongAnswer { name: Text }
+data TooSlow { name: Text }
+
+BadArguments is Shown {
+  fn text(self) -> Text { "usage: agreed [ring | grid | mesh | honeycomb]" }
+}
+
+fn links_of(shape: Shape, count: Count, edit rng: Rng) -> List<(Int, Int)> {
+  width = count.isqrt()
+  is_missing = List.filled_by(count, _ => rng.below(1000) == 0)
+  var links = List<(Int, Int)>()
+  for left in 0..count {
+    rights: List<Int> = match shape {
+      :ring => [left, (left + 1) % count]
+      :grid => [left, left + 1, left + width, left + width + 1].filter(
+        right => right < count and not is_missing[right]
+      )
+      :mesh => List.filled_by(rng.below(8), _ => rng.below(count))
+      :honeycomb => [left, left + 1, left - width].filter(right => 0 <= right < count)
+    }
+
+    for right in rights { links.push((left, right)) }
+  }
+
+  links
+}
+
+fn shuffled_numbers(count: Count, edit rng: Rng) -> List<Int> {
+  var numbers = List.filled_by(count, number => number)
+  rng.shuffle(edit numbers)
+  numbers
+}
+
+fn tuples_of(pairs: [Link]) -> List<(Int, Int)> { pairs.map(pair => (pair.left, pair.right)) }
+
+fn careless_pairs(links: [(Int, Int)]) -> List<(Int, Int)> {
+  var lefts = Set<Int>(), rights = Set<Int>(), pairs = List<(Int, Int)>()
+  for (left, right) in links {
+    if lefts.has(left) or rights.has(right) { continue }
+    lefts.add(left)
+    rights.add(right)
+    pairs.push((left, right))
+  }
+
+  pairs
+}
+
+// The nodes' numbers and the links' order are random, so that they give the search no help.
+fn sample(shape: Shape, source: Source, count: Count) -> Sample {
+  var rng = random.new(1)
+  lefts = shuffled_numbers(count, edit rng)
+  rights = shuffled_numbers(count, edit rng)
+  var links = links_of(shape, count, edit rng).map(((left, right)) => (lefts[left], rights[right]))
+  rng.shuffle(edit links)
+  match source {
+    :earlier => Sample {
+      graph: Graph(count, count, links[links.size / 1000..]),
+      agreed: tuples_of(Graph(count, count, links).settle().pairing.pairs),
+    }
+    :careless => Sample { graph: Graph(count, count, links), agreed: careless_pairs(links) }
+  }
+}
+
+// Asks both ways, and gives each answer to `is_expected`.
+fn time_both_ways(name: Str, given: Sample, is_expected: fn(Pairing) -> Bool) {
+  start = Clock.monotonic()
+  pairing = given.graph.largest_pairing_keeping(given.agreed)
+  paired = Clock.monotonic()
+  settlement = given.graph.settle_keeping(given.agreed)
+  settled = Clock.monotonic()
+
+  Console.print("{name}: {given.graph.links.size} links, {given.agreed.size} agreed")
+  Console.print("  pairing {(paired - start).ms()} ms, {pairing.dropped.size} dropped")
+  Console.print(
+    "  settling {(settled - paired).ms()} ms, {settlement.pairing.dropped.size} dropped"
+  )
+  if not is_expected(pairing) or not is_expected(settlement.pairing) { fail WrongAnswer { name } }
+
+  // A settlement's pairing is one of the largest, so it can't keep more.
+  if settlement.pairing.dropped.size < pairing.dropped.size { fail WrongAnswer { name } }
+  if max(paired - start, settled - paired) > limit { fail TooSlow { name } }
+}
+
+// The agreed pairs decide a whole ring, and each left node is paired with the one `offset` further
+// on.
+fn time_ring(name: Str, agreed: List<(Int, Int)>, offset: Int) {
+  var rng = random.new(1)
+  graph = Graph(full_size, full_size, links_of(:ring, full_size, edit rng))
+  expected = List.filled_by(full_size, left => (left, (left + offset) % full_size))
+  time_both_ways(
+    name,
+    Sample { graph, agreed },
+    pairing => pairing.dropped.is_empty() and tuples_of(pairing.pairs) == expected,
+  )
+}
+
+fn main() {
+  shapes: List<Shape> = match Env.args() {
+    [] => [:ring, :mesh]
+    [word] if Shape.from_name(word) is some(shape) => [shape]
+    else => fail BadArguments {}
+  }
+
+  if shapes.has(:ring) {
+    time_ring("ring, the last pair", [(full_size - 1, 0)], offset: 1)
+    time_ring("ring, the even pairs", List.filled_by(full_size / 2, n => (2 * n, 2 * n)), offset: 0)
+  }
+
+  for shape in shapes {
+    for source in Source.all {
+      given = sample(shape, source, full_size)
+      time_both_ways(
+        "{shape.name}, {source.name}",
+        given,
+        pairing => tuples_of(pairing.dropped)
+          == given.agreed.filter(((left, right)) => pairing.partner_of_left(left) != right),
+      )
+    }
+  }
+}
