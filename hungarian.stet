@@ -14,6 +14,7 @@
 import graph as directed
 import ./crowds { Crowd }
 import ./hopcroft_karp { Partners, unpaired }
+import ./reach { has_targets_below }
 
 // The distance of a right node that no path has reached.
 const unreached: u32 = 0xffff_ffff
@@ -33,6 +34,8 @@ pub fn search(edges: directed.Graph, agreed: [u32], take partners: Partners) -> 
   claim result.partners.fit(edges)
   claim result.partners.left.size == old partners.left.size
   claim result.partners.right.size == old partners.right.size
+  claim result.prices.left.size == old partners.left.size
+  claim result.prices.right.size == old partners.right.size
 
   crowd = Crowd(edges, partners, has_everyone: true)
   rights = crowd.lefts.map(left => partners.left[left])
@@ -101,8 +104,7 @@ fn Search.pair_all(edit self, edges: directed.Graph, pair_count: Size) {
 
     (distances, furthest) = @measure_distances(edges, waiting)
     @move_prices(distances, furthest)
-    tight = edges.filter_edges((left, edge) => @slack(left, edge.target) == 0)
-    @partners = hopcroft_karp.search(tight, @partners).partners
+    @partners = hopcroft_karp.search(@tight_edges(edges), @partners).partners
 
     still_waiting = pair_count - @partners.right.count(left => left != unpaired)
     if still_waiting >= waiting {
@@ -116,7 +118,7 @@ fn Search.pair_all(edit self, edges: directed.Graph, pair_count: Size) {
 // Finds the least slack along an alternating path to each right node, by Dijkstra's method. It
 // stops at the distance of the furthest waiting node, and returns that too. Larger ones may be too
 // large.
-fn Search.measure_distances(self, edges: directed.Graph, waiting: Int) -> (List<u32>, Int) {
+fn Search.measure_distances(self, edges: directed.Graph, waiting: Int) -> (List<u32>, Size) {
   require @fits(edges)
   claim result.0.size == edges.node_count
 
@@ -132,7 +134,7 @@ fn Search.measure_distances(self, edges: directed.Graph, waiting: Int) -> (List<
     // A layer grows while it's being read, but has no node twice.
     for at in 0..edges.node_count {
       right = layers.get(distance)?.get(at) else break
-      if distances[right] != distance { continue }
+      if (distances.get(right) else panic("a layer holds right nodes")) != distance { continue }
       holder = @partners.right[right]
       if holder == unpaired {
         found += 1
@@ -166,7 +168,10 @@ inline fn Search.reach_from(
 }
 
 // This leaves no slack on the shortest paths, up to the furthest distance.
-fn Search.move_prices(edit self, distances: [u32], furthest: Int) {
+fn Search.move_prices(edit self, distances: [u32], furthest: Size) {
+  require @prices.right.size == distances.size, @partners.right.size == distances.size
+  require @partners.right.all(left => left == unpaired or left < @prices.left.size)
+
   for right, distance in distances {
     change = min(Int(distance), furthest)
     @prices.right[right] = as_price(@prices.right[right] - change)
@@ -175,6 +180,23 @@ fn Search.move_prices(edit self, distances: [u32], furthest: Int) {
       @prices.left[holder] = as_price(@prices.left[holder] + change)
     }
   }
+}
+
+// The edges that have no slack.
+fn Search.tight_edges(self, edges: directed.Graph) -> directed.Graph {
+  require @fits(edges)
+  claim result.node_count == edges.node_count and has_targets_below(result, edges.node_count)
+
+  var tight = directed.Graph.new()
+  for left in 0..edges.node_count {
+    for right in edges.successors(left) {
+      if @slack(left, right) == 0 { tight.add(right) }
+    }
+
+    tight.end_node()
+  }
+
+  tight
 }
 
 fn as_price(amount: Int) -> i32 {
