@@ -19,6 +19,7 @@ part settlement
 part shortages
 part steps
 part structure
+part proofs/agreed
 part proofs/blocks
 part proofs/covers
 part proofs/pieces

@@ -29,6 +29,7 @@ pub fn Graph.largest_pairing(self) -> Pairing {
   claim @has_room_in(result.partners) and @has_every_partner_in(result)
   claim are_in_order(result.pairs)
   claim is_ascending(result.cover.left) and is_ascending(result.cover.right)
+  claim result.dropped.is_empty()
 
   found = hopcroft_karp.search(@edges, karp_sipser.guess(@edges, @left_count, @right_count))
 
@@ -83,6 +84,7 @@ pub fn Nodes.size(self) -> Int { @left.size + @right.size }
 fn Graph.checked_pairing(self, take pairs: List<Link>, take cover: Nodes) -> Pairing? {
   claim if result is some(pairing) { @has_room_in(pairing.partners) }
   claim if result is some(pairing) { pairing.pairs == pairs and @is_pairing(pairs) }
+  claim if result is some(pairing) { pairing.dropped.is_empty() }
 
   claim if result is some(pairing) {
     pairing.cover == cover and @is_cover(cover) and cover.size() == pairs.size

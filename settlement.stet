@@ -53,6 +53,7 @@ pub fn Graph.settle(
   }
 
   claim if succeeds { result.pairing.cover.size() == result.pairing.pairs.size }
+  claim if succeeds { result.pairing.dropped.is_empty() }
   claim if succeeds {
     are_in_order(result.pairing.pairs)
       and is_ascending(result.pairing.cover.left)
