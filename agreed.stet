@@ -71,6 +71,11 @@ pub fn Graph.settle_keeping(
     @is_largest(result.pairing.pairs) and are_in_order(result.pairing.pairs)
   }
 
+  claim if succeeds { @keeps_by_rank(:left, left_priorities, result.pairing.pairs) }
+  claim if succeeds {
+    @keeps_by_rank(:right, right_priorities, result.pairing.pairs)
+  }
+
   claim if succeeds {
     @has_room_in(result.pairing.partners) and @has_every_partner_in(result.pairing)
   }
@@ -101,6 +106,10 @@ pub fn Graph.settle_keeping(
   pairing = rest.rearranged(settled.pairing, agreement)
   steps = settled.steps.map(step => step.paired_by(pairing.partners.left))
   proof rest_keeps_most(self, settled.pairing.pairs, rest, agreed, pairing.pairs)
+  proof same_nodes_keep_by_rank(self, :left, left_priorities, settled.pairing.pairs, pairing.pairs)
+  proof same_nodes_keep_by_rank(
+    self, :right, right_priorities, settled.pairing.pairs, pairing.pairs,
+  )
   proof pairs_stay_in_steps(self, settled, rest, pairing.pairs)
   proof steps_hold_new_pairs(settled, pairing, steps)
   Settlement { ..settled, pairing, steps }
@@ -354,4 +363,75 @@ spec fn Graph.are_prices(self, ranks: Ranks, agreed: [u32], prices: Prices) -> B
           >= if is_partner(agreed, link) { 1 } else { 0 }
       }
     }
+}
+
+// If a largest pairing has every agreed pair that's still a link, then so does the answer.
+pub proof fn agreed_links_stay(graph: Graph, agreed: [(Int, Int)], other: List<Link>) {
+  require graph.is_largest(other), graph.has_agreed_links(agreed, other)
+  claim if graph.largest_pairing_keeping(agreed) returns pairing {
+    graph.has_agreed_links(agreed, pairing.pairs)
+  }
+
+  if graph.largest_pairing_keeping(agreed) returns pairing {
+    as_many_are_all(graph, agreed, pairing.pairs, other)
+  }
+}
+
+// An answer's own pairs are never refused as agreed pairs.
+pub proof fn own_pairs_are_accepted(graph: Graph, twin: Graph, pairs: [Link]) {
+  require graph.has_same_links(twin), graph.is_pairing(pairs)
+  claim twin.accepts(pairs.map(pair => (pair.left, pair.right)))
+}
+
+// They come back unchanged, whatever the order of the links.
+pub proof fn own_pairs_come_back(
+  graph: Graph,
+  twin: Graph,
+  pairs: List<Link>,
+  agreed: [(Int, Int)],
+  again: Pairing,
+) {
+  require graph.has_same_links(twin), agreed == pairs.map(pair => (pair.left, pair.right))
+
+  // Each answer claims this of its pairs.
+  require graph.is_largest(pairs), are_in_order(pairs)
+  require twin.largest_pairing_keeping(agreed) returns second and identical(second, again)
+  claim again.pairs == pairs and again.dropped.is_empty()
+
+  same_pairings(graph, twin)
+  own_pairs_are_most(twin, pairs, agreed, again.pairs, again.dropped)
+}
+
+// So do a settlement's, if the priorities are the same.
+pub proof fn settled_pairs_come_back(
+  graph: Graph,
+  twin: Graph,
+  left_priorities: [Int]?,
+  right_priorities: [Int]?,
+  pairs: List<Link>,
+  agreed: [(Int, Int)],
+  again: Settlement,
+) {
+  require graph.has_same_links(twin), agreed == pairs.map(pair => (pair.left, pair.right))
+
+  // Each settlement claims this of its pairs.
+  require graph.is_largest(pairs), are_in_order(pairs)
+  require graph.keeps_by_rank(:left, left_priorities, pairs),
+    graph.keeps_by_rank(:right, right_priorities, pairs)
+  require twin.settle_keeping(agreed, left_priorities, right_priorities) returns second
+    and identical(second, again)
+  claim again.pairing.pairs == pairs and again.pairing.dropped.is_empty()
+
+  same_pairings(graph, twin)
+  same_nodes_are_kept(graph, twin, :left, left_priorities, pairs, again.pairing.pairs)
+  same_nodes_are_kept(graph, twin, :right, right_priorities, pairs, again.pairing.pairs)
+  prove have_same_nodes(pairs, again.pairing.pairs)
+  own_pairs_are_most(twin, pairs, agreed, again.pairing.pairs, again.pairing.dropped)
+}
+
+// The pairs include every agreed pair that's a link.
+pub spec fn Graph.has_agreed_links(self, agreed: [(Int, Int)], pairs: [Link]) -> Bool {
+  every link in @links {
+    if is_agreed(agreed, link) { pairs.has(link) }
+  }
 }

@@ -84,6 +84,25 @@ proof fn rest_keeps_most(
   }
 }
 
+proof fn same_nodes_keep_by_rank(
+  graph: Graph,
+  side: Side,
+  priorities: [Int]?,
+  kept: [Link],
+  pairs: [Link],
+) {
+  require graph.keeps_by_rank(side, priorities, kept), have_same_nodes(pairs, kept)
+  claim graph.keeps_by_rank(side, priorities, pairs)
+
+  prove keep_same_nodes(side, kept, pairs)
+  prove every node in 0..graph.near_count(side) {
+    every other: List<Link> {
+      graph.makes_room(side, priorities, kept, node, other)
+        == graph.makes_room(side, priorities, pairs, node, other)
+    }
+  }
+}
+
 // A step is a block, so a pairing of the kept nodes has no pair that leaves one.
 proof fn pairs_stay_in_steps(graph: Graph, settled: Settlement, rest: Graph, pairs: List<Link>) {
   spec kept = settled.pairing.pairs
@@ -128,4 +147,41 @@ proof fn steps_hold_new_pairs(settled: Settlement, pairing: Pairing, steps: [Blo
     block_has_its_rank(settled.pairing.pairs, ranks, settled.steps, at)
     block_has_its_rank(pairing.pairs, ranks, steps, at)
   }
+}
+
+// A pairing that has as many agreed pairs as one that has them all, has them all too.
+proof fn as_many_are_all(graph: Graph, agreed: [(Int, Int)], pairs: [Link], other: [Link]) {
+  require graph.is_pairing(pairs), graph.is_pairing(other), graph.has_agreed_links(agreed, other)
+  require agreed_count(agreed, other) <= agreed_count(agreed, pairs)
+  claim graph.has_agreed_links(agreed, pairs)
+
+  pigeonhole(
+    pairs.filter(pair => is_agreed(agreed, pair)),
+    pair => pair,
+    other.filter(pair => is_agreed(agreed, pair)),
+  )
+}
+
+proof fn own_pairs_are_most(
+  graph: Graph,
+  pairs: [Link],
+  agreed: [(Int, Int)],
+  again: [Link],
+  dropped: [Link],
+) {
+  require graph.is_largest(pairs), agreed == pairs.map(pair => (pair.left, pair.right))
+  require graph.is_pairing(again),
+    again.size == pairs.size,
+    are_in_order(pairs),
+    are_in_order(again)
+  require agreed_count(agreed, pairs) <= agreed_count(agreed, again),
+    are_dropped(agreed, again, dropped)
+  claim again == pairs and dropped.size == 0
+
+  prove every link: Link { is_agreed(agreed, link) == pairs.has(link) }
+
+  as_many_are_all(graph, agreed, again, pairs)
+  prove every pair in pairs { again.has(pair) }
+  pigeonhole(pairs, pair => pair, again)
+  same_ascending(pairs.map(pair => pair.left), again.map(pair => pair.left))
 }
