@@ -102,11 +102,15 @@ pub fn Graph.settle_keeping(
   if agreed.is_empty() { return settled }
 
   rest = @without_unpaired(settled.pairing)
+
+  // The pairs all remain, so they're a largest pairing there too.
   proof largest_in_rest(self, settled.pairing.pairs, rest)
   pairing = rest.rearranged(settled.pairing, agreement)
   steps = settled.steps.map(step => step.paired_by(pairing.partners.left))
   proof rest_keeps_most(self, settled.pairing.pairs, rest, agreed, pairing.pairs)
   proof same_nodes_keep_by_rank(self, :left, left_priorities, settled.pairing.pairs, pairing.pairs)
+
+  // The right side is the mirror image.
   proof same_nodes_keep_by_rank(
     self, :right, right_priorities, settled.pairing.pairs, pairing.pairs,
   )
@@ -398,7 +402,6 @@ pub proof fn own_pairs_come_back(
   require twin.largest_pairing_keeping(agreed) returns second and identical(second, again)
   claim again.pairs == pairs and again.dropped.is_empty()
 
-  same_pairings(graph, twin)
   own_pairs_are_most(twin, pairs, agreed, again.pairs, again.dropped)
 }
 

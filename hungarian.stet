@@ -100,7 +100,6 @@ fn Search.pair_all(edit self, edges: directed.Graph, pair_count: Size) {
   var waiting = pair_count - @partners.right.count(left => left != unpaired)
   while waiting > 0 {
     decreases waiting
-    invariant @fits(edges)
 
     (distances, furthest) = @measure_distances(edges, waiting)
     @move_prices(distances, furthest)

@@ -20,7 +20,6 @@ proof fn paired_cost_no_more(prices: [i32], pairs: [Link], side: Side) {
   others = pairs[..pairs.size - 1]
   rest = prices.with_item_at(last.end(side), 0)
   paired_cost_no_more(rest, others, side)
-  sum_same(others, pair => price_at(prices, pair.end(side)), pair => price_at(rest, pair.end(side)))
 }
 
 proof fn prices_pay_for_pairs(prices: Prices, given: [(Int, Int)], pairs: [Link]) {
@@ -54,7 +53,6 @@ proof fn prices_show_most_kept(
   claim graph.keeps_most(agreement.given, pairs)
 
   prove every link in graph.links { is_partner(agreed, link) == is_agreed(agreement.given, link) }
-  count_same(pairs, pair => is_partner(agreed, pair), pair => is_agreed(agreement.given, pair))
   prove every other: List<Link> {
     if graph.is_largest(other) { agreed_count(agreement.given, other) <= total_of(prices) }
   } by {
@@ -144,7 +142,6 @@ proof fn steps_hold_new_pairs(settled: Settlement, pairing: Pairing, steps: [Blo
 
   prove are_blocks_of(pairing.pairs, ranks, steps)
   prove every at, step in steps { have_same_nodes(step.pairs, settled.steps[at].pairs) } by {
-    block_has_its_rank(settled.pairing.pairs, ranks, settled.steps, at)
     block_has_its_rank(pairing.pairs, ranks, steps, at)
   }
 }
@@ -178,10 +175,6 @@ proof fn own_pairs_are_most(
     are_dropped(agreed, again, dropped)
   claim again == pairs and dropped.size == 0
 
-  prove every link: Link { is_agreed(agreed, link) == pairs.has(link) }
-
   as_many_are_all(graph, agreed, again, pairs)
-  prove every pair in pairs { again.has(pair) }
-  pigeonhole(pairs, pair => pair, again)
   same_ascending(pairs.map(pair => pair.left), again.map(pair => pair.left))
 }
