@@ -1,5 +1,5 @@
 # bipartite
-Finds a largest pairing between two kinds of node, such as equations and unknowns, by Hopcroft-Karp. It then says which links are forced, optional or unusable, which groups cause a shortage, and in what order the rest can be solved. That's known as the Dulmage-Mendelsohn decomposition. It can also settle the shortages by priority, and say why each node was left out.
+Finds a largest pairing between two kinds of node, such as equations and unknowns, by Hopcroft-Karp. It then says which links are forced, optional or unusable, which groups cause a shortage, and in what order the rest can be solved. That's known as the Dulmage-Mendelsohn decomposition. It can also settle the shortages by priority, say why each node was left out, and keep the pairs that are already agreed.
 
 Add it to a project with `stet add DIR scope/bipartite`, where DIR is this folder.
 
@@ -99,10 +99,52 @@ Settling takes O((nodes + links × √nodes) × log nodes) time at worst, by Spe
 
 A reason is only worked out when you ask for it, and each time that you do. That takes O(members × log members + their links) time, whatever the size of the graph. One reason can hold a whole side, so asking for all of them can take far longer than settling did.
 
+## Keeping the pairs that are already agreed
+`graph.largest_pairing_keeping(agreed)` and `graph.settle_keeping(agreed, left_priorities, right_priorities)` pair the other nodes around a list of agreed pairs, each written as (left, right).
+
+```stet
+import scope/bipartite { Builder }
+
+test "a rota is redone after a link goes" {
+  published = [("ann", "monday"), ("bo", "tuesday"), ("cy", "friday")]
+
+  // Ann can no longer do Monday.
+  var rota = Builder<Text, Text>.new()
+  rota.link("ann", "tuesday")
+  rota.link("bo", "monday")
+  rota.link("bo", "tuesday")
+  rota.link("cy", "thursday")
+  rota.link("cy", "friday")
+
+  // A new Builder may number the items differently, so carry the pairs over by name. Do that before
+  // making the graph, since it adds any item that has lost its last link.
+  agreed = published.map(((name, day)) => (rota.add_left(name), rota.add_right(day)))
+  pairing = rota.graph().largest_pairing_keeping(agreed)
+
+  expect pairing.pairs.map(pair => "{rota.lefts[pair.left]} on {rota.rights[pair.right]}")
+    == ["ann on tuesday", "bo on monday", "cy on friday"]
+
+  // These are the people to tell. Bo moves too, or Ann would have no shift.
+  expect pairing.dropped.map(pair => rota.lefts[pair.left]) == ["ann", "bo"]
+}
+```
+
+An agreed pair that's still a link stays, unless that would break an earlier promise:
+- **It never costs a pair.** The pairing is still a largest one. If no largest pairing has all the agreed links, you get one that has as many as possible. One lost link can move a long chain of pairs.
+- **It never outranks a priority.** `settle_keeping` leaves out the same nodes as `settle`, for the same reasons, and its steps have the same nodes and needs. It pairs the kept nodes so as to keep as many agreed pairs as possible. A tie still goes to the lower node number, so to favor those who already have a place, give them a higher priority.
+
+To hold a pair whatever it costs, remove the other links of its two nodes.
+
+`pairing.dropped` lists the agreed pairs that the pairing doesn't have, in the order given. A pair that's given twice counts once, at its first position. With an empty list, the answers are those of `largest_pairing()` and `settle(…)`, whose `dropped` is always empty.
+
+Both calls fail with `BadAgreedPair { position }` at the first pair that names a node that doesn't exist, or shares a node with an earlier, different pair, whether or not they're links. Positions start at 0. `BadPriorities` comes first if both are wrong.
+
+Agreed pairs add O(nodes + links × nodes^¾) time at worst, by the Hungarian method. With 300,000 nodes on each side and up to 1.2 million links, the pairs of an earlier answer added up to about 2 seconds. A quarter of a million pairs picked at random added 1 or 2 on a ring or on random links, and 10 to 15 on a grid or a honeycomb. test/agreed.stet times them, and slow/agreed.sh, which the gate doesn't run, does so for the last two shapes.
+
 ## What's proved
 `Graph(…)` keeps exactly the links that it was given, refuses only the input described above, and never panics.
 
-The searches for the pairing, the blocks, who is left out and the steps aren't proved to find the right answer. What they find is **checked on every call**, and a call would panic before it returned something that failed. It's proved that in any answer that comes back:
+The searches for the pairing, the blocks, who is left out, the steps and which agreed pairs stay aren't proved to find the right answer. What they find is **checked on every call**, and a call would panic before it returned something that failed. It's proved that in any answer that comes back:
 - **The pairing.** No node is in two of the pairs, and every pair is a link. The cover touches every link and has as many nodes as there are pairs, and no pairing is larger.
 - **The links.** A forced link is in every largest pairing, an optional one is in some but not all, and an unusable one is in none.
 - **The parts.** The oversupplied part is exactly the left nodes that some largest pairing leaves out, and their neighbors. The undersupplied part is the same for the right nodes.
@@ -121,15 +163,26 @@ In any settlement that comes back, it's proved that:
 
 It's also proved that `settle` refuses just the lists described above, for the side described.
 
-In the package's own code, no index is out of range, and no arithmetic overflows. `Graph(…)`, `largest_pairing()`, `structure()`, `settle(…)` and asking for a reason always end, though for the rounds of Hopcroft-Karp that's because each is checked to have added a pair. `stet add` still counts calls of `panic`: those are these checks, a few like them, and the `graph` package's own.
+In any answer to a list of agreed pairs, it's proved that:
+- **Agreed pairs never cost a pair.** All that's said above of the pairing, its cover, their order and the partner lookups holds here too.
+- **Each agreed pair is kept or dropped,** and never both. `dropped` has nothing else, and is in order of first position.
+- **The fewest are dropped.** No largest pairing has more of the agreed pairs, so if one has all those that are links, then so does the answer. For a settlement, no pairing of the kept nodes has more.
+- **A settlement differs from `settle`'s only in its pairs.** It has the same cover, left-out nodes and reasons. Each step has the same nodes and needs, and holds the new pairs.
+- **An answer's own pairs come back,** with none dropped, if you ask in the same way with the same links in any order.
+- **An empty list changes nothing.**
+
+It's also proved that just the lists described above are refused, at the position described, and after any bad priorities.
+
+In the package's own code, no index is out of range, and no arithmetic overflows. `Graph(…)`, `largest_pairing()`, `structure()`, `settle(…)`, the two calls that keep agreed pairs and asking for a reason always end, though for the rounds of Hopcroft-Karp and the phases of the Hungarian method that's because each is checked to have added a pair. `stet add` still counts calls of `panic`: those are these checks, a few like them, and the `graph` package's own.
 
 A `Builder` gives each different item one number, in order of first appearance, and its graph has each link between the right two items. That's proved for the types of item that this project uses, and not for every type.
 
 ## What's only tested
-- That no check fails, so that `largest_pairing()`, `structure()` and `settle(…)` don't panic.
+- That no check fails, so that `largest_pairing()`, `structure()`, `settle(…)` and the two calls that keep agreed pairs don't panic.
+- That the order of the agreed pairs doesn't change which of them stay.
 - That a reason's other members are exactly those who could give up their place, and that the steps of the balanced part group the same nodes as `blocks`.
 - That the shortages are short by as many nodes in all as the pairing leaves out.
-- The time. Tests count the rounds, on graphs that need about √nodes of them, and check that each round leaves only longer paths. test/work.sh counts all the work on 15 shapes of graph at two sizes, and fails if it grows much faster than promised, or if nodes that have no links cost much more in a large graph than in an empty one. It checks the growth of settling on four shapes, with rising, falling and random priorities, and of long and short reasons.
+- The time. Tests count the rounds, on graphs that need about √nodes of them, and check that each round leaves only longer paths. test/work.sh counts all the work on 15 shapes of graph at two sizes, and fails if it grows much faster than promised, or if nodes that have no links cost much more in a large graph than in an empty one. It checks the growth of settling on four shapes, with rising, falling and random priorities, of long and short reasons, and of keeping agreed pairs on four shapes.
 
 The tests also compare the package with slow, plain models, on every graph of up to 3 by 4 or 4 by 3 nodes, and on random ones of up to 24 by 24.
 

@@ -104,6 +104,29 @@ test "if some agreed pairs have to go, the fewest do" {
   expect_pairs(pairing, [(0, 1), (1, 2), (2, 3), (3, 4), (4, 0)], dropped: [(0, 0)])
 }
 
+test "a rota is redone after a link goes" {
+  published = [("ann", "monday"), ("bo", "tuesday"), ("cy", "friday")]
+
+  // Ann can no longer do Monday.
+  var rota = Builder<Text, Text>.new()
+  rota.link("ann", "tuesday")
+  rota.link("bo", "monday")
+  rota.link("bo", "tuesday")
+  rota.link("cy", "thursday")
+  rota.link("cy", "friday")
+
+  // A new Builder may number the items differently, so carry the pairs over by name. Do that before
+  // making the graph, since it adds any item that has lost its last link.
+  agreed = published.map(((name, day)) => (rota.add_left(name), rota.add_right(day)))
+  pairing = rota.graph().largest_pairing_keeping(agreed)
+
+  expect pairing.pairs.map(pair => "{rota.lefts[pair.left]} on {rota.rights[pair.right]}")
+    == ["ann on tuesday", "bo on monday", "cy on friday"]
+
+  // These are the people to tell. Bo moves too, or Ann would have no shift.
+  expect pairing.dropped.map(pair => rota.lefts[pair.left]) == ["ann", "bo"]
+}
+
 test "on every small graph, with any pairing agreed, no largest pairing has more of it" {
   model.each_small_problem(problem => {
     graph = Graph(problem.left_count, problem.right_count, problem.links)

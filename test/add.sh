@@ -29,6 +29,8 @@ fn main() {
   rota.link("ann", (Env.args().size, true))
   Console.print("{rota.graph().structure().blocks.size}")
   Console.print("{rota.graph().settle([1]).reason_for_left(0) is none}")
+  Console.print("{rota.graph().largest_pairing_keeping([(0, 0)]).dropped.size}")
+  Console.print("{rota.graph().settle_keeping([(0, 0)]).pairing.dropped.size}")
 }
 END
 
