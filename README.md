@@ -149,33 +149,35 @@ The searches for the pairing, the blocks, who is left out, the steps and which a
 - **The links.** A forced link is in every largest pairing, an optional one is in some but not all, and an unusable one is in none.
 - **The parts.** The oversupplied part is exactly the left nodes that some largest pairing leaves out, and their neighbors. The undersupplied part is the same for the right nodes.
 - **The blocks.** Every other node is in exactly one block, with its pair. No block is empty, every largest pairing pairs its nodes among themselves, and that's true of no smaller group of them. `needs` lists exactly the other blocks that it has links to, and they all come earlier.
-- **The solving order.** No left node has a link to a right node of a later step, counting the two parts as well as the blocks.
+- **The solving order.** Take the oversupplied part, then the blocks in order, and then the undersupplied part. No left node has a link to a right node in a later one of those.
 - **The shortages.** Each has fewer neighbors than members, and its `neighbors` are exactly the nodes that its members are linked to. Each is one whole connected piece of its part. A node is a member of one shortage if some largest pairing leaves it out, and otherwise of none.
 - **The order of the lists.** `pairs` and each block's pairs are in order of their left nodes. Every list of nodes, and `needs`, is in ascending order. The left side's shortages come first, and each side's are in order of their first members.
 - **The lookups.** Every node of the graph can be looked up. Its partner is the one that `pairs` gives it, and its place is the one part or block that lists it.
 
 In any settlement that comes back, it's proved that:
 - **Priorities never cost a pair.** All that's said above of the pairing, its cover, their order and the partner lookups holds here too.
-- **The right nodes are kept.** A node is paired exactly if some pairing pairs it and all the kept nodes that outrank it. `left_out` lists exactly the others, in ascending order.
-- **Each reason is true.** Every left-out node has one, no kept node does, and asking about a node of the graph never panics. The node ranks last in its reason, and the other members are kept. The neighbors are exactly theirs, and are one fewer. Every short group of that node and kept ones has all those members, so no smaller group is short.
+- **Nodes are kept by rank.** A node is paired exactly if some pairing pairs it and all the kept nodes that outrank it. `left_out` lists exactly the others, in ascending order.
+- **Each reason is true.** Every left-out node has one, no kept node does, and asking about a node of the graph never panics. The node ranks last in its reason, and the other members are kept. Its `neighbors` are exactly the nodes that the members are linked to, and are one fewer. Of the groups made of that node and kept ones, it's the only smallest one that's short of neighbors.
 - **The steps are the blocks of what remains,** with exact `needs` that all come earlier, and the three parts in order. Each pair is in exactly one step, and that's the one that the lookups give.
-- **The order of the links doesn't matter,** and nor do repeats, to who is left out, their reasons, or which nodes share a step.
+- **The order of the links doesn't matter,** and nor do repeats, to who is left out, their reasons, or which nodes share a step. It can still change who is paired with whom, and the order of the steps.
 
-It's also proved that `settle` refuses just the lists described above, for the side described.
+It's also proved that `settle` fails exactly when a list doesn't have one priority for each node. It names that side, or the left if both are wrong.
 
 In any answer to a list of agreed pairs, it's proved that:
 - **Agreed pairs never cost a pair.** All that's said above of the pairing, its cover, their order and the partner lookups holds here too.
 - **Each agreed pair is kept or dropped,** and never both. `dropped` has nothing else, and is in order of first position.
-- **The fewest are dropped.** No largest pairing has more of the agreed pairs, so if one has all those that are links, then so does the answer. For a settlement, no pairing of the kept nodes has more.
+- **The fewest are dropped.** With `largest_pairing_keeping`, no largest pairing has more of the agreed pairs. With `settle_keeping`, no pairing of all the kept nodes has more, but who is kept is decided first, so it can drop many more. Either call can drop a pair that's still a link.
 - **A settlement differs from `settle`'s only in its pairs.** It has the same cover, left-out nodes and reasons. Each step has the same nodes and needs, and holds the new pairs.
 - **An answer's own pairs come back,** with none dropped, if you ask in the same way with the same links in any order.
 - **An empty list changes nothing.**
 
-It's also proved that just the lists described above are refused, at the position described, and after any bad priorities.
+It's also proved that agreed pairs are refused exactly when one names a node that doesn't exist, or shares a node with an earlier, different pair. The error gives the first such position, and bad priorities are reported first.
+
+**What's proved about the order of the links assumes that each node keeps its number.** A `Builder` numbers items as they first appear, and settling breaks ties by number. So giving a `Builder` the same links in another order can change who is left out, and `settle_keeping` can then drop an answer's own pairs. To avoid that, add the items in a fixed order with `add_left` and `add_right` before you link them, or use priorities that have no ties.
 
 In the package's own code, no index is out of range, and no arithmetic overflows. `Graph(…)`, `largest_pairing()`, `structure()`, `settle(…)`, the two calls that keep agreed pairs and asking for a reason always end, though for the rounds of Hopcroft-Karp and the phases of the Hungarian method that's because each is checked to have added a pair. `stet add` still counts calls of `panic`: those are these checks, a few like them, and the `graph` package's own.
 
-A `Builder` gives each different item one number, in order of first appearance, and its graph has each link between the right two items. That's proved for the types of item that this project uses, and not for every type.
+A `Builder` gives each different item one number, in order of first appearance, and each link of its graph joins the two items that you gave. That's proved for the types of item that this project uses, and not for every type.
 
 ## What's only tested
 - That no check fails, so that `largest_pairing()`, `structure()`, `settle(…)` and the two calls that keep agreed pairs don't panic.
