@@ -16,6 +16,9 @@ BadAgreedPair is Shown {
 type Agreement { given: [(Int, Int)], pairs: List<Link>, partners: Partners }
   claim are_dropped(@given, [], @pairs) and are_partners_in(@pairs, @partners)
 
+// A flag for each node, which is set if the node has to be paired.
+data Needed { left: List<Bool>, right: List<Bool> }
+
 // A largest pairing that has as many of the agreed pairs as any does. Each is written as (left,
 // right). One is dropped if it isn't a link, or if keeping it would cost a pair.
 pub fn Graph.largest_pairing_keeping(self, agreed: [(Int, Int)]) -> Pairing fails BadAgreedPair {
@@ -178,9 +181,15 @@ fn Graph.rearranged(self, largest: Pairing, agreement: Agreement) -> Pairing {
 
   ranks = @rank_nodes(largest)
   agreed = agreement.partners
-  for_left = hungarian.search(@usable_edges(:left, ranks), agreed.left, largest.partners)
-  for_right =
-    hungarian.search(@usable_edges(:right, ranks), agreed.right, mirrored(for_left.partners))
+  needed = Needed { left: List.filled(@left_count, false), right: List.filled(@right_count, false) }
+  for_left =
+    hungarian.search(@usable_edges(:left, ranks), agreed.left, needed.left, largest.partners)
+  for_right = hungarian.search(
+    @usable_edges(:right, ranks),
+    agreed.right,
+    needed.right,
+    for_left.partners.mirrored(),
+  )
 
   pairing = @checked_pairing(pairs_of(for_right.partners.right), largest.cover)
     else panic("the rearranged pairing fails its check")

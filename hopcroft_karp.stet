@@ -182,6 +182,18 @@ inline fn Search.go_through(edit self, step: Step) {
   @depths[step.right] = unreached
 }
 
+// The same partners, with the two sides swapped.
+pub fn Partners.mirrored(self) -> Partners { Partners { left: @right, right: @left } }
+
+// Puts back each earlier pair whose two nodes are both unpaired.
+internal inline fn Partners.restore(edit self, before: Partners) {
+  for right, left in before.right {
+    if left == unpaired or @right[right] != unpaired or @left[left] != unpaired { continue }
+    @left[left] = u32(right)
+    @right[right] = left
+  }
+}
+
 // Each partner and each edge's target is a node that exists. A development build tests this at
 // each `require`, so a function that's called for each round or node has a `proved require`.
 pub fn Partners.fit(self, edges: directed.Graph) -> Bool {

@@ -1,15 +1,18 @@
 // The Hungarian search for the pairing that has the most agreed pairs, of those that pair the same
-// right nodes.
+// right nodes, and all the left nodes that are needed.
 //
 // Each node has a price, and a link's slack is what its two prices add up to, less 1 if it's
-// agreed. No slack is ever negative, and a pair's is 0. No left price is negative, and an unpaired
-// left node's is 0. So once the right nodes are all paired, no other way to pair them has more
-// agreed pairs.
+// agreed. No slack is ever negative, and a pair's is 0. A left node that isn't needed never has a
+// negative price, and has a price of 0 while it's unpaired. So once all the other nodes are paired,
+// no other way to pair them has more agreed pairs.
 //
 // The search starts with every agreed pair in place, which leaves some right nodes waiting. Each
 // phase moves the prices until a path with no slack leads to every one of those, and then lets
 // Hopcroft-Karp swap along such paths. A node that waits for k phases needs a path that breaks at
 // least k - 1 more agreed pairs than it mends, so there are O(sqrt(nodes)) phases.
+//
+// That can leave needed left nodes waiting. So the two sides trade places, and more phases pair
+// those, by paths that start wherever a node that isn't needed can let go of its partner.
 
 import graph as directed
 import ./crowds { Crowd }
@@ -21,16 +24,24 @@ const unreached: u32 = 0xffff_ffff
 
 pub data Prices { left: List<i32>, right: List<i32> }
 
+fn Prices.mirrored(self) -> Prices { Prices { left: @right, right: @left } }
+
 // A node that has no edges has a price of 0.
 pub data Priced { partners: Partners, prices: Prices }
 
-// These all go by a crowd's numbers.
-type Search { agreed: List<u32>, partners: Partners, prices: Prices }
+// These all go by a crowd's numbers. `is_needed` flags the right nodes that have to be paired.
+type Search { agreed: Partners, is_needed: List<Bool>, partners: Partners, prices: Prices }
 
 // `agreed` has each left node's agreed partner, which is ignored unless an edge leads to it. Each
-// right node that has an edge must be paired, by an edge. Nodes with no edges keep their partners.
-pub fn search(edges: directed.Graph, agreed: [u32], take partners: Partners) -> Priced {
-  require partners.fit(edges), agreed.size == partners.left.size
+// needed left node or right node that has an edge must be paired, by an edge. Nodes with no edges
+// keep their partners.
+pub fn search(
+  edges: directed.Graph,
+  agreed: [u32],
+  is_needed: [Bool],
+  take partners: Partners,
+) -> Priced {
+  require partners.fit(edges), agreed.size == partners.left.size, is_needed.size == agreed.size
   claim result.partners.fit(edges)
   claim result.partners.left.size == old partners.left.size
   claim result.partners.right.size == old partners.right.size
@@ -40,7 +51,8 @@ pub fn search(edges: directed.Graph, agreed: [u32], take partners: Partners) -> 
   crowd = Crowd(edges, partners, has_everyone: true)
   rights = crowd.lefts.map(left => partners.left[left])
   var state = Search(crowd, rights, agreed)
-  state.pair_all(crowd.edges, rights.count(right => right != unpaired))
+  state.pair_all(crowd.edges)
+  state.pair_needed_lefts(crowd.edges, crowd.lefts.map(left => is_needed[left]))
 
   var prices = Prices {
     left: List.filled(partners.left.size, i32(0)),
@@ -81,7 +93,7 @@ fn Search.new(crowd: Crowd, rights: [u32], agreed: [u32]) -> Search {
     prices.right[right] = 1
   }
 
-  usable = copy partners.left
+  usable = copy partners
   for node, right in rights {
     if right != unpaired and partners.left[node] == unpaired and partners.right[node] == unpaired {
       partners.left[node] = u32(node)
@@ -89,29 +101,60 @@ fn Search.new(crowd: Crowd, rights: [u32], agreed: [u32]) -> Search {
     }
   }
 
-  Search { agreed: usable, partners, prices }
+  Search { agreed: usable, is_needed: rights.map(right => right != unpaired), partners, prices }
 }
 
-// Runs phases until there are this many pairs.
-fn Search.pair_all(edit self, edges: directed.Graph, pair_count: Size) {
+// Runs phases on the mirror image, if any of these left nodes is unpaired.
+fn Search.pair_needed_lefts(edit self, edges: directed.Graph, take is_needed: List<Bool>) {
+  require @fits(edges), is_needed.size == edges.node_count
+  claim @fits(edges)
+
+  var mirror = Search {
+    agreed: @agreed.mirrored(),
+    is_needed,
+    partners: @partners.mirrored(),
+    prices: @prices.mirrored(),
+  }
+
+  if mirror.count_waiting() == 0 { return }
+  back_edges = edges.reversed()
+  if not has_targets_below(back_edges, edges.node_count) { panic("an edge starts at a node") }
+  mirror.pair_all(back_edges)
+  @partners = mirror.partners.mirrored()
+  @prices = mirror.prices.mirrored()
+}
+
+// Runs phases until no right node is waiting. Every left node that's paired stays so.
+fn Search.pair_all(edit self, edges: directed.Graph) {
   require @fits(edges)
   claim @fits(edges)
 
-  var waiting = pair_count - @partners.right.count(left => left != unpaired)
+  var waiting = @count_waiting()
   while waiting > 0 {
     decreases waiting
 
     (distances, furthest) = @measure_distances(edges, waiting)
     @move_prices(distances, furthest)
-    @partners = hopcroft_karp.search(@tight_edges(edges), @partners).partners
+    @swap_along_tight_edges(edges)
 
-    still_waiting = pair_count - @partners.right.count(left => left != unpaired)
+    still_waiting = @count_waiting()
     if still_waiting >= waiting {
       panic("a phase missed the unpaired nodes that it had reached")
     }
 
     waiting = still_waiting
   }
+}
+
+fn Search.count_waiting(self) -> Size {
+  require @is_needed.size == @partners.right.size
+
+  var waiting: Size = 0
+  for right, left in @partners.right {
+    if left == unpaired and @is_needed[right] { waiting += 1 }
+  }
+
+  waiting
 }
 
 // Finds the least slack along an alternating path to each right node, by Dijkstra's method. It
@@ -128,6 +171,12 @@ fn Search.measure_distances(self, edges: directed.Graph, waiting: Int) -> (List<
     if partner == unpaired { @reach_from(left, 0, edges, edit distances, edit layers) }
   }
 
+  // A node that isn't needed lets go of its partner once its price has come down to 0.
+  for right, partner in @partners.right {
+    if partner == unpaired or @is_needed[right] { continue }
+    reach_at(right, @prices.right[right], edit distances, edit layers)
+  }
+
   var found = 0
   for distance in 0..edges.node_count + 1 {
     // A layer grows while it's being read, but has no node twice.
@@ -135,10 +184,10 @@ fn Search.measure_distances(self, edges: directed.Graph, waiting: Int) -> (List<
       right = layers.get(distance)?.get(at) else break
       if (distances.get(right) else panic("a layer holds right nodes")) != distance { continue }
       holder = @partners.right[right]
-      if holder == unpaired {
-        found += 1
-      } else {
+      if holder != unpaired {
         @reach_from(holder, distance, edges, edit distances, edit layers)
+      } else if @is_needed[right] {
+        found += 1
       }
 
       if found == waiting { return (distances, distance) }
@@ -157,31 +206,53 @@ inline fn Search.reach_from(
   edit layers: List<List<u32>>,
 ) {
   for right in edges.successors(left) {
-    further = distance + @slack(left, right)
-    if further < 0 { panic("no slack is negative") }
-    if further >= distances[right] { continue }
-    distances[right] = u32(further)
-    if further >= layers.size { layers.grow_to(further + 1, []) }
-    layers[further].push(right)
+    reach_at(right, distance + @slack(left, right), edit distances, edit layers)
   }
+}
+
+inline fn reach_at(right: Int, distance: Int, edit distances: [u32], edit layers: List<List<u32>>) {
+  if distance < 0 { panic("no distance is negative") }
+  if distance >= distances[right] { return }
+  distances[right] = u32(distance)
+  if distance >= layers.size { layers.grow_to(distance + 1, []) }
+  layers[distance].push(u32(right))
 }
 
 // This leaves no slack on the shortest paths, up to the furthest distance.
 fn Search.move_prices(edit self, distances: [u32], furthest: Size) {
   require @prices.right.size == distances.size, @partners.right.size == distances.size
+  require @is_needed.size == distances.size
   require @partners.right.all(left => left == unpaired or left < @prices.left.size)
 
   for right, distance in distances {
+    holder = @partners.right[right]
+    if holder == unpaired and not @is_needed[right] { continue }
     change = min(Int(distance), furthest)
     @prices.right[right] = as_price(@prices.right[right] - change)
-    holder = @partners.right[right]
     if holder != unpaired {
       @prices.left[holder] = as_price(@prices.left[holder] + change)
     }
   }
 }
 
-// The edges that have no slack.
+// The spare right nodes let go of their partners, and get back those that no waiting node needs.
+fn Search.swap_along_tight_edges(edit self, edges: directed.Graph) {
+  require @fits(edges)
+  claim @fits(edges)
+
+  var start = @partners
+  for right, left in @partners.right {
+    if left == unpaired or not @is_spare(right) { continue }
+    start.left[left] = unpaired
+    start.right[right] = unpaired
+  }
+
+  var found = hopcroft_karp.search(@tight_edges(edges), start).partners
+  found.restore(@partners)
+  @partners = found
+}
+
+// The edges that have no slack, and don't lead to a spare node.
 fn Search.tight_edges(self, edges: directed.Graph) -> directed.Graph {
   require @fits(edges)
   claim result.node_count == edges.node_count and has_targets_below(result, edges.node_count)
@@ -189,7 +260,7 @@ fn Search.tight_edges(self, edges: directed.Graph) -> directed.Graph {
   var tight = directed.Graph.new()
   for left in 0..edges.node_count {
     for right in edges.successors(left) {
-      if @slack(left, right) == 0 { tight.add(right) }
+      if @slack(left, right) == 0 and not @is_spare(right) { tight.add(right) }
     }
 
     tight.end_node()
@@ -202,13 +273,20 @@ fn as_price(amount: Int) -> i32 {
   i32.of(amount) else panic("no price moves by more than the number of pairs")
 }
 
+// Whether this right node can be left unpaired at the present prices.
+inline fn Search.is_spare(self, right: Int) -> Bool {
+  not @is_needed[right] and @prices.right[right] == 0
+}
+
 inline fn Search.slack(self, left: Int, right: Int) -> Int {
-  Int(@prices.left[left]) + @prices.right[right] - if @agreed[left] == right { 1 } else { 0 }
+  Int(@prices.left[left]) + @prices.right[right] - if @agreed.left[left] == right { 1 } else { 0 }
 }
 
 fn Search.fits(self, edges: directed.Graph) -> Bool {
   @partners.fit(edges)
-    and @agreed.size == edges.node_count
+    and @agreed.left.size == edges.node_count
+    and @agreed.right.size == edges.node_count
+    and @is_needed.size == edges.node_count
     and @partners.left.size == edges.node_count
     and @partners.right.size == edges.node_count
     and @prices.left.size == edges.node_count

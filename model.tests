@@ -219,16 +219,23 @@ pub fn random_agreed(problem: Problem, seed: Int) -> List<(Int, Int)> {
   agreed
 }
 
-// The most agreed pairs that a largest pairing has. In the cheapest way to give every node of the
-// smaller side a partner, one that isn't a link costs more than all the others together.
+// The most agreed pairs that a largest pairing has.
 pub fn most_agreed(problem: Problem, agreed: [(Int, Int)]) -> Int {
+  heaviest(problem, link => if agreed.has(link) { 1 } else { 0 }).count(pair => agreed.has(pair))
+}
+
+// A largest pairing whose weights add up to the most. In the cheapest way to give every node of the
+// smaller side a partner, one that isn't a link costs more than all the others together.
+pub fn heaviest(problem: Problem, weight_of: fn((Int, Int)) -> Int) -> List<(Int, Int)> {
   Problem { left_count, right_count, links } = problem
-  var costs = List.filled(left_count * right_count, u32(left_count + 1))
+  most = links.map(link => weight_of(link)).max() else return []
+  var costs = List.filled(left_count * right_count, u32(left_count * most + 1))
   for link in links {
-    costs[link.0 * right_count + link.1] = if agreed.has(link) { 0 } else { 1 }
+    costs[link.0 * right_count + link.1] = u32(most - weight_of(link))
   }
 
   chosen = directed.min_cost_assignment(left_count, right_count, costs)
   numbers(left_count)
-    .count(left => chosen[left] is some(right) and costs[left * right_count + right] == 0)
+    .filter_map(left => chosen[left].map(right => (left, Int(right))))
+    .filter(pair => links.has(pair))
 }

@@ -29,7 +29,7 @@ fn Graph.checked_reasons(
 
   claim if result is some(reasons) { @gives_true_reasons(priorities, pairing.pairs, reasons) }
 
-  partners = if side == :left { pairing.partners } else { mirrored(pairing.partners) }
+  partners = if side == :left { pairing.partners } else { pairing.partners.mirrored() }
   if not @check_rivals(side, priorities, partners, rivals) { return none }
 
   proof rivals_show_who_is_kept(self, side, priorities, pairing.pairs, partners, rivals)

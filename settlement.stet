@@ -127,7 +127,7 @@ pub fn Graph.settle(
   // Each search only changes the pairs of its own unbalanced part, so neither undoes the other.
   largest = @largest_pairing()
   for_left = spencer_mayr.search(@edges, lefts, largest.partners)
-  for_right = spencer_mayr.search(back_edges, rights, mirrored(for_left.partners))
+  for_right = spencer_mayr.search(back_edges, rights, for_left.partners.mirrored())
 
   pairing = @checked_pairing(pairs_of(for_right.partners.right), largest.cover)
     else panic("the settled pairing fails its check")
@@ -193,11 +193,6 @@ fn Graph.back_edges(self) -> directed.Graph {
 
   edges_of(@links.map(link => (link.right, link.left)), @right_count, @left_count)
     else panic("the links were checked")
-}
-
-// The same partners, with the two sides swapped.
-fn mirrored(partners: Partners) -> Partners {
-  Partners { left: partners.right, right: partners.left }
 }
 
 // The pairs that give each left node this partner.

@@ -121,9 +121,5 @@ fn halve(
 
   // They get back those that no earlier node took.
   before = replace(edit partners, found.partners)
-  for right, left in before.right {
-    if left == unpaired or partners.right[right] != unpaired { continue }
-    partners.left[left] = u32(right)
-    partners.right[right] = left
-  }
+  partners.restore(before)
 }
