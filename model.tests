@@ -173,6 +173,11 @@ pub fn outranks(priorities: [Int], node: Int, other: Int) -> Bool {
   }
 }
 
+// The priorities that these nodes have, in ascending order.
+pub fn priorities_of(nodes: [Int], priorities: [Int]) -> List<Int> {
+  nodes.map(node => priorities[node]).sorted()
+}
+
 // Whether some pairing pairs all of these left nodes.
 pub fn can_pair_all(links: [(Int, Int)], lefts: [Int]) -> Bool {
   largest_size(links.filter(link => lefts.has(link.0))) == lefts.size

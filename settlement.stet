@@ -126,8 +126,8 @@ pub fn Graph.settle(
 
   // Each search only changes the pairs of its own unbalanced part, so neither undoes the other.
   largest = @largest_pairing()
-  for_left = spencer_mayr.search(@edges, lefts, largest.partners)
-  for_right = spencer_mayr.search(back_edges, rights, for_left.partners.mirrored())
+  for_left = spencer_mayr.search(@edges, lefts, :by_number, largest.partners)
+  for_right = spencer_mayr.search(back_edges, rights, :by_number, for_left.partners.mirrored())
 
   pairing = @checked_pairing(pairs_of(for_right.partners.right), largest.cover)
     else panic("the settled pairing fails its check")

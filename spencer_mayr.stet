@@ -16,17 +16,27 @@ import ./hopcroft_karp { Partners, unpaired }
 // The rival of a node that every largest pairing pairs.
 pub const nobody: u32 = 0xffff_ffff
 
+// Which of two nodes with the same priority is the higher.
+pub type Ties =
+  | by_number  // The one with the lower number.
+  | unbroken   // Neither. They share a turn, and the search keeps whichever it comes to.
+
 pub data Favored {
   partners: Partners,
 
-  // For each left node, the highest of the unpaired nodes that could take its place. An unpaired
-  // node is its own rival.
+  // If ties go by number, a left node's rival is the highest of the unpaired nodes that could take
+  // its place, and an unpaired node is its own. Otherwise it's the lowest of the paired nodes whose
+  // place the node could take, which shows more plainly what can be traded without a loss.
   rivals: List<u32>,
 }
 
-// Turns a largest pairing into one that favors the higher priorities, and then the lower numbers.
-// The same right nodes stay paired.
-pub fn search(edges: directed.Graph, priorities: [Int], take partners: Partners) -> Favored {
+// Turns a largest pairing into one that favors the higher nodes. The same right nodes stay paired.
+pub fn search(
+  edges: directed.Graph,
+  priorities: [Int],
+  ties: Ties,
+  take partners: Partners,
+) -> Favored {
   require partners.fit(edges), priorities.size == partners.left.size
   claim result.partners.fit(edges)
   claim result.partners.left.size == old partners.left.size
@@ -34,7 +44,7 @@ pub fn search(edges: directed.Graph, priorities: [Int], take partners: Partners)
 
   // The nodes that compete for partners are those that an unpaired one reaches.
   crowd = Crowd(edges, partners, has_everyone: false)
-  (ranked, turns) = take_turns(crowd.lefts, priorities)
+  (ranked, turns) = take_turns(crowd.lefts, priorities, ties)
   count = turns.size
 
   rights = crowd.lefts.map(left => partners.left[left])
@@ -42,7 +52,7 @@ pub fn search(edges: directed.Graph, priorities: [Int], take partners: Partners)
   var found = Partners { left: same, right: same }, cutoffs = List.filled(count, u32(0))
   for bit in reverse 0..30 {
     half = u32(1) << bit
-    if half < count { halve(crowd.edges, turns, half, edit found, edit cutoffs) }
+    if half < ranked.size { halve(crowd.edges, turns, half, edit found, edit cutoffs) }
   }
 
   for left in crowd.lefts { partners.left[left] = unpaired }
@@ -61,11 +71,37 @@ pub fn search(edges: directed.Graph, priorities: [Int], take partners: Partners)
     rivals[left] = ranked.get(cutoffs[node]) else panic("a cutoff is some node's turn")
   }
 
+  if ties == :unbroken { point_to_weakest(edges, priorities, partners, edit rivals) }
   Favored { partners, rivals }
 }
 
-// Returns these nodes from the highest down, and the position that each of them has in that order.
-fn take_turns(lefts: [u32], priorities: [Int]) -> (List<u32>, List<u32>) {
+// Gives each node of the crowd, as its rival, the lowest paired node that it reaches. That may be
+// itself. This goes back along the alternating paths from each paired node, from the lowest up.
+fn point_to_weakest(
+  edges: directed.Graph,
+  priorities: [Int],
+  partners: Partners,
+  edit rivals: [u32],
+) {
+  require partners.fit(edges), priorities.size == partners.left.size, rivals.size == priorities.size
+
+  crowd = Crowd(edges, partners, has_everyone: false)
+  var order = List.filled_by(crowd.lefts.size, node => (priorities[crowd.lefts[node]], node))
+  order.sort()
+
+  back_edges = crowd.edges.reversed()
+  var is_marked = List.filled(crowd.lefts.size, false)
+  for (_, node) in order {
+    weakest = crowd.lefts.get(node) else panic("a sort keeps its items")
+    if is_marked[node] or partners.left[weakest] == unpaired { continue }
+    for each in back_edges.mark_reached(edit is_marked, [node], (_, _) => true) {
+      rivals[crowd.lefts.get(each) else panic("an edge starts at a node")] = weakest
+    }
+  }
+}
+
+// Returns a node for each turn, from the highest down, and the turn that each of these nodes has.
+fn take_turns(lefts: [u32], priorities: [Int], ties: Ties) -> (List<u32>, List<u32>) {
   require lefts.size <= u32.max_value(), lefts.all(left => left < priorities.size)
   claim result.1.size == lefts.size
 
@@ -73,13 +109,17 @@ fn take_turns(lefts: [u32], priorities: [Int]) -> (List<u32>, List<u32>) {
   var queue = List.filled_by(lefts.size, at => (-1 - priorities[lefts[at]], lefts[at], at))
   queue.sort()
 
-  var turns = List.filled(lefts.size, u32(0))
-  for turn, (_, _, at) in queue {
+  var ranked = List<u32>(), turns = List.filled(lefts.size, u32(0))
+  for position, (key, left, at) in queue {
+    invariant ranked.size <= position
+
+    shares_turn = ties == :unbroken and position > 0 and queue[position - 1].0 == key
+    if not shares_turn { ranked.push(left) }
     edit slot = turns.get(at) else panic("a sort keeps its items")
-    slot = u32(turn)
+    slot = u32(ranked.size - 1)
   }
 
-  (queue.map(((_, left, _)) => left), turns)
+  (ranked, turns)
 }
 
 // The cutoffs are known but for their low bits, so each stands for a range of `2 * half` turns, and
