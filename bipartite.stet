@@ -35,7 +35,7 @@ import ./hopcroft_karp { Partners, unpaired }
 import ./hungarian { Prices }
 import ./karp_sipser
 import ./reach { Walk, has_edge, has_targets_below, is_reached, reaches_goal, leads, reaches }
-import ./spencer_mayr { nobody }
+import ./spencer_mayr { Ties, nobody }
 
 // The most nodes that a side can have, and the most links. The searches come from the package
 // `graph`, and this is all that it can hold.

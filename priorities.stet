@@ -2,6 +2,9 @@
 
 part of bipartite
 
+// Each node's rival, as `spencer_mayr.Favored` describes it.
+data Rivals { left: List<u32>, right: List<u32> }
+
 fn Graph.priorities(self, side: Side, given: [Int]?) -> List<Int> fails BadPriorities {
   claim if succeeds { result.size == @near_count(side) }
 
@@ -10,31 +13,68 @@ fn Graph.priorities(self, side: Side, given: [Int]?) -> List<Int> fails BadPrior
   priorities
 }
 
-// Whether `node` outranks `other`, or is that same node. It's false if the list lacks either.
-fn is_as_high(priorities: [Int]?, node: Int, other: Int) -> Bool {
-  given = priorities else return node <= other
-  given.get(node) is some(priority)
-    and given.get(other) is some(other_priority)
-    and (priority > other_priority or (priority == other_priority and node <= other))
+// Turns a largest pairing into one that favors the higher nodes of each side. The rivals are the
+// evidence for that, and still have to be checked.
+fn Graph.favoring(
+  self,
+  left_priorities: [Int],
+  right_priorities: [Int],
+  ties: Ties,
+  largest: Pairing,
+  back_edges: directed.Graph,
+) -> (Pairing, Rivals) {
+  require left_priorities.size == @left_count, right_priorities.size == @right_count
+  require @has_room_in(largest.partners)
+  require back_edges.node_count == @edges.node_count, has_targets_below(back_edges, @left_count)
+  claim @has_room_in(result.0.partners)
+  claim @is_largest(result.0.pairs) and are_in_order(result.0.pairs) and result.0.dropped.is_empty()
+  claim result.0.cover == largest.cover and result.0.cover.size() == result.0.pairs.size
+
+  // Each search only changes the pairs of its own unbalanced part, so neither undoes the other.
+  for_left = spencer_mayr.search(@edges, left_priorities, ties, largest.partners)
+  for_right = spencer_mayr.search(back_edges, right_priorities, ties, for_left.partners.mirrored())
+
+  pairing = @checked_pairing(pairs_of(for_right.partners.right), largest.cover)
+    else panic("the settled pairing fails its check")
+  proof equal_cover_shows_largest(self, pairing.pairs, pairing.cover)
+  (pairing, Rivals { left: for_left.rivals, right: for_right.rivals })
 }
 
-// Checks that no unpaired node of this side could take the place of one that it outranks. An
-// unpaired node is its own rival, the rivals only get higher along an alternating path, and no node
+// The partners, with this side as the left one.
+fn Pairing.partners_from(self, side: Side) -> Partners {
+  if side == :left { @partners } else { @partners.mirrored() }
+}
+
+// Whether `node` is at least as high as `other`. It's false if the list lacks either.
+fn is_as_high(priorities: [Int]?, ties: Ties, node: Int, other: Int) -> Bool {
+  holds_in_tie = ties == :unbroken or node <= other
+  given = priorities else return holds_in_tie
+  given.get(node) is some(priority)
+    and given.get(other) is some(other_priority)
+    and (priority > other_priority or (priority == other_priority and holds_in_tie))
+}
+
+// Checks that no unpaired node of this side could take the place of a lower one. An unpaired node
+// isn't above its rival, the rivals only get higher along an alternating path, and no paired node
 // is below its rival. This side is the left one of `partners`.
 fn Graph.check_rivals(
   self,
   side: Side,
   priorities: [Int]?,
+  ties: Ties,
   partners: Partners,
   rivals: [u32],
 ) -> Bool {
   require partners.left.size == @near_count(side), partners.right.size == @far_count(side)
-  claim if result { @are_rivals(side, priorities, partners, rivals) }
+  claim if result { @are_rivals(side, priorities, ties, partners, rivals) }
 
   if rivals.size != partners.left.size { return false }
   for node, rival in rivals {
-    if partners.left[node] == unpaired and rival != node { return false }
-    if rival != nobody and not is_as_high(priorities, node, rival) { return false }
+    if partners.left[node] == unpaired {
+      if rival == nobody or not is_as_high(priorities, ties, rival, node) { return false }
+    } else if rival != nobody and not is_as_high(priorities, ties, node, rival) {
+      return false
+    }
   }
 
   @links.all(link => {
@@ -43,7 +83,7 @@ fn Graph.check_rivals(
     rival == nobody
       or (rivals.get(holder) is some(next)
         and next != nobody
-        and is_as_high(priorities, next, rival))
+        and is_as_high(priorities, ties, next, rival))
   })
 }
 
@@ -89,10 +129,18 @@ pub spec fn is_paired(pairs: [Link], side: Side, node: Int) -> Bool {
   any pair in pairs { pair.end(side) == node }
 }
 
+spec fn is_above(priorities: [Int]?, ties: Ties, node: Int, other: Int) -> Bool {
+  match ties {
+    :by_number => outranks(priorities, node, other)
+    :unbroken => priority_of(priorities, node) > priority_of(priorities, other)
+  }
+}
+
 spec fn Graph.are_rivals(
   self,
   side: Side,
   priorities: [Int]?,
+  ties: Ties,
   partners: Partners,
   rivals: [u32],
 ) -> Bool {
@@ -100,8 +148,11 @@ spec fn Graph.are_rivals(
     and partners.left.size == @near_count(side)
     and partners.right.size == @far_count(side)
     and (every node, rival in rivals {
-      (partners.left[node] != unpaired or rival == node)
-        and (rival == nobody or not outranks(priorities, rival, node))
+      if partners.left[node] == unpaired {
+        rival != nobody and not is_above(priorities, ties, node, rival)
+      } else {
+        rival == nobody or not is_above(priorities, ties, rival, node)
+      }
     })
     and every link in @links {
       rival = rivals[link.end(side)]
@@ -109,7 +160,7 @@ spec fn Graph.are_rivals(
       rival == nobody
         or (holder < rivals.size
           and rivals[holder] != nobody
-          and not outranks(priorities, rival, rivals[holder]))
+          and not is_above(priorities, ties, rival, rivals[holder]))
     }
 }
 

@@ -1,9 +1,14 @@
 // Left nodes 0, 1 and 2 are in a chain, with a right node between each two.
-fn passes_as_settled(priorities: [Int], pairs: [(Int, Int)], rivals: [u32]) -> Bool {
+fn passes_as_settled(
+  priorities: [Int],
+  pairs: [(Int, Int)],
+  rivals: [u32],
+  ties: Ties = :by_number,
+) -> Bool {
   graph = Graph(3, 2, [(0, 0), (1, 0), (1, 1), (2, 1)])
   partners = graph.partners_in(pairs.map(((left, right)) => Link { left, right }))
     else panic("these are a pairing")
-  graph.check_rivals(:left, priorities, partners, rivals)
+  graph.check_rivals(:left, priorities, ties, partners, rivals)
 }
 
 test "the check accepts the right choice, but only with its evidence" {
@@ -20,4 +25,14 @@ test "the check refuses a wrong choice, whatever the rivals" {
   expect not passes_as_settled([1, 5, 3], [(0, 0), (1, 1)], rivals)
   expect not passes_as_settled([0, 0, 0], [(0, 0), (2, 1)], rivals)  // A tie goes the wrong way.
   expect not passes_as_settled([1, 5, 3], [(1, 1)], rivals)  // There's room for another pair.
+}
+
+test "if ties are unbroken, the check accepts either choice, but no lower priority" {
+  expect passes_as_settled([0, 0, 0], [(0, 0), (2, 1)], [0, 0, 2], :unbroken)
+  expect passes_as_settled([0, 0, 0], [(1, 0), (2, 1)], [2, 2, 2], :unbroken)
+
+  choices: List<u32> = [0, 1, 2, 3, nobody]
+  rivals = [each(choices), each(choices), each(choices)]
+  expect not passes_as_settled([1, 5, 3], [(0, 0), (1, 1)], rivals, :unbroken)
+  expect not passes_as_settled([0, 0, 0], [(1, 1)], rivals, :unbroken)
 }

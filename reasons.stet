@@ -15,6 +15,7 @@ fn Graph.checked_reasons(
   self,
   side: Side,
   priorities: [Int]?,
+  ties: Ties,
   pairing: Pairing,
   take edges: directed.Graph,
   rivals: [u32],
@@ -22,20 +23,27 @@ fn Graph.checked_reasons(
   require @has_room_in(pairing.partners)
   require edges.node_count == @edges.node_count, has_targets_below(edges, @far_count(side))
   proved require @is_pairing(pairing.pairs), @has_edges(side, edges)
-  claim if result is not none { @keeps_by_rank(side, priorities, pairing.pairs) }
+  claim if result is not none and ties == :by_number {
+    @keeps_by_rank(side, priorities, pairing.pairs)
+  }
+
   claim if result is some(reasons) {
     reasons.side == side and @has_partners(side, pairing.pairs, reasons.partners)
   }
 
-  claim if result is some(reasons) { @gives_true_reasons(priorities, pairing.pairs, reasons) }
+  claim if result is some(reasons) {
+    @gives_true_reasons(priorities, ties, pairing.pairs, reasons)
+  }
 
-  partners = if side == :left { pairing.partners } else { pairing.partners.mirrored() }
-  if not @check_rivals(side, priorities, partners, rivals) { return none }
+  partners = pairing.partners_from(side)
+  if not @check_rivals(side, priorities, ties, partners, rivals) { return none }
 
-  proof rivals_show_who_is_kept(self, side, priorities, pairing.pairs, partners, rivals)
-  proof blockers_leave_no_way_out(self, side, priorities, pairing.pairs, edges, partners, rivals)
+  proof rivals_show_who_is_kept(self, side, priorities, ties, pairing.pairs, partners, rivals)
+  proof blockers_leave_no_way_out(
+    self, side, priorities, ties, pairing.pairs, edges, partners, rivals,
+  )
   reasons = Reasons { side, edges, partners }
-  proof every_reach_is_reason(self, priorities, pairing.pairs, reasons, rivals)
+  proof every_reach_is_reason(self, priorities, ties, pairing.pairs, reasons, rivals)
   reasons
 }
 
@@ -87,9 +95,7 @@ fn Reasons.find(self, node: Int) -> Shortage? {
   found
 }
 
-// This is a group with one neighbor fewer than members, in which the node ranks last and the others
-// are kept. Every short group that's made of the node and kept ones has all of its members. So it's
-// the only smallest one, and no smaller group within it is short.
+// This is the node's smallest short group, and the node ranks last in it.
 pub spec fn Graph.is_reason(
   self,
   priorities: [Int]?,
@@ -97,6 +103,14 @@ pub spec fn Graph.is_reason(
   node: Int,
   reason: Shortage,
 ) -> Bool {
+  @is_smallest_short_group(kept, node, reason)
+    and every member in reason.members { member == node or outranks(priorities, member, node) }
+}
+
+// This is a group with one neighbor fewer than members, made of the node and kept ones. Every short
+// group that's made of those has all of its members. So it's the only smallest one, and no smaller
+// group within it is short.
+pub spec fn Graph.is_smallest_short_group(self, kept: [Link], node: Int, reason: Shortage) -> Bool {
   Shortage { side, members, neighbors } = reason
   @is_shortage(reason)
     and is_ascending(members)
@@ -104,7 +118,6 @@ pub spec fn Graph.is_reason(
     and (every neighbor in neighbors { @is_neighbor(side, members, neighbor) })
     and neighbors.size == members.size - 1
     and members.has(node)
-    and (every member in members { member == node or outranks(priorities, member, node) })
     and is_kept_but_for(kept, node, reason)
     and every group: Shortage {
       if group.side == side and @is_shortage(group) and is_kept_but_for(kept, node, group) {
@@ -117,10 +130,19 @@ pub spec fn is_kept_but_for(kept: [Link], node: Int, group: Shortage) -> Bool {
   every member in group.members { member == node or is_paired(kept, group.side, member) }
 }
 
-spec fn Graph.gives_true_reasons(self, priorities: [Int]?, kept: [Link], reasons: Reasons) -> Bool {
+spec fn Graph.gives_true_reasons(
+  self,
+  priorities: [Int]?,
+  ties: Ties,
+  kept: [Link],
+  reasons: Reasons,
+) -> Bool {
   every node: Int {
     every found: Shortage {
-      if reasons.is_reach(node, found) { @is_reason(priorities, kept, node, found) }
+      if reasons.is_reach(node, found) {
+        @is_smallest_short_group(kept, node, found)
+          and every member in found.members { not is_above(priorities, ties, node, member) }
+      }
     }
   }
 }

@@ -123,19 +123,33 @@ pub fn Graph.settle(
   lefts = @priorities(:left, left_priorities)
   rights = @priorities(:right, right_priorities)
   back_edges = @back_edges()
-
-  // Each search only changes the pairs of its own unbalanced part, so neither undoes the other.
   largest = @largest_pairing()
-  for_left = spencer_mayr.search(@edges, lefts, :by_number, largest.partners)
-  for_right = spencer_mayr.search(back_edges, rights, :by_number, for_left.partners.mirrored())
+  (pairing, rivals) = @favoring(lefts, rights, :by_number, largest, back_edges)
+  @settlement(left_priorities, right_priorities, :by_number, pairing, rivals, largest, back_edges)
+}
 
-  pairing = @checked_pairing(pairs_of(for_right.partners.right), largest.cover)
-    else panic("the settled pairing fails its check")
+// Checks that the pairing favors the higher nodes, and explains it. The steps of the balanced part
+// are put in the order that `largest` gives its blocks.
+fn Graph.settlement(
+  self,
+  left_priorities: [Int]?,
+  right_priorities: [Int]?,
+  ties: Ties,
+  take pairing: Pairing,
+  rivals: Rivals,
+  largest: Pairing,
+  take back_edges: directed.Graph,
+) -> Settlement {
+  require @has_room_in(pairing.partners), @has_room_in(largest.partners)
+  require back_edges.node_count == @edges.node_count, has_targets_below(back_edges, @left_count)
+  proved require @is_largest(pairing.pairs), are_in_order(pairing.pairs), @is_largest(largest.pairs)
+  proved require @has_edges(:right, back_edges)
 
-  left_reasons = @checked_reasons(:left, left_priorities, pairing, @edges, for_left.rivals)
+  left_reasons = @checked_reasons(:left, left_priorities, ties, pairing, @edges, rivals.left)
     else panic("the choice of who is left out fails its check")
-  right_reasons = @checked_reasons(:right, right_priorities, pairing, back_edges, for_right.rivals)
-    else panic("the choice of who is left out fails its check")
+  right_reasons = @checked_reasons(
+    :right, right_priorities, ties, pairing, back_edges, rivals.right,
+  ) else panic("the choice of who is left out fails its check")
 
   left_out = Nodes {
     left: positions_of(unpaired, pairing.partners.left),

@@ -51,13 +51,14 @@ proof fn blockers_leave_no_way_out(
   graph: Graph,
   side: Side,
   priorities: [Int]?,
+  ties: Ties,
   pairs: [Link],
   edges: directed.Graph,
   partners: Partners,
   rivals: [u32],
 ) {
   require graph.has_partners(side, pairs, partners), graph.has_edges(side, edges)
-  require graph.are_rivals(side, priorities, partners, rivals)
+  require graph.are_rivals(side, priorities, ties, partners, rivals)
   claim has_no_way_out(edges, partners)
 
   prove every node, partner in partners.left {
@@ -65,7 +66,7 @@ proof fn blockers_leave_no_way_out(
       any group: List<Int> { group.has(node) and is_closed(edges, partners, group) }
     }
   } by {
-    blockers_are_closed(graph, side, priorities, pairs, partners, rivals, node)
+    blockers_are_closed(graph, side, priorities, ties, pairs, partners, rivals, node)
   }
 }
 
@@ -99,6 +100,7 @@ proof fn short_group_is_closed(
 proof fn reach_is_reason(
   graph: Graph,
   priorities: [Int]?,
+  ties: Ties,
   pairs: [Link],
   reasons: Reasons,
   rivals: [u32],
@@ -106,12 +108,13 @@ proof fn reach_is_reason(
   found: Shortage,
 ) {
   require graph.is_pairing(pairs), graph.has_reasons(pairs, reasons)
-  require graph.are_rivals(reasons.side, priorities, reasons.partners, rivals)
+  require graph.are_rivals(reasons.side, priorities, ties, reasons.partners, rivals)
   require reasons.is_reach(node, found)
-  claim graph.is_reason(priorities, pairs, node, found)
+  claim graph.is_smallest_short_group(pairs, node, found)
+  claim every member in found.members { not is_above(priorities, ties, node, member) }
 
-  blockers_are_closed(graph, reasons.side, priorities, pairs, reasons.partners, rivals, node)
-  reach_is_within(reasons, node, found, blockers(priorities, reasons.partners, rivals, node))
+  blockers_are_closed(graph, reasons.side, priorities, ties, pairs, reasons.partners, rivals, node)
+  reach_is_within(reasons, node, found, blockers(priorities, ties, reasons.partners, rivals, node))
   prove every group: Shortage {
     if group.side == found.side
         and graph.is_shortage(group)
@@ -133,19 +136,23 @@ proof fn reach_is_within(reasons: Reasons, node: Int, found: Shortage, group: Li
 proof fn every_reach_is_reason(
   graph: Graph,
   priorities: [Int]?,
+  ties: Ties,
   pairs: [Link],
   reasons: Reasons,
   rivals: [u32],
 ) {
   require graph.is_pairing(pairs), graph.has_reasons(pairs, reasons)
-  require graph.are_rivals(reasons.side, priorities, reasons.partners, rivals)
-  claim graph.gives_true_reasons(priorities, pairs, reasons)
+  require graph.are_rivals(reasons.side, priorities, ties, reasons.partners, rivals)
+  claim graph.gives_true_reasons(priorities, ties, pairs, reasons)
 
   prove every node: Int {
     every found: Shortage {
-      if reasons.is_reach(node, found) { graph.is_reason(priorities, pairs, node, found) }
+      if reasons.is_reach(node, found) {
+        graph.is_smallest_short_group(pairs, node, found)
+          and every member in found.members { not is_above(priorities, ties, node, member) }
+      }
     }
   } by {
-    reach_is_reason(graph, priorities, pairs, reasons, rivals, node, found)
+    reach_is_reason(graph, priorities, ties, pairs, reasons, rivals, node, found)
   }
 }
