@@ -127,6 +127,90 @@ test "a rota is redone after a link goes" {
   expect pairing.dropped.map(pair => rota.lefts[pair.left]) == ["ann", "bo"]
 }
 
+fn rota_of(links: [(Text, Text)]) -> Builder<Text, Text> {
+  var rota = Builder<Text, Text>.new()
+  for (name, day) in links { rota.link(name, day) }
+  rota
+}
+
+test "the same links in another order take nobody's shift away" {
+  var rota = rota_of([("bo", "mon"), ("ann", "mon")])
+  (bo, ann, mon) = (rota.add_left("bo"), rota.add_left("ann"), rota.add_right("mon"))
+  tied = rota.graph().settle_keeping([(ann, mon)])
+  expect_pairs(tied.pairing, [(ann, mon)], dropped: [])
+  expect tied.left_out == Nodes { left: [bo], right: [] }
+  expect tied.reason_for_left(bo) == Shortage { side: :left, members: [bo, ann], neighbors: [mon] }
+
+  outranked = rota.graph().settle_keeping([(ann, mon)], [5, 0])
+  expect_pairs(outranked.pairing, [(bo, mon)], dropped: [(ann, mon)])
+}
+
+test "nobody moves when an unused link goes" {
+  var rota = rota_of([("ann", "mon"), ("bo", "wed"), ("bo", "tue")])
+  (ann, bo) = (rota.add_left("ann"), rota.add_left("bo"))
+  (mon, wed, tue) = (rota.add_right("mon"), rota.add_right("wed"), rota.add_right("tue"))
+  agreed = [(ann, mon), (bo, tue)]
+  tied = rota.graph().settle_keeping(agreed)
+  expect_pairs(tied.pairing, agreed, dropped: [])
+  expect tied.left_out == Nodes { left: [], right: [wed] }
+
+  outranked = rota.graph().settle_keeping(agreed, right_priorities: [0, 1, 0])
+  expect_pairs(outranked.pairing, [(ann, mon), (bo, wed)], dropped: [(bo, tue)])
+  expect outranked.left_out == Nodes { left: [], right: [tue] }
+}
+
+test "nobody moves when a link comes that gains no pair" {
+  agreed = as_tuples(Graph(1, 2, [(0, 1)]).settle().pairing.pairs)
+  expect_pairs(Graph(1, 2, [(0, 1), (0, 0)]).settle_keeping(agreed).pairing, [(0, 1)], dropped: [])
+}
+
+test "one lost shift moves nobody else, if a spare one is free" {
+  graph = Graph(2, 3, [(0, 1), (0, 2), (1, 0), (1, 1)])
+  settlement = graph.settle_keeping([(0, 0), (1, 1)], [3, 7])
+  expect_pairs(settlement.pairing, [(0, 2), (1, 1)], dropped: [(0, 0)])
+  expect settlement.left_out == Nodes { left: [], right: [0] }
+  expect settlement.reason_for_right(0)
+    == Shortage { side: :right, members: [0, 1, 2], neighbors: [0, 1] }
+
+  expect settlement.steps.map(step => as_tuples(step.pairs)) == [[(1, 1)], [(0, 2)]]
+  expect settlement.steps.map(step => step.needs) == [[], [0]]
+}
+
+test "an agreed pair comes before the node numbers, but after a priority" {
+  graph = Graph(3, 2, [(0, 0), (1, 0), (1, 1), (2, 1)])
+  tied = graph.settle_keeping([(1, 0)])
+  expect_pairs(tied.pairing, [(1, 0), (2, 1)], dropped: [])
+  expect tied.left_out == Nodes { left: [0], right: [] }
+  expect tied.steps.map(step => as_tuples(step.pairs)) == [[(2, 1)], [(1, 0)]]
+  expect tied.steps.map(step => step.needs) == [[], [0]]
+
+  outranked = graph.settle_keeping([(1, 0)], [1, 0, 0])
+  expect_pairs(outranked.pairing, [(0, 0), (1, 1)], dropped: [(1, 0)])
+  expect outranked.left_out == Nodes { left: [2], right: [] }
+}
+
+test "the places that no agreed pair decides go to the lowest numbers" {
+  graph = Graph(4, 2, model.numbers(4).flat_map(left => [(left, 0), (left, 1)]))
+  settlement = graph.settle_keeping([(3, 0)])
+  expect_pairs(settlement.pairing, [(0, 1), (3, 0)], dropped: [])
+  expect settlement.steps.size == 1 and settlement.left_out == Nodes { left: [1, 2], right: [] }
+  expect settlement.reason_for_left(1)
+    == Shortage { side: :left, members: [0, 1, 3], neighbors: [0, 1] }
+
+  expect graph.settle_keeping([]).left_out == Nodes { left: [2, 3], right: [] }
+}
+
+test "if one of two agreed pairs has to make way for a priority, the lower number stays" {
+  graph = Graph(3, 2, [(0, 0), (1, 1), (2, 0), (2, 1)])
+  one = graph.settle_keeping([(1, 1)], [0, 0, 9])
+  expect_pairs(one.pairing, [(1, 1), (2, 0)], dropped: [])
+  expect one.left_out == Nodes { left: [0], right: [] }
+
+  both = graph.settle_keeping(each([(1, 1), (0, 0)], [(0, 0), (1, 1)]), [0, 0, 9])
+  expect_pairs(both.pairing, [(0, 0), (2, 1)], dropped: [(1, 1)])
+  expect both.left_out == Nodes { left: [1], right: [] }
+}
+
 test "on every small graph, with any pairing agreed, no largest pairing has more of it" {
   model.each_small_problem(problem => {
     graph = Graph(problem.left_count, problem.right_count, problem.links)

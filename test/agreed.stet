@@ -118,6 +118,23 @@ fn time_ring(name: Str, agreed: List<(Int, Int)>, offset: Int) {
   )
 }
 
+// A chain has one left node too many, and the agreed pairs leave out the first.
+fn time_chain() {
+  agreed = List.filled_by(full_size - 1, right => (right + 1, right))
+  graph = Graph(full_size, full_size - 1, agreed + agreed.map(((_, right)) => (right, right)))
+  start = Clock.monotonic()
+  settlement = graph.settle_keeping(agreed)
+  reason = settlement.reason_for_left(0) else fail WrongAnswer { name: "chain" }
+  elapsed = Clock.monotonic() - start
+
+  Console.print("chain: settling {elapsed.ms()} ms, {settlement.pairing.dropped.size} dropped")
+  if tuples_of(settlement.pairing.pairs) != agreed or reason.members.size != full_size {
+    fail WrongAnswer { name: "chain" }
+  }
+
+  if elapsed > 10s { fail TooSlow { name: "chain" } }
+}
+
 fn main() {
   shapes: List<Shape> = match Env.args() {
     [] => [:ring, :mesh]
@@ -126,6 +143,7 @@ fn main() {
   }
 
   if shapes.has(:ring) {
+    time_chain()
     time_ring("ring, the last pair", [(full_size - 1, 0)], offset: 1)
     time_ring("ring, the even pairs", List.filled_by(full_size / 2, n => (2 * n, 2 * n)), offset: 0)
   }
