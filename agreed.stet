@@ -97,6 +97,11 @@ pub fn Graph.settle_keeping(
 
   claim if succeeds { @keeps_most_for_its_nodes(agreed, result.pairing.pairs) }
 
+  // An agreed pair is only dropped for a larger pairing, a higher priority or other agreed pairs.
+  claim if succeeds {
+    @keeps_most_for_its_priorities(agreed, left_priorities, right_priorities, result.pairing.pairs)
+  }
+
   // Bad priorities are refused first, and a bad list before any search.
   _ = @priorities(:left, left_priorities)
   _ = @priorities(:right, right_priorities)
@@ -315,6 +320,21 @@ pub spec fn agreed_count(agreed: [(Int, Int)], pairs: [Link]) -> Int {
 pub spec fn Graph.keeps_most(self, agreed: [(Int, Int)], pairs: [Link]) -> Bool {
   every other: List<Link> {
     if @is_largest(other) { agreed_count(agreed, other) <= agreed_count(agreed, pairs) }
+  }
+}
+
+// No pairing that's as good by size and priorities has more of the agreed pairs.
+pub spec fn Graph.keeps_most_for_its_priorities(
+  self,
+  agreed: [(Int, Int)],
+  left_priorities: [Int]?,
+  right_priorities: [Int]?,
+  pairs: [Link],
+) -> Bool {
+  every other: List<Link> {
+    if @is_as_good(left_priorities, right_priorities, other, pairs) {
+      agreed_count(agreed, other) <= agreed_count(agreed, pairs)
+    }
   }
 }
 

@@ -1,4 +1,5 @@
-import ./model { Problem }
+import random
+import ./model { Problem, Wishes }
 
 const square: List<(Int, Int)> = [(0, 0), (0, 1), (1, 0), (1, 1)]
 const square_and_one: List<(Int, Int)> = [(0, 0), (0, 1), (1, 0), (1, 1), (2, 2)]
@@ -39,13 +40,13 @@ test "an agreed pair decides who is left out of a pairing" {
 
 test "a settlement keeps an agreed pair only if the priorities keep its nodes" {
   graph = Graph(3, 1, [(0, 0), (1, 0), (2, 0)])
-  favored = graph.settle_keeping([(2, 0)], [0, 0, 5])
+  favored = graph.settle_keeping([(2, 0)], each([0, 0, 5], [0, 0, 0]))
   expect_pairs(favored.pairing, [(2, 0)], dropped: [])
   expect favored.pairing.cover == Nodes { left: [], right: [0] }
   expect favored.left_out == Nodes { left: [0, 1], right: [] }
 
-  // Left node 0 ranks first, so there would be no true reason to leave it out.
-  outranked = graph.settle_keeping([(2, 0)], each([5, 0, 0], [0, 0, 0]))
+  // Left node 0 has the higher priority, so there would be no true reason to leave it out.
+  outranked = graph.settle_keeping([(2, 0)], [5, 0, 0])
   expect_pairs(outranked.pairing, [(0, 0)], dropped: [(2, 0)])
   expect outranked.reason_for_left(2) == Shortage { side: :left, members: [0, 2], neighbors: [0] }
 }
@@ -243,47 +244,75 @@ test "on larger graphs, the pairing agrees with the model, and is kept if it's g
   expect_pairs(twin.largest_pairing_keeping(pairs), pairs, dropped: [])
 }
 
-test "a settlement keeps the most agreed pairs that its nodes can, and is kept if it's given back" (
-  seed: Int,
-  agreed_seed: Int,
-  priority_seed: Int,
-) {
-  problem = model.random_problem(seed)
-  agreed = model.random_agreed(problem, agreed_seed)
-  lefts = model.random_priorities(problem.left_count, priority_seed)
-  rights = model.random_priorities(problem.right_count, ~priority_seed)
-  graph = Graph(problem.left_count, problem.right_count, problem.links)
-  settlement = graph.settle_keeping(agreed, lefts, rights)
+test "on every small graph, with any pairing agreed, a settlement chooses by its rules in order" {
+  (lefts, rights) = each(([0, 0, 0, 0], [0, 0, 0, 0]), ([1, 1, 0, 0], [0, 3, 0, 0]))
+  model.each_small_problem(problem => {
+    graph = Graph(problem.left_count, problem.right_count, problem.links)
+    for agreed in model.all_pairings(problem) {
+      wishes = Wishes {
+        agreed,
+        left_priorities: lefts.first_items(problem.left_count),
+        right_priorities: rights.first_items(problem.right_count),
+      }
 
-  kept_lefts = model.kept(problem.links, lefts)
-  kept_rights = model.kept(model.mirrored(problem.links), rights)
-  links = problem.links.filter(link => kept_lefts.has(link.0) and kept_rights.has(link.1))
-  expect_most_kept(Problem { ..problem, links }, agreed, settlement.pairing)
-  expect_only_pairs_differ(graph, settlement, graph.settle(lefts, rights))
-
-  pairs = as_tuples(settlement.pairing.pairs)
-  twin = Graph(problem.left_count, problem.right_count, problem.links.reversed() + problem.links)
-  expect_pairs(twin.settle_keeping(pairs, lefts, rights).pairing, pairs, dropped: [])
+      pairs = as_tuples(settled_with(graph, wishes).pairing.pairs)
+      expect model.best_pairings(problem, wishes).has(pairs)
+    }
+  })
 }
 
-fn expect_only_pairs_differ(graph: Graph, settlement: Settlement, plain: Settlement) {
-  expect settlement.left_out == plain.left_out and settlement.pairing.cover == plain.pairing.cover
-  for left in 0..graph.left_count {
-    expect settlement.reason_for_left(left) == plain.reason_for_left(left)
-    expect settlement.step_of_left(left) == plain.step_of_left(left)
+fn settled_with(graph: Graph, wishes: Wishes) -> Settlement {
+  graph.settle_keeping(wishes.agreed, wishes.left_priorities, wishes.right_priorities)
+}
+
+test "on larger graphs, a settlement has the most agreed pairs that its nodes can, in any order" (
+  seed: Int,
+  wish_seed: Int,
+) {
+  problem = model.random_problem(seed)
+  wishes = model.random_wishes(problem, wish_seed)
+  graph = Graph(problem.left_count, problem.right_count, problem.links)
+  pairing = settled_with(graph, wishes).pairing
+
+  (lefts, rights) = model.both_kept_with(problem, wishes)
+  links = problem.links.filter(link => lefts.has(link.0) and rights.has(link.1))
+  expect_most_kept(Problem { ..problem, links }, wishes.agreed, pairing)
+
+  reordered = Wishes { ..wishes, agreed: wishes.agreed.reversed() + wishes.agreed }
+  expect settled_with(graph, reordered).pairing.pairs == pairing.pairs
+}
+
+test "a published rota comes back, however it's numbered, and even if unused links have gone" (
+  seed: Int,
+  wish_seed: Int,
+  change_seed: Int,
+) {
+  problem = model.random_problem(seed)
+  wishes = model.random_wishes(problem, wish_seed)
+  graph = Graph(problem.left_count, problem.right_count, problem.links)
+  first = settled_with(graph, Wishes { ..wishes, agreed: each([], wishes.agreed) })
+  published = as_tuples(first.pairing.pairs)
+
+  // The old numbers are now just names.
+  var rng = random.new(change_seed), rota = Builder<Int, Int>.new()
+  percent_lost = each(0, 30)
+  var links = problem.links.filter(link => published.has(link) or rng.below(100) >= percent_lost)
+  rng.shuffle(edit links)
+  for (left, right) in links { rota.link(left, right) }
+
+  again = Wishes {
+    agreed: published.map(((left, right)) => (rota.add_left(left), rota.add_right(right))),
+    left_priorities: rota.lefts.map(name => wishes.left_priorities[name]),
+    right_priorities: rota.rights.map(name => wishes.right_priorities[name]),
   }
 
-  for right in 0..graph.right_count {
-    expect settlement.reason_for_right(right) == plain.reason_for_right(right)
-    expect settlement.step_of_right(right) == plain.step_of_right(right)
-  }
+  pairs = again.agreed.sorted()
+  expect_pairs(settled_with(rota.graph(), again).pairing, pairs, dropped: [])
+  expect_pairs(rota.graph().largest_pairing_keeping(again.agreed), pairs, dropped: [])
 
-  pairs = settlement.pairing.pairs
-  expect settlement.steps.map(step => step.needs) == plain.steps.map(step => step.needs)
-  for at, step in settlement.steps {
-    expect step.pairs == pairs.filter(pair => plain.step_of_left(pair.left) == at)
-    expect step.pairs == pairs.filter(pair => plain.step_of_right(pair.right) == at)
-  }
+  // Nor does it matter how the links are listed.
+  twin = Graph(problem.left_count, problem.right_count, problem.links.reversed() + problem.links)
+  expect_pairs(settled_with(twin, Wishes { ..wishes, agreed: published }).pairing, published, [])
 }
 
 fn expect_most_kept(problem: Problem, agreed: [(Int, Int)], pairing: Pairing) {

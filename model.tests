@@ -244,3 +244,85 @@ pub fn heaviest(problem: Problem, weight_of: fn((Int, Int)) -> Int) -> List<(Int
     .filter_map(left => chosen[left].map(right => (left, Int(right))))
     .filter(pair => links.has(pair))
 }
+
+// What settling with agreed pairs is given, beside the graph.
+pub data Wishes {
+  agreed: List<(Int, Int)>,
+  left_priorities: List<Int>,
+  right_priorities: List<Int>,
+}
+
+// Each side has few ties, or many, or nothing else.
+pub fn random_wishes(problem: Problem, seed: Int) -> Wishes {
+  var rng = random.new(seed)
+  lefts = random_priorities(problem.left_count, rng.below(1 << 30))
+  rights = random_priorities(problem.right_count, rng.below(1 << 30))
+  Wishes {
+    agreed: random_agreed(problem, rng.below(1 << 30)),
+    left_priorities: if rng.below(3) == 0 { lefts.map(_ => 0) } else { lefts },
+    right_priorities: if rng.below(3) == 0 { rights.map(_ => 0) } else { rights },
+  }
+}
+
+// The pairings that a settlement may have, by each of its rules in turn.
+pub fn best_pairings(problem: Problem, wishes: Wishes) -> List<List<(Int, Int)>> {
+  Wishes { agreed, left_priorities, right_priorities } = wishes
+  lefts = priorities_of(kept(problem.links, left_priorities), left_priorities)
+  rights = priorities_of(kept(mirrored(problem.links), right_priorities), right_priorities)
+  var best = largest_pairings(problem).filter(
+    pairs => priorities_of(pairs.map(pair => pair.0), left_priorities) == lefts
+      and priorities_of(pairs.map(pair => pair.1), right_priorities) == rights
+  )
+
+  most = best.map(pairs => pairs.count(pair => agreed.has(pair))).max()
+  best.retain(pairs => pairs.count(pair => agreed.has(pair)) == most)
+  for left in 0..problem.left_count {
+    with_it = best.filter(pairs => pairs.any(pair => pair.0 == left))
+    if not with_it.is_empty() { best = with_it }
+  }
+
+  for right in 0..problem.right_count {
+    with_it = best.filter(pairs => pairs.any(pair => pair.1 == right))
+    if not with_it.is_empty() { best = with_it }
+  }
+
+  best
+}
+
+// The nodes of each side that those pairings keep, for a graph that has too many pairings to list.
+pub fn both_kept_with(problem: Problem, wishes: Wishes) -> (List<Int>, List<Int>) {
+  mirror = Problem {
+    left_count: problem.right_count,
+    right_count: problem.left_count,
+    links: mirrored(problem.links),
+  }
+
+  mirror_wishes = Wishes {
+    agreed: mirrored(wishes.agreed),
+    left_priorities: wishes.right_priorities,
+    right_priorities: wishes.left_priorities,
+  }
+
+  (kept_with(problem, wishes), kept_with(mirror, mirror_wishes))
+}
+
+// Any gain by priority outweighs all the agreed pairs, and one of those outweighs all the wanted
+// nodes.
+fn kept_with(problem: Problem, wishes: Wishes) -> List<Int> {
+  Wishes { agreed, left_priorities, right_priorities } = wishes
+  scale = problem.left_count + 1
+  var so_far = List<Int>()
+  for node in 0..problem.left_count {
+    wanted = so_far + [node]
+    pairs = heaviest(problem, link => {
+      lower = left_priorities.count(other => other < left_priorities[link.0])
+        + right_priorities.count(other => other < right_priorities[link.1])
+      worth = lower * scale + if agreed.has(link) { 1 } else { 0 }
+      worth * scale + if wanted.has(link.0) { 1 } else { 0 }
+    })
+
+    if wanted.all(left => pairs.any(pair => pair.0 == left)) { so_far = wanted }
+  }
+
+  so_far
+}

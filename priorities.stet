@@ -125,6 +125,31 @@ pub spec fn Graph.makes_room(
   }
 }
 
+// `other` is a largest pairing, and does as well as `pairs` by the priorities of each side.
+pub spec fn Graph.is_as_good(
+  self,
+  left_priorities: [Int]?,
+  right_priorities: [Int]?,
+  other: [Link],
+  pairs: [Link],
+) -> Bool {
+  @is_largest(other)
+    and does_as_well(:left, left_priorities, other, pairs)
+    and does_as_well(:right, right_priorities, other, pairs)
+}
+
+// At or above any priority, `other` has at least as many nodes of this side as `pairs` has.
+pub spec fn does_as_well(side: Side, priorities: [Int]?, other: [Link], pairs: [Link]) -> Bool {
+  every least: Int {
+    count_from(side, priorities, least, other) >= count_from(side, priorities, least, pairs)
+  }
+}
+
+// How many of the paired nodes of this side have at least this priority.
+pub spec fn count_from(side: Side, priorities: [Int]?, least: Int, pairs: [Link]) -> Int {
+  pairs.count(pair => priority_of(priorities, pair.end(side)) >= least)
+}
+
 pub spec fn is_paired(pairs: [Link], side: Side, node: Int) -> Bool {
   any pair in pairs { pair.end(side) == node }
 }

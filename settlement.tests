@@ -1,4 +1,4 @@
-import ./model { Problem }
+import ./model { Problem, Wishes }
 
 const short_chain: List<(Int, Int)> = [(0, 0), (1, 0), (1, 1), (2, 1)]
 
@@ -151,6 +151,32 @@ test "on larger graphs, the settlement agrees with the model" (
   )
 }
 
+test "with agreed pairs, the settlement agrees with the model too" (seed: Int, wish_seed: Int) {
+  problem = model.random_problem(seed)
+  wishes = model.random_wishes(problem, wish_seed)
+  Wishes { agreed, left_priorities, right_priorities } = wishes
+  (left, right) = model.both_kept_with(problem, wishes)
+  for links in [problem.links, problem.links.reversed() + problem.links] {
+    graph = Graph(problem.left_count, problem.right_count, links)
+    settlement = graph.settle_keeping(agreed, left_priorities, right_priorities)
+    expect_explained(problem, Nodes { left, right }, settlement)
+
+    // Agreed pairs don't change how many of each priority are kept, the cover, or the parts' order.
+    plain = graph.settle(left_priorities, right_priorities)
+    expect model.priorities_of(settlement.left_out.left, left_priorities)
+      == model.priorities_of(plain.left_out.left, left_priorities)
+    expect model.priorities_of(settlement.left_out.right, right_priorities)
+      == model.priorities_of(plain.left_out.right, right_priorities)
+    expect settlement.pairing.cover == plain.pairing.cover
+    expect places_in(graph.structure(), settlement) == places_in(graph.structure(), plain)
+  }
+}
+
+// The place of each pair, step by step.
+fn places_in(structure: Structure, settlement: Settlement) -> List<Place> {
+  settlement.steps.flat_map(step => step.pairs.map(pair => structure.place_of_left(pair.left)))
+}
+
 fn expect_settled(problem: Problem, left_priorities: [Int], right_priorities: [Int]) {
   graph = Graph(problem.left_count, problem.right_count, problem.links)
   settlement = graph.settle(left_priorities, right_priorities)
@@ -159,9 +185,14 @@ fn expect_settled(problem: Problem, left_priorities: [Int], right_priorities: [I
     right: model.kept(model.mirrored(problem.links), right_priorities),
   }
 
+  expect_explained(problem, kept, settlement)
+  expect_parts_in_order(graph.structure(), settlement.steps)
+}
+
+// The left-out nodes, reasons, steps and lookups all go by these kept nodes.
+fn expect_explained(problem: Problem, kept: Nodes, settlement: Settlement) {
   expect_kept(problem, kept, settlement)
   expect_steps(problem, kept, settlement)
-  expect_parts_in_order(graph.structure(), settlement.steps)
   for left in 0..problem.left_count {
     expect settlement.reason_for_left(left) == reason_in(:left, problem.links, kept.left, left)
   }
