@@ -1,8 +1,7 @@
 # Notes
 
 ## Open questions
-1. **Should an agreed pair stay even if that costs a pair?** The ticket says that one that's still a link stays, but rules 2 and 9 say that the pairing is a largest one. With links (0,0) (0,1) (1,0) and (0,0) agreed, both can't hold. The rules win, so the pairs are (0,1) (1,0), and (0,0) is dropped.
-2. **Should an agreed pair outrank a priority, or break a tie?** Rule 10 says that a node is left out only if it ranks last in a short group. With links (0,0) (1,0), no priorities and (1,0) agreed, keeping that pair would leave out left 0, which ranks first. The rule wins, so (1,0) is dropped. So settling a published rota again can drop pairs if its nodes are numbered differently, unless priorities break the ties.
+None.
 
 ## Rules that must always hold
 1. No node is paired twice, and every pair is a link that I gave.
@@ -14,12 +13,14 @@
 7. If I solve the oversupplied part, then the blocks in order, and then the undersupplied part, no equation mentions an unknown of a later step.
 8. Looking up a node's partner or place agrees with the pairs, parts and blocks that I get.
 9. Priorities never cost a pair: a settlement's pairing is a largest one, and comes with an equally large set of nodes that touches every link.
-10. A node is left out only for a true reason: a group with fewer neighbors than members, in which it ranks last, and within which no smaller group is short.
-11. Who is left out, their reasons, and which nodes share a step never depend on the order of the links, or on repeats.
+10. A node is left out only for a true reason: a group with fewer neighbors than members, in which nobody has a lower priority, and within which no smaller group is short. With no agreed pairs, it ranks last there.
+11. Who is left out, their reasons, and which nodes share a step never depend on the order of the links or of the agreed pairs, or on repeats.
 12. Every agreed pair is either in my pairing or listed as dropped, and never both.
-13. If I give an answer's own pairs back as agreed, asking in the same way with the same links in any order, I get the same pairs, and none is dropped.
+13. An answer's own pairs all come back if I give them as agreed and ask in the same way, however my items are now numbered, and even if unused links have gone.
+14. An agreed pair that's still a link is dropped only for a larger pairing, a higher priority or other agreed pairs: no pairing that's as good by size and priorities has more of them.
+15. Nobody is left out in favor of someone with a lower priority.
 
 ## Other rules
 - The same input always gives the same answer. Listing the links in another order may change which largest pairing is found, and the order of blocks or steps that don't depend on each other.
 - A priority is any Int, from the smallest to the largest. An empty list of priorities is a list like any other, so it's refused unless its side has no nodes.
-- Agreed pairs that are still links all stay, if the rules above allow it. Otherwise as few are dropped as those rules allow. If there's a choice of which, it may change with the order of the links, but not with the order of the agreed pairs.
+- If there's still a choice of which agreed pairs stay, it may change with the order of the links, but not with the order of the agreed pairs.

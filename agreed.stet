@@ -16,9 +16,6 @@ BadAgreedPair is Shown {
 type Agreement { given: [(Int, Int)], pairs: List<Link>, partners: Partners }
   claim are_dropped(@given, [], @pairs) and are_partners_in(@pairs, @partners)
 
-// A flag for each node, which is set if the node has to be paired.
-data Needed { left: List<Bool>, right: List<Bool> }
-
 // A largest pairing that has as many of the agreed pairs as any does. Each is written as (left,
 // right). One is dropped if it isn't a link, or if keeping it would cost a pair.
 pub fn Graph.largest_pairing_keeping(self, agreed: [(Int, Int)]) -> Pairing fails BadAgreedPair {
@@ -46,12 +43,16 @@ pub fn Graph.largest_pairing_keeping(self, agreed: [(Int, Int)]) -> Pairing fail
 
   agreement = @agreement(agreed)
   largest = @largest_pairing()
-  if agreed.is_empty() { largest } else { @rearranged(largest, agreement) }
+  if agreed.is_empty() { return largest }
+
+  needed = Needed { left: List.filled(@left_count, false), right: List.filled(@right_count, false) }
+  (pairing, _) = @rearranged(largest, agreement, needed)
+  pairing.with_dropped(agreement)
 }
 
-// Leaves out the same nodes as `settle`, for the same reasons, and has the same steps. But it pairs
-// the kept nodes so as to have as many of the agreed pairs as it can. One is dropped if it isn't a
-// link, if one of its nodes is left out, or if keeping it would cost a pair.
+// Settles the shortages, and keeps as many nodes of each priority as `settle` does. But it breaks
+// ties so as to have the most agreed pairs, and only then by the node numbers. A pair is dropped if
+// it isn't a link, or for a larger pairing, a higher priority or other agreed pairs.
 pub fn Graph.settle_keeping(
   self,
   agreed: [(Int, Int)],
@@ -69,74 +70,66 @@ pub fn Graph.settle_keeping(
     succeeds
   }
 
-  // Agreed pairs never cost a pair, and change nothing else that `settle` gives.
+  // Agreed pairs never cost a pair.
   claim if succeeds {
     @is_largest(result.pairing.pairs) and are_in_order(result.pairing.pairs)
-  }
-
-  claim if succeeds { @keeps_by_rank(:left, left_priorities, result.pairing.pairs) }
-  claim if succeeds {
-    @keeps_by_rank(:right, right_priorities, result.pairing.pairs)
   }
 
   claim if succeeds {
     @has_room_in(result.pairing.partners) and @has_every_partner_in(result.pairing)
   }
 
+  // Nor do they outrank a priority.
   claim if succeeds {
-    @settle(left_priorities, right_priorities) returns plain and differ_only_in_pairs(result, plain)
+    @favors_priorities(left_priorities, right_priorities, result.pairing.pairs)
   }
 
-  claim if succeeds and agreed.is_empty() {
-    @settle(left_priorities, right_priorities) returns plain and identical(result, plain)
+  claim if succeeds {
+    @settle(left_priorities, right_priorities) returns plain
+      and result.pairing.cover == plain.pairing.cover
+      and keep_as_many(:left, left_priorities, result.pairing.pairs, plain.pairing.pairs)
+      and keep_as_many(:right, right_priorities, result.pairing.pairs, plain.pairing.pairs)
   }
 
+  // An agreed pair is only dropped for a larger pairing, a higher priority or other agreed pairs.
   claim if succeeds {
     are_dropped(agreed, result.pairing.pairs, result.pairing.dropped)
   }
 
-  claim if succeeds { @keeps_most_for_its_nodes(agreed, result.pairing.pairs) }
-
-  // An agreed pair is only dropped for a larger pairing, a higher priority or other agreed pairs.
   claim if succeeds {
     @keeps_most_for_its_priorities(agreed, left_priorities, right_priorities, result.pairing.pairs)
   }
 
+  // The node numbers come last.
+  claim if succeeds and not agreed.is_empty() {
+    @keeps_lowest_numbers(agreed, left_priorities, right_priorities, result.pairing.pairs)
+  }
+
+  claim if succeeds { @is_explained(left_priorities, right_priorities, result) }
+  claim if succeeds and agreed.is_empty() {
+    @settle(left_priorities, right_priorities) returns plain and identical(result, plain)
+  }
+
   // Bad priorities are refused first, and a bad list before any search.
-  _ = @priorities(:left, left_priorities)
-  _ = @priorities(:right, right_priorities)
+  lefts = @priorities(:left, left_priorities)
+  rights = @priorities(:right, right_priorities)
   agreement = @agreement(agreed)
-  settled = @settle(left_priorities, right_priorities)
-  if agreed.is_empty() { return settled }
+  if agreed.is_empty() { return @settle(left_priorities, right_priorities) }
 
-  rest = @without_unpaired(settled.pairing)
+  back_edges = @back_edges()
+  largest = @largest_pairing()
+  (favored, rivals) = @favoring(lefts, rights, :unbroken, largest, back_edges)
+  as_good = @as_good_as(left_priorities, right_priorities, favored, rivals)
+  (rearranged, prices) = as_good.graph.rearranged(favored, agreement, as_good.needed)
+  best = as_good.at_prices(agreement.partners.left, prices)
+  chosen = best.lowest_numbered(rearranged)
+  if agreement.count_in(chosen.pairs) != agreement.count_in(rearranged.pairs) {
+    panic("the choice among ties loses an agreed pair")
+  }
 
-  // The pairs all remain, so they're a largest pairing there too.
-  proof largest_in_rest(self, settled.pairing.pairs, rest)
-  pairing = rest.rearranged(settled.pairing, agreement)
-  steps = settled.steps.map(step => step.paired_by(pairing.partners.left))
-  proof rest_keeps_most(self, settled.pairing.pairs, rest, agreed, pairing.pairs)
-  proof same_nodes_keep_by_rank(self, :left, left_priorities, settled.pairing.pairs, pairing.pairs)
-
-  // The right side is the mirror image.
-  proof same_nodes_keep_by_rank(
-    self, :right, right_priorities, settled.pairing.pairs, pairing.pairs,
-  )
-  proof pairs_stay_in_steps(self, settled, rest, pairing.pairs)
-  proof steps_hold_new_pairs(settled, pairing, steps)
-  Settlement { ..settled, pairing, steps }
-}
-
-// The same block, with these partners for its left nodes.
-fn Block.paired_by(self, partners: [u32]) -> Block {
-  claim result.is_paired_by(self, partners)
-
-  pairs = @pairs.map(pair => Link {
-    left: pair.left,
-    right: partners.get(pair.left) else panic("a step's nodes exist"),
-  })
-
-  Block { pairs, needs: @needs }
+  // The same rivals suit every pairing that's as good.
+  pairing = chosen.with_dropped(agreement)
+  @settlement(left_priorities, right_priorities, :unbroken, pairing, rivals, largest, back_edges)
 }
 
 fn Graph.agreement(self, agreed: [(Int, Int)]) -> Agreement fails BadAgreedPair {
@@ -173,20 +166,38 @@ fn Graph.agreement(self, agreed: [(Int, Int)]) -> Agreement fails BadAgreedPair 
   Agreement { given: agreed, pairs, partners }
 }
 
-// Turns a largest pairing into one that has the most agreed pairs. The cover suits them all.
-fn Graph.rearranged(self, largest: Pairing, agreement: Agreement) -> Pairing {
-  require @has_room_in(largest.partners), @has_room_in(agreement.partners)
-  require are_within(agreement.pairs, @left_count, @right_count)
-  proved require @is_largest(largest.pairs)
-  claim @has_room_in(result.partners)
-  claim @is_largest(result.pairs) and are_in_order(result.pairs)
-  claim result.cover == largest.cover and result.cover.size() == result.pairs.size
+// How many of these pairs are agreed.
+fn Agreement.count_in(self, pairs: [Link]) -> Size {
+  pairs.count(pair => @partners.left.get(pair.left) is some(right) and right == pair.right)
+}
+
+fn Pairing.with_dropped(take self, agreement: Agreement) -> Pairing {
+  require are_within(agreement.pairs, @partners.left.size, @partners.right.size)
+  claim identical(result, Pairing { ..old self, dropped: result.dropped })
   claim are_dropped(agreement.given, result.pairs, result.dropped)
-  claim @keeps_most(agreement.given, result.pairs)
+
+  dropped = agreement.pairs.filter(pair => @partners.left[pair.left] != pair.right)
+  Pairing { ..self, dropped }
+}
+
+// Turns a largest pairing into one that has the most agreed pairs, of those that pair all the
+// needed nodes. The cover suits them all, and the prices show that none has more.
+fn Graph.rearranged(
+  self,
+  largest: Pairing,
+  agreement: Agreement,
+  needed: Needed,
+) -> (Pairing, Prices) {
+  require @has_room_in(largest.partners), @has_room_in(agreement.partners)
+  require needed.left.size == @left_count, needed.right.size == @right_count
+  proved require @is_largest(largest.pairs)
+  claim @has_room_in(result.0.partners)
+  claim result.1.left.size == @left_count and result.1.right.size == @right_count
+  claim @is_largest(result.0.pairs) and are_in_order(result.0.pairs)
+  claim result.0.cover == largest.cover and result.0.cover.size() == result.0.pairs.size
 
   ranks = @rank_nodes(largest)
   agreed = agreement.partners
-  needed = Needed { left: List.filled(@left_count, false), right: List.filled(@right_count, false) }
   for_left =
     hungarian.search(@usable_edges(:left, ranks), agreed.left, needed.left, largest.partners)
   for_right = hungarian.search(
@@ -210,15 +221,12 @@ fn Graph.rearranged(self, largest: Pairing, agreement: Agreement) -> Pairing {
     }),
   }
 
-  if not @check_prices(ranks, agreed.left, pairing.pairs, prices) {
+  if not @check_prices(ranks, needed, agreed.left, pairing.pairs, prices) {
     panic("the choice of agreed pairs fails its check")
   }
 
   proof equal_cover_shows_largest(self, pairing.pairs, pairing.cover)
-  proof prices_show_most_kept(self, largest.pairs, ranks, agreement, pairing.pairs, prices)
-
-  dropped = agreement.pairs.filter(pair => pairing.partners.left[pair.left] != pair.right)
-  Pairing { ..pairing, dropped }
+  (pairing, prices)
 }
 
 // The side that the search starts from at this rank. Every largest pairing pairs all of the other.
@@ -242,34 +250,50 @@ fn Graph.usable_edges(self, side: Side, ranks: Ranks) -> directed.Graph {
   edges_of(usable, @near_count(side), @far_count(side)) else panic("the links were checked")
 }
 
-// Checks that no largest pairing has more agreed pairs. The two prices of a usable link pay for it,
-// at 1 if it's agreed and otherwise 0, and no node that can be left out has a negative price. So no
-// largest pairing has more agreed pairs than all the prices add up to.
-fn Graph.check_prices(self, ranks: Ranks, agreed: [u32], pairs: [Link], prices: Prices) -> Bool {
+// Checks that no largest pairing of the needed nodes has more agreed pairs. No usable link has a
+// negative slack, and no node that can be left out has a negative price. So no such pairing has
+// more agreed pairs than all the prices add up to.
+fn Graph.check_prices(
+  self,
+  ranks: Ranks,
+  needed: Needed,
+  agreed: [u32],
+  pairs: [Link],
+  prices: Prices,
+) -> Bool {
+  require needed.left.size == @left_count, needed.right.size == @right_count
   require ranks.left.size == @left_count, ranks.right.size == @right_count
   require prices.left.size == @left_count, prices.right.size == @right_count
   require agreed.size == @left_count, are_within(pairs, @left_count, @right_count)
-  claim if result { @are_prices(ranks, agreed, prices) }
+  claim if result { @are_prices(ranks, needed, agreed, prices) }
   claim if result {
     pairs.count(pair => is_partner(agreed, pair)) == total_of(prices)
   }
 
   for left, price in prices.left {
-    if price < 0 and ranks.left[left] == 0 { return false }
+    if price < 0 and ranks.left[left] == 0 and not needed.left[left] { return false }
   }
 
   for right, price in prices.right {
-    if price < 0 and ranks.right[right] == ranks.last { return false }
+    if price < 0 and ranks.right[right] == ranks.last and not needed.right[right] { return false }
   }
 
-  for Link { left, right } in @links {
-    worth = if agreed[left] == right { 1 } else { 0 }
-    is_usable = ranks.left[left] == ranks.right[right]
-    if is_usable and Int(prices.left[left]) + prices.right[right] < worth { return false }
+  for link in @links {
+    is_usable = ranks.left[link.left] == ranks.right[link.right]
+    if is_usable and slack_of(link, agreed, prices) < 0 { return false }
   }
 
   total = prices.left.sum(price => Int(price)) + prices.right.sum(price => Int(price))
   pairs.count(pair => agreed[pair.left] == pair.right) == total
+}
+
+// What the link's two prices add up to, less 1 if it's agreed.
+fn slack_of(link: Link, agreed: [u32], prices: Prices) -> Int {
+  require 0 <= link.left < prices.left.size, 0 <= link.right < prices.right.size
+  require agreed.size == prices.left.size
+
+  worth = if agreed[link.left] == link.right { 1 } else { 0 }
+  Int(prices.left[link.left]) + prices.right[link.right] - worth
 }
 
 // Each pair names nodes that exist, and shares neither with an earlier, different pair.
@@ -338,42 +362,28 @@ pub spec fn Graph.keeps_most_for_its_priorities(
   }
 }
 
-// No other pairing of the same nodes has more of the agreed pairs.
-pub spec fn Graph.keeps_most_for_its_nodes(self, agreed: [(Int, Int)], pairs: [Link]) -> Bool {
+// Of the pairings that are as good, and have as many agreed pairs, this keeps the lowest numbers.
+pub spec fn Graph.keeps_lowest_numbers(
+  self,
+  agreed: [(Int, Int)],
+  left_priorities: [Int]?,
+  right_priorities: [Int]?,
+  pairs: [Link],
+) -> Bool {
   every other: List<Link> {
-    if @is_pairing(other) and have_same_nodes(other, pairs) {
-      agreed_count(agreed, other) <= agreed_count(agreed, pairs)
+    if @is_as_good(left_priorities, right_priorities, other, pairs)
+        and agreed_count(agreed, other) >= agreed_count(agreed, pairs) {
+      comes_first(:left, pairs, other) and comes_first(:right, pairs, other)
     }
   }
 }
 
-pub spec fn have_same_nodes(pairs: [Link], others: [Link]) -> Bool {
-  pairs.size == others.size
-    and (every pair in pairs { has_both_ends(others, pair) })
-    and every pair in others { has_both_ends(pairs, pair) }
-}
-
-// The two have the same cover, leave out the same nodes for the same reasons, and have the same
-// nodes and needs in each step. The first one's steps hold its own pairs.
-pub spec fn differ_only_in_pairs(settlement: Settlement, plain: Settlement) -> Bool {
-  have_same_nodes(settlement.pairing.pairs, plain.pairing.pairs)
-    and settlement.pairing.cover == plain.pairing.cover
-    and settlement.left_out == plain.left_out
-    and identical(settlement.left_reasons, plain.left_reasons)
-    and identical(settlement.right_reasons, plain.right_reasons)
-    and identical(settlement.ranks, plain.ranks)
-    and settlement.steps.size == plain.steps.size
-    and every at, step in settlement.steps {
-      step.needs == plain.steps[at].needs
-        and have_same_nodes(step.pairs, plain.steps[at].pairs)
-        and are_in_order(step.pairs)
-        and every pair in step.pairs { settlement.pairing.pairs.has(pair) }
+// If `other` has a node of this side, and all the kept ones with lower numbers, that node is kept.
+pub spec fn comes_first(side: Side, kept: [Link], other: [Link]) -> Bool {
+  every offered in other {
+    is_paired(kept, side, offered.end(side)) or any pair in kept {
+      pair.end(side) < offered.end(side) and not is_paired(other, side, pair.end(side))
     }
-}
-
-spec fn Block.is_paired_by(self, before: Block, partners: [u32]) -> Bool {
-  @needs == before.needs and @pairs.size == before.pairs.size and every at, pair in @pairs {
-    pair.left == before.pairs[at].left and is_partner(partners, pair)
   }
 }
 
@@ -385,11 +395,21 @@ spec fn total_of(prices: Prices) -> Int {
   prices.left.sum(price => Int(price)) + prices.right.sum(price => Int(price))
 }
 
-spec fn Graph.are_prices(self, ranks: Ranks, agreed: [u32], prices: Prices) -> Bool {
-  prices.left.size == ranks.left.size
-    and prices.right.size == ranks.right.size
-    and (every left, price in prices.left { price >= 0 or ranks.left[left] != 0 })
-    and (every right, price in prices.right { price >= 0 or ranks.right[right] != ranks.last })
+spec fn Graph.are_prices(
+  self,
+  ranks: Ranks,
+  needed: Needed,
+  agreed: [u32],
+  prices: Prices,
+) -> Bool {
+  prices.left.size == ranks.left.size == needed.left.size
+    and prices.right.size == ranks.right.size == needed.right.size
+    and (every left, price in prices.left {
+      price >= 0 or ranks.left[left] != 0 or needed.left[left]
+    })
+    and (every right, price in prices.right {
+      price >= 0 or ranks.right[right] != ranks.last or needed.right[right]
+    })
     and every link in @links {
       if is_level(link, ranks) {
         prices.left[link.left] + prices.right[link.right]
@@ -412,11 +432,11 @@ pub proof fn agreed_links_stay(graph: Graph, agreed: [(Int, Int)], other: List<L
 
 // An answer's own pairs are never refused as agreed pairs.
 pub proof fn own_pairs_are_accepted(graph: Graph, twin: Graph, pairs: [Link]) {
-  require graph.has_same_links(twin), graph.is_pairing(pairs)
+  require graph.only_loses_unused_links(pairs, twin), graph.is_pairing(pairs)
   claim twin.accepts(pairs.map(pair => (pair.left, pair.right)))
 }
 
-// They come back unchanged, whatever the order of the links.
+// They come back unchanged, whatever the order of the links, and even if unused ones have gone.
 pub proof fn own_pairs_come_back(
   graph: Graph,
   twin: Graph,
@@ -424,7 +444,8 @@ pub proof fn own_pairs_come_back(
   agreed: [(Int, Int)],
   again: Pairing,
 ) {
-  require graph.has_same_links(twin), agreed == pairs.map(pair => (pair.left, pair.right))
+  require graph.only_loses_unused_links(pairs, twin)
+  require agreed == pairs.map(pair => (pair.left, pair.right))
 
   // Each answer claims this of its pairs.
   require graph.is_largest(pairs), are_in_order(pairs)
@@ -434,7 +455,8 @@ pub proof fn own_pairs_come_back(
   own_pairs_are_most(twin, pairs, agreed, again.pairs, again.dropped)
 }
 
-// So do a settlement's, if the priorities are the same.
+// So do a settlement's, if the priorities are the same. What this needs of the pairs says nothing
+// about the node numbers.
 pub proof fn settled_pairs_come_back(
   graph: Graph,
   twin: Graph,
@@ -444,21 +466,60 @@ pub proof fn settled_pairs_come_back(
   agreed: [(Int, Int)],
   again: Settlement,
 ) {
-  require graph.has_same_links(twin), agreed == pairs.map(pair => (pair.left, pair.right))
+  require graph.only_loses_unused_links(pairs, twin)
+  require agreed == pairs.map(pair => (pair.left, pair.right))
 
   // Each settlement claims this of its pairs.
   require graph.is_largest(pairs), are_in_order(pairs)
-  require graph.keeps_by_rank(:left, left_priorities, pairs),
-    graph.keeps_by_rank(:right, right_priorities, pairs)
+  require graph.favors_priorities(left_priorities, right_priorities, pairs)
   require twin.settle_keeping(agreed, left_priorities, right_priorities) returns second
     and identical(second, again)
   claim again.pairing.pairs == pairs and again.pairing.dropped.is_empty()
 
-  same_pairings(graph, twin)
-  same_nodes_are_kept(graph, twin, :left, left_priorities, pairs, again.pairing.pairs)
-  same_nodes_are_kept(graph, twin, :right, right_priorities, pairs, again.pairing.pairs)
-  prove have_same_nodes(pairs, again.pairing.pairs)
+  prove graph.is_pairing(again.pairing.pairs)
+  prove twin.is_as_good(left_priorities, right_priorities, pairs, again.pairing.pairs)
+
   own_pairs_are_most(twin, pairs, agreed, again.pairing.pairs, again.pairing.dropped)
+}
+
+// `twin` has the same nodes and no new link, and still has these pairs.
+pub spec fn Graph.only_loses_unused_links(self, pairs: [Link], twin: Graph) -> Bool {
+  twin.is_within(self) and every pair in pairs { twin.links.has(pair) }
+}
+
+// Who is left out, their reasons, and which nodes share a step don't depend on the order of the
+// links or of the agreed pairs, or on repeats.
+pub proof fn keeping_ignores_order(
+  graph: Graph,
+  twin: Graph,
+  agreed: [(Int, Int)],
+  twin_agreed: [(Int, Int)],
+  left_priorities: [Int]?,
+  right_priorities: [Int]?,
+  settled: Settlement,
+  twin_settled: Settlement,
+) {
+  require graph.has_same_links(twin)
+  require every pair in agreed { twin_agreed.has(pair) }
+  require every pair in twin_agreed { agreed.has(pair) }
+  require graph.settle_keeping(agreed, left_priorities, right_priorities) returns first
+    and identical(first, settled)
+  require twin.settle_keeping(twin_agreed, left_priorities, right_priorities) returns second
+    and identical(second, twin_settled)
+  claim graph.are_alike(settled, twin_settled)
+
+  if agreed.is_empty() {
+    prove twin_agreed.size == 0 or agreed.has(twin_agreed[0])
+    settling_ignores_link_order(
+      graph, twin, left_priorities, right_priorities, settled, twin_settled,
+    )
+    return
+  }
+
+  prove twin_agreed.has(agreed[0])
+  same_nodes_are_explained_alike(
+    graph, twin, left_priorities, right_priorities, settled, twin_settled,
+  )
 }
 
 // The pairs include every agreed pair that's a link.

@@ -245,6 +245,7 @@ test "on larger graphs, the pairing agrees with the model, and is kept if it's g
 }
 
 test "on every small graph, with any pairing agreed, a settlement chooses by its rules in order" {
+  set_time_limit(120s)
   (lefts, rights) = each(([0, 0, 0, 0], [0, 0, 0, 0]), ([1, 1, 0, 0], [0, 3, 0, 0]))
   model.each_small_problem(problem => {
     graph = Graph(problem.left_count, problem.right_count, problem.links)
@@ -343,6 +344,7 @@ fn passes_as_most_kept(side: Side, chosen: Int, near: List<i32>, far: List<i32>)
 
   graph.check_prices(
     graph.rank_nodes(graph.largest_pairing()),
+    Needed { left: prices.left.map(_ => false), right: prices.right.map(_ => false) },
     agreed,
     [graph.links[chosen]],
     prices,

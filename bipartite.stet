@@ -11,6 +11,7 @@ must only panic explicitly
 
 part agreed
 part builder
+part choices
 part pairing
 part priorities
 part ranks

@@ -125,6 +125,31 @@ pub spec fn Graph.makes_room(
   }
 }
 
+// Nobody is left out in favor of someone with a lower priority: no pairing does better on either
+// side.
+pub spec fn Graph.favors_priorities(
+  self,
+  left_priorities: [Int]?,
+  right_priorities: [Int]?,
+  pairs: [Link],
+) -> Bool {
+  @favors_side(:left, left_priorities, pairs) and @favors_side(:right, right_priorities, pairs)
+}
+
+pub spec fn Graph.favors_side(self, side: Side, priorities: [Int]?, pairs: [Link]) -> Bool {
+  every other: List<Link> {
+    if @is_pairing(other) { does_as_well(side, priorities, pairs, other) }
+  }
+}
+
+// The two have as many nodes of each priority on this side.
+pub spec fn keep_as_many(side: Side, priorities: [Int]?, pairs: [Link], others: [Link]) -> Bool {
+  every priority: Int {
+    pairs.count(pair => priority_of(priorities, pair.end(side)) == priority)
+      == others.count(pair => priority_of(priorities, pair.end(side)) == priority)
+  }
+}
+
 // `other` is a largest pairing, and does as well as `pairs` by the priorities of each side.
 pub spec fn Graph.is_as_good(
   self,

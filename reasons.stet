@@ -107,6 +107,25 @@ pub spec fn Graph.is_reason(
     and every member in reason.members { member == node or outranks(priorities, member, node) }
 }
 
+// A kept node has no reason. Any other has its smallest short group, in which nobody has a lower
+// priority.
+pub spec fn Graph.is_answer(
+  self,
+  side: Side,
+  priorities: [Int]?,
+  kept: [Link],
+  node: Int,
+  answer: Shortage?,
+) -> Bool {
+  reason = answer else return is_paired(kept, side, node)
+  reason.side == side
+    and not is_paired(kept, side, node)
+    and @is_smallest_short_group(kept, node, reason)
+    and every member in reason.members {
+      priority_of(priorities, member) >= priority_of(priorities, node)
+    }
+}
+
 // This is a group with one neighbor fewer than members, made of the node and kept ones. Every short
 // group that's made of those has all of its members. So it's the only smallest one, and no smaller
 // group within it is short.

@@ -65,6 +65,11 @@ pub fn Graph.settle(
     @keeps_by_rank(:right, right_priorities, result.pairing.pairs)
   }
 
+  claim if succeeds {
+    @favors_priorities(left_priorities, right_priorities, result.pairing.pairs)
+  }
+
+  claim if succeeds { @is_explained(left_priorities, right_priorities, result) }
   claim if succeeds { @are_unpaired(result.pairing.pairs, result.left_out) }
 
   claim if succeeds {
@@ -163,8 +168,9 @@ fn Graph.settlement(
 }
 
 // Why this left node is left out, or none if it's kept. That's the smallest group, made of the node
-// and kept ones, that has fewer neighbors than members. Its other members all outrank the node, and
-// are those that could give up their place to it.
+// and kept ones, that has fewer neighbors than members. Its other members are those that could give
+// up their place to it. They all outrank the node, or with agreed pairs, have at least its
+// priority.
 //
 // This takes time that goes with the members and their links.
 pub fn Settlement.reason_for_left(self, left: Int) -> Shortage? {
@@ -221,6 +227,35 @@ fn pairs_of(partners: [u32]) -> List<Link> {
   pairs
 }
 
+// The left-out nodes, the reasons, the steps and the lookups all go by the settlement's pairs.
+pub spec fn Graph.is_explained(
+  self,
+  left_priorities: [Int]?,
+  right_priorities: [Int]?,
+  settlement: Settlement,
+) -> Bool {
+  kept = settlement.pairing.pairs
+  @are_unpaired(kept, settlement.left_out)
+    and @can_look_up(settlement)
+    and (every left in 0..@left_count {
+      @is_answer(:left, left_priorities, kept, left, settlement.reason_for_left(left))
+    })
+    and (every right in 0..@right_count {
+      @is_answer(:right, right_priorities, kept, right, settlement.reason_for_right(right))
+    })
+    and (any rest: Graph { @leaves(kept, rest) and rest.has_blocks(settlement.steps) })
+    and @has_parts_in_order(settlement.steps)
+    and (every step in settlement.steps {
+      every pair in step.pairs { kept.has(pair) }
+    })
+    and (every left in 0..@left_count {
+      (settlement.step_of_left(left) is not none) == pairs_left(kept, left)
+    })
+    and every right in 0..@right_count {
+      (settlement.step_of_right(right) is not none) == pairs_right(kept, right)
+    }
+}
+
 // These are exactly the nodes that are in none of the pairs, in ascending order.
 pub spec fn Graph.are_unpaired(self, pairs: [Link], nodes: Nodes) -> Bool {
   is_ascending(nodes.left)
@@ -248,54 +283,45 @@ pub proof fn settling_ignores_link_order(
     and identical(first, settled)
   require twin.settle(left_priorities, right_priorities) returns second
     and identical(second, twin_settled)
-  claim settled.left_out == twin_settled.left_out
-  claim every left in 0..graph.left_count {
-    settled.reason_for_left(left) == twin_settled.reason_for_left(left)
-  }
-
-  claim every right in 0..graph.right_count {
-    settled.reason_for_right(right) == twin_settled.reason_for_right(right)
-  }
 
   // The two graphs can trade places, so this holds the other way round too.
-  claim are_steps_within(settled.steps, twin_settled.steps)
+  claim graph.are_alike(settled, twin_settled)
 
   kept = settled.pairing.pairs
   twin_kept = twin_settled.pairing.pairs
   same_nodes_are_kept(graph, twin, :left, left_priorities, kept, twin_kept)
-  same_ascending(settled.left_out.left, twin_settled.left_out.left)
-  prove every left in 0..graph.left_count {
-    settled.reason_for_left(left) == twin_settled.reason_for_left(left)
-  } by {
-    if settled.reason_for_left(left) is some(reason)
-        and twin_settled.reason_for_left(left) is some(twin_reason) {
-      same_reason(graph, twin, left_priorities, kept, twin_kept, left, reason, twin_reason)
-    }
-  }
-
   same_nodes_are_kept(graph, twin, :right, right_priorities, kept, twin_kept)
-  same_ascending(settled.left_out.right, twin_settled.left_out.right)
-  prove every right in 0..graph.right_count {
-    settled.reason_for_right(right) == twin_settled.reason_for_right(right)
-  } by {
-    if settled.reason_for_right(right) is some(reason)
-        and twin_settled.reason_for_right(right) is some(twin_reason) {
-      same_reason(graph, twin, right_priorities, kept, twin_kept, right, reason, twin_reason)
-    }
-  }
+  same_nodes_are_explained_alike(
+    graph, twin, left_priorities, right_priorities, settled, twin_settled,
+  )
+}
 
-  prove every rest: Graph {
-    every twin_rest: Graph {
-      if graph.leaves(kept, rest)
-          and rest.has_blocks(settled.steps)
-          and twin.leaves(twin_kept, twin_rest)
-          and twin_rest.has_blocks(twin_settled.steps) {
-        are_steps_within(settled.steps, twin_settled.steps)
-      }
-    }
-  } by {
-    same_steps(graph, twin, settled, twin_settled, rest, twin_rest)
-  }
+// The two leave out the same nodes for the same reasons, and nodes that share a step in the first
+// also do in the second.
+pub spec fn Graph.are_alike(self, settled: Settlement, twin_settled: Settlement) -> Bool {
+  settled.left_out == twin_settled.left_out
+    and @can_look_up(settled)
+    and @can_look_up(twin_settled)
+    and (every left in 0..@left_count {
+      settled.reason_for_left(left) == twin_settled.reason_for_left(left)
+    })
+    and (every right in 0..@right_count {
+      settled.reason_for_right(right) == twin_settled.reason_for_right(right)
+    })
+    and are_steps_within(settled.steps, twin_settled.steps)
+}
+
+// Every node of the graph can be asked for its reason and its step.
+spec fn Graph.can_look_up(self, settlement: Settlement) -> Bool {
+  settlement.ranks.left.size == @left_count == settlement.left_reasons.partners.left.size
+    and settlement.ranks.right.size == @right_count == settlement.right_reasons.partners.left.size
+}
+
+// This has the same nodes as `whole`, and no other links.
+pub spec fn Graph.is_within(self, whole: Graph) -> Bool {
+  @left_count == whole.left_count
+    and @right_count == whole.right_count
+    and every link in @links { whole.links.has(link) }
 }
 
 pub spec fn Graph.has_same_links(self, twin: Graph) -> Bool {

@@ -1,5 +1,4 @@
-// Why prices limit how many agreed pairs any largest pairing has, and why a settlement's steps suit
-// any pairing of its nodes.
+// Why prices limit how many agreed pairs any largest pairing has.
 
 part of bipartite
 
@@ -34,116 +33,6 @@ proof fn prices_pay_for_pairs(prices: Prices, given: [(Int, Int)], pairs: [Link]
       + pairs.sum(pair => price_at(prices.right, pair.end(:right)))
 
   if pairs.size > 0 { prices_pay_for_pairs(prices, given, pairs[..pairs.size - 1]) }
-}
-
-proof fn prices_show_most_kept(
-  graph: Graph,
-  largest: List<Link>,
-  ranks: Ranks,
-  agreement: Agreement,
-  pairs: List<Link>,
-  prices: Prices,
-) {
-  spec agreed = agreement.partners.left
-
-  require graph.is_largest(largest), graph.is_ranking(largest, ranks), graph.is_pairing(pairs)
-  require graph.are_prices(ranks, agreed, prices)
-  require pairs.count(pair => is_partner(agreed, pair)) == total_of(prices)
-
-  claim graph.keeps_most(agreement.given, pairs)
-
-  prove every link in graph.links { is_partner(agreed, link) == is_agreed(agreement.given, link) }
-  prove every other: List<Link> {
-    if graph.is_largest(other) { agreed_count(agreement.given, other) <= total_of(prices) }
-  } by {
-    follows_ranks(graph, largest, ranks, other)
-    paired_cost_no_more(prices.left, other, :left)
-    paired_cost_no_more(prices.right, other, :right)
-    prices_pay_for_pairs(prices, agreement.given, other)
-  }
-}
-
-// The largest pairings of the graph that remains are just the pairings of the kept nodes.
-proof fn rest_keeps_most(
-  graph: Graph,
-  kept: List<Link>,
-  rest: Graph,
-  agreed: [(Int, Int)],
-  pairs: List<Link>,
-) {
-  require graph.is_largest(kept), graph.leaves(kept, rest), rest.is_largest(kept)
-  require rest.is_largest(pairs), rest.keeps_most(agreed, pairs)
-  claim graph.is_largest(pairs) and have_same_nodes(pairs, kept)
-  claim graph.keeps_most_for_its_nodes(agreed, pairs)
-
-  rest_is_used_up(graph, kept, rest, pairs)
-  prove every other: List<Link> {
-    if graph.is_pairing(other) and have_same_nodes(other, pairs) { rest.is_largest(other) }
-  }
-}
-
-proof fn same_nodes_keep_by_rank(
-  graph: Graph,
-  side: Side,
-  priorities: [Int]?,
-  kept: [Link],
-  pairs: [Link],
-) {
-  require graph.keeps_by_rank(side, priorities, kept), have_same_nodes(pairs, kept)
-  claim graph.keeps_by_rank(side, priorities, pairs)
-
-  prove keep_same_nodes(side, kept, pairs)
-  prove every node in 0..graph.near_count(side) {
-    every other: List<Link> {
-      graph.makes_room(side, priorities, kept, node, other)
-        == graph.makes_room(side, priorities, pairs, node, other)
-    }
-  }
-}
-
-// A step is a block, so a pairing of the kept nodes has no pair that leaves one.
-proof fn pairs_stay_in_steps(graph: Graph, settled: Settlement, rest: Graph, pairs: List<Link>) {
-  spec kept = settled.pairing.pairs
-
-  require graph.leaves(kept, rest), rest.is_largest(pairs), have_same_nodes(pairs, kept)
-  require any twin: Graph { graph.leaves(kept, twin) and twin.has_blocks(settled.steps) }
-
-  claim settled.ranks.fits(pairs) and settled.ranks.has_blocks_for(pairs)
-
-  prove every twin: Graph {
-    if graph.leaves(kept, twin) and twin.has_blocks(settled.steps) {
-      every pair in pairs { is_level(pair, settled.ranks) }
-    }
-  } by {
-    same_pairings(rest, twin)
-    prove every pair in pairs { is_level(pair, settled.ranks) } by {
-      prove twin.can_use(pair)
-      at = settled.ranks.left[pair.left] - 1
-      block_has_its_rank(kept, settled.ranks, settled.steps, at)
-      prove twin.is_block(settled.steps[at])
-    }
-  }
-}
-
-proof fn steps_hold_new_pairs(settled: Settlement, pairing: Pairing, steps: [Block]) {
-  spec ranks = settled.ranks
-
-  require have_same_nodes(pairing.pairs, settled.pairing.pairs)
-  require ranks.fits(pairing.pairs), ranks.has_blocks_for(pairing.pairs)
-  require steps.size == settled.steps.size
-  require every at, step in steps { step.is_paired_by(settled.steps[at], pairing.partners.left) }
-
-  claim are_blocks_of(pairing.pairs, ranks, steps)
-  claim every at, step in steps { have_same_nodes(step.pairs, settled.steps[at].pairs) }
-
-  prove every at, step in steps {
-    every pair in step.pairs { pairing.pairs.has(pair) and ranks.left[pair.left] == at + 1 }
-  }
-
-  prove are_blocks_of(pairing.pairs, ranks, steps)
-  prove every at, step in steps { have_same_nodes(step.pairs, settled.steps[at].pairs) } by {
-    block_has_its_rank(pairing.pairs, ranks, steps, at)
-  }
 }
 
 // A pairing that has as many agreed pairs as one that has them all, has them all too.

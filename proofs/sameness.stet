@@ -84,7 +84,6 @@ spec fn keep_same_nodes(side: Side, kept: [Link], twin_kept: [Link]) -> Bool {
 proof fn same_reason(
   graph: Graph,
   twin: Graph,
-  priorities: [Int]?,
   kept: [Link],
   twin_kept: [Link],
   node: Int,
@@ -94,8 +93,8 @@ proof fn same_reason(
   require graph.has_same_links(twin),
     reason.side == twin_reason.side,
     keep_same_nodes(reason.side, kept, twin_kept)
-  require graph.is_reason(priorities, kept, node, reason),
-    twin.is_reason(priorities, twin_kept, node, twin_reason)
+  require graph.is_smallest_short_group(kept, node, reason),
+    twin.is_smallest_short_group(twin_kept, node, twin_reason)
   claim reason == twin_reason
 
   same_ascending(reason.members, twin_reason.members)
@@ -152,5 +151,57 @@ proof fn same_steps(
       twin_settled.steps[twin_settled.ranks.left[left] - 1],
       left,
     )
+  }
+}
+
+proof fn same_nodes_are_explained_alike(
+  graph: Graph,
+  twin: Graph,
+  left_priorities: [Int]?,
+  right_priorities: [Int]?,
+  settled: Settlement,
+  twin_settled: Settlement,
+) {
+  spec kept = settled.pairing.pairs
+  spec twin_kept = twin_settled.pairing.pairs
+
+  require graph.has_same_links(twin), graph.is_largest(kept)
+  require keep_same_nodes(:left, kept, twin_kept), keep_same_nodes(:right, kept, twin_kept)
+  require graph.is_explained(left_priorities, right_priorities, settled)
+  require twin.is_explained(left_priorities, right_priorities, twin_settled)
+
+  claim graph.are_alike(settled, twin_settled)
+
+  same_ascending(settled.left_out.left, twin_settled.left_out.left)
+  prove every left in 0..graph.left_count {
+    settled.reason_for_left(left) == twin_settled.reason_for_left(left)
+  } by {
+    if settled.reason_for_left(left) is some(reason)
+        and twin_settled.reason_for_left(left) is some(twin_reason) {
+      same_reason(graph, twin, kept, twin_kept, left, reason, twin_reason)
+    }
+  }
+
+  same_ascending(settled.left_out.right, twin_settled.left_out.right)
+  prove every right in 0..graph.right_count {
+    settled.reason_for_right(right) == twin_settled.reason_for_right(right)
+  } by {
+    if settled.reason_for_right(right) is some(reason)
+        and twin_settled.reason_for_right(right) is some(twin_reason) {
+      same_reason(graph, twin, kept, twin_kept, right, reason, twin_reason)
+    }
+  }
+
+  prove every rest: Graph {
+    every twin_rest: Graph {
+      if graph.leaves(kept, rest)
+          and rest.has_blocks(settled.steps)
+          and twin.leaves(twin_kept, twin_rest)
+          and twin_rest.has_blocks(twin_settled.steps) {
+        are_steps_within(settled.steps, twin_settled.steps)
+      }
+    }
+  } by {
+    same_steps(graph, twin, settled, twin_settled, rest, twin_rest)
   }
 }
