@@ -79,16 +79,13 @@ pub fn Graph.settle_keeping(
     @has_room_in(result.pairing.partners) and @has_every_partner_in(result.pairing)
   }
 
+  claim if succeeds and @settle(left_priorities, right_priorities) returns plain {
+    result.pairing.cover == plain.pairing.cover
+  }
+
   // Nor do they outrank a priority.
   claim if succeeds {
     @favors_priorities(left_priorities, right_priorities, result.pairing.pairs)
-  }
-
-  claim if succeeds {
-    @settle(left_priorities, right_priorities) returns plain
-      and result.pairing.cover == plain.pairing.cover
-      and keep_as_many(:left, left_priorities, result.pairing.pairs, plain.pairing.pairs)
-      and keep_as_many(:right, right_priorities, result.pairing.pairs, plain.pairing.pairs)
   }
 
   // An agreed pair is only dropped for a larger pairing, a higher priority or other agreed pairs.
@@ -120,6 +117,7 @@ pub fn Graph.settle_keeping(
   largest = @largest_pairing()
   (favored, rivals) = @favoring(lefts, rights, :unbroken, largest, back_edges)
   as_good = @as_good_as(left_priorities, right_priorities, favored, rivals)
+  prove @is_as_good(left_priorities, right_priorities, favored.pairs, favored.pairs)
   (rearranged, prices) = as_good.graph.rearranged(favored, agreement, as_good.needed)
   best = as_good.at_prices(agreement.partners.left, prices)
   chosen = best.lowest_numbered(rearranged)
@@ -129,7 +127,19 @@ pub fn Graph.settle_keeping(
 
   // The same rivals suit every pairing that's as good.
   pairing = chosen.with_dropped(agreement)
-  @settlement(left_priorities, right_priorities, :unbroken, pairing, rivals, largest, back_edges)
+  proof equal_cover_shows_largest(self, pairing.pairs, pairing.cover)
+  settlement =
+    @settlement(left_priorities, right_priorities, :unbroken, pairing, rivals, largest, back_edges)
+  spec pairs = settlement.pairing.pairs
+  prove every other: List<Link> {
+    if @is_as_good(left_priorities, right_priorities, other, pairs) { as_good.has(other) }
+  } by {
+    prove @is_as_good(left_priorities, right_priorities, other, favored.pairs)
+  }
+
+  prove @is_as_good(left_priorities, right_priorities, pairs, pairs)
+  prove best.has(pairs)
+  settlement
 }
 
 fn Graph.agreement(self, agreed: [(Int, Int)]) -> Agreement fails BadAgreedPair {
@@ -168,7 +178,10 @@ fn Graph.agreement(self, agreed: [(Int, Int)]) -> Agreement fails BadAgreedPair 
 
 // How many of these pairs are agreed.
 fn Agreement.count_in(self, pairs: [Link]) -> Size {
-  pairs.count(pair => @partners.left.get(pair.left) is some(right) and right == pair.right)
+  require are_within(pairs, @partners.left.size, @partners.right.size)
+  claim result == agreed_count(@given, pairs)
+
+  pairs.count(pair => @partners.left[pair.left] == pair.right)
 }
 
 fn Pairing.with_dropped(take self, agreement: Agreement) -> Pairing {
@@ -195,6 +208,7 @@ fn Graph.rearranged(
   claim result.1.left.size == @left_count and result.1.right.size == @right_count
   claim @is_largest(result.0.pairs) and are_in_order(result.0.pairs)
   claim result.0.cover == largest.cover and result.0.cover.size() == result.0.pairs.size
+  claim @is_best_choice(needed, agreement, result.1, result.0.pairs)
 
   ranks = @rank_nodes(largest)
   agreed = agreement.partners
@@ -226,6 +240,7 @@ fn Graph.rearranged(
   }
 
   proof equal_cover_shows_largest(self, pairing.pairs, pairing.cover)
+  proof prices_show_most_kept(self, largest.pairs, ranks, needed, agreement, pairing.pairs, prices)
   (pairing, prices)
 }
 
@@ -430,6 +445,26 @@ pub proof fn agreed_links_stay(graph: Graph, agreed: [(Int, Int)], other: List<L
   }
 }
 
+// Each side keeps as many nodes of each priority as it does with no list.
+pub proof fn agreed_pairs_only_break_ties(
+  graph: Graph,
+  agreed: [(Int, Int)],
+  left_priorities: [Int]?,
+  right_priorities: [Int]?,
+  settled: Settlement,
+  plain: Settlement,
+) {
+  require graph.settle_keeping(agreed, left_priorities, right_priorities) returns first
+    and identical(first, settled)
+  require graph.settle(left_priorities, right_priorities) returns second
+    and identical(second, plain)
+  claim keep_as_many(:left, left_priorities, settled.pairing.pairs, plain.pairing.pairs)
+  claim keep_as_many(:right, right_priorities, settled.pairing.pairs, plain.pairing.pairs)
+
+  as_many_of_each(:left, left_priorities, settled.pairing.pairs, plain.pairing.pairs)
+  as_many_of_each(:right, right_priorities, settled.pairing.pairs, plain.pairing.pairs)
+}
+
 // An answer's own pairs are never refused as agreed pairs.
 pub proof fn own_pairs_are_accepted(graph: Graph, twin: Graph, pairs: [Link]) {
   require graph.only_loses_unused_links(pairs, twin), graph.is_pairing(pairs)
@@ -517,6 +552,16 @@ pub proof fn keeping_ignores_order(
   }
 
   prove twin_agreed.has(agreed[0])
+  kept = settled.pairing.pairs
+  twin_kept = twin_settled.pairing.pairs
+  same_pairings(graph, twin)
+  prove every link: Link { is_agreed(agreed, link) == is_agreed(twin_agreed, link) }
+  prove agreed_count(agreed, kept) == agreed_count(twin_agreed, kept)
+  prove agreed_count(agreed, twin_kept) == agreed_count(twin_agreed, twin_kept)
+  prove graph.is_as_good(left_priorities, right_priorities, twin_kept, kept)
+  prove twin.is_as_good(left_priorities, right_priorities, kept, twin_kept)
+  first_both_ways(:left, kept, twin_kept)
+  first_both_ways(:right, kept, twin_kept)
   same_nodes_are_explained_alike(
     graph, twin, left_priorities, right_priorities, settled, twin_settled,
   )

@@ -22,6 +22,7 @@ part steps
 part structure
 part proofs/agreed
 part proofs/blocks
+part proofs/choices
 part proofs/covers
 part proofs/pieces
 part proofs/priorities

@@ -23,7 +23,14 @@ fn Graph.as_good_as(
   rivals: Rivals,
 ) -> Choices {
   require @has_room_in(pairing.partners)
+  proved require @is_pairing(pairing.pairs)
+  proved require has_one_each(left_priorities, @left_count),
+    has_one_each(right_priorities, @right_count)
   claim result.graph.left_count == @left_count and result.graph.right_count == @right_count
+  claim result.graph.is_within(self)
+  claim every other: List<Link> {
+    if @is_as_good(left_priorities, right_priorities, other, pairing.pairs) { result.has(other) }
+  }
 
   left = @leeway(:left, left_priorities, pairing, rivals.left)
   right = @leeway(:right, right_priorities, pairing, rivals.right)
@@ -38,8 +45,14 @@ fn Graph.as_good_as(
 
 fn Graph.leeway(self, side: Side, priorities: [Int]?, pairing: Pairing, rivals: [u32]) -> Leeway {
   require @has_room_in(pairing.partners)
+  proved require @is_pairing(pairing.pairs), has_one_each(priorities, @near_count(side))
   claim result.side == side and result.rivals.size == @near_count(side)
   claim result.partners.right.size == @far_count(side)
+  claim every other: List<Link> {
+    if @is_pairing(other) and does_as_well(side, priorities, other, pairing.pairs) {
+      result.has(other)
+    }
+  }
 
   partners = pairing.partners_from(side)
   if rivals.size != @near_count(side)
@@ -47,7 +60,9 @@ fn Graph.leeway(self, side: Side, priorities: [Int]?, pairing: Pairing, rivals: 
     panic("the choice of priorities fails its check")
   }
 
-  Leeway { side, priorities, partners, rivals }
+  leeway = Leeway { side, priorities, partners, rivals }
+  proof as_good_stays_in_leeway(self, pairing.pairs, leeway)
+  leeway
 }
 
 // A node that's above its rival could only be replaced by a lower one.
@@ -78,6 +93,10 @@ fn Choices.at_prices(self, agreed: [u32], prices: Prices) -> Choices {
   require prices.left.size == @graph.left_count, prices.right.size == @graph.right_count
   claim result.graph.left_count == @graph.left_count
   claim result.graph.right_count == @graph.right_count
+  claim result.graph.is_within(@graph)
+  claim every other: List<Link> {
+    if @has(other) and meets_prices(agreed, prices, other) { result.has(other) }
+  }
 
   Choices {
     graph: @graph.with_links(@graph.links.filter(link => slack_of(link, agreed, prices) == 0)),
@@ -96,25 +115,46 @@ fn Choices.at_prices(self, agreed: [u32], prices: Prices) -> Choices {
 fn Choices.lowest_numbered(self, start: Pairing) -> Pairing {
   require @graph.has_room_in(start.partners)
   claim @graph.has_room_in(result.partners)
+  claim @graph.is_pairing(result.pairs) and are_in_order(result.pairs)
+  claim result.cover == start.cover and result.cover.size() == result.pairs.size
+  claim every other: List<Link> {
+    if @has(result.pairs) and @has(other) {
+      comes_first(:left, result.pairs, other) and comes_first(:right, result.pairs, other)
+    }
+  }
 
   lefts = as_priorities(@needed.left)
   rights = as_priorities(@needed.right)
   (pairing, rivals) = @graph.favoring(lefts, rights, :by_number, start, @graph.back_edges())
-  if not @graph.check_rivals(:left, lefts, :by_number, pairing.partners, rivals.left)
-      or not @graph.check_rivals(
-        :right,
-        rights,
-        :by_number,
-        pairing.partners.mirrored(),
-        rivals.right,
-      ) {
-    panic("the choice among ties fails its check")
-  }
-
+  @graph.check_lowest(:left, @needed.left, pairing, rivals.left)
+  @graph.check_lowest(:right, @needed.right, pairing, rivals.right)
   pairing
 }
 
+fn Graph.check_lowest(self, side: Side, is_needed: [Bool], pairing: Pairing, rivals: [u32]) {
+  require @has_room_in(pairing.partners), is_needed.size == @near_count(side)
+  proved require @is_pairing(pairing.pairs)
+  claim every other: List<Link> {
+    if @is_pairing(other)
+        and pairs_all(other, side, is_needed)
+        and pairs_all(pairing.pairs, side, is_needed) {
+      comes_first(side, pairing.pairs, other)
+    }
+  }
+
+  priorities = as_priorities(is_needed)
+  partners = pairing.partners_from(side)
+  if not @check_rivals(side, priorities, :by_number, partners, rivals) {
+    panic("the choice among ties fails its check")
+  }
+
+  proof rivals_show_who_is_kept(self, side, priorities, :by_number, pairing.pairs, partners, rivals)
+  proof needed_then_lowest(self, side, is_needed, priorities, pairing.pairs)
+}
+
 fn as_priorities(is_needed: [Bool]) -> List<Int> {
+  claim result.size == is_needed.size
+
   is_needed.map(flag => if flag { 1 } else { 0 })
 }
 
@@ -125,5 +165,52 @@ fn Graph.with_links(self, links: [Link]) -> Graph {
 
   Graph(@left_count, @right_count, links.map(link => (link.left, link.right))) catch _ {
     panic("the links were checked")
+  }
+}
+
+spec fn Choices.has(self, pairs: [Link]) -> Bool { @graph.is_choice(@needed, pairs) }
+
+spec fn Graph.is_choice(self, needed: Needed, pairs: [Link]) -> Bool {
+  @is_largest(pairs)
+    and pairs_all(pairs, :left, needed.left)
+    and pairs_all(pairs, :right, needed.right)
+}
+
+spec fn pairs_all(pairs: [Link], side: Side, is_needed: [Bool]) -> Bool {
+  every node, flag in is_needed { not flag or is_paired(pairs, side, node) }
+}
+
+spec fn Leeway.has(self, pairs: [Link]) -> Bool {
+  (every pair in pairs {
+    0 <= pair.end(@side) < @rivals.size
+      and 0 <= pair.end(@side.other()) < @partners.right.size
+      and @allows(pair)
+  }) and every node in 0..@rivals.size { not @needs(node) or is_paired(pairs, @side, node) }
+}
+
+// No pair has any slack, and every node that has a price is paired.
+spec fn meets_prices(agreed: [u32], prices: Prices, pairs: [Link]) -> Bool {
+  (every pair in pairs {
+    price_at(prices.left, pair.left) + price_at(prices.right, pair.right)
+      == if is_partner(agreed, pair) { 1 } else { 0 }
+  })
+    and (every left, price in prices.left { price <= 0 or is_paired(pairs, :left, left) })
+    and every right, price in prices.right { price <= 0 or is_paired(pairs, :right, right) }
+}
+
+// No choice has more agreed pairs than these, and one that has as many meets the prices.
+spec fn Graph.is_best_choice(
+  self,
+  needed: Needed,
+  agreement: Agreement,
+  prices: Prices,
+  pairs: [Link],
+) -> Bool {
+  every other: List<Link> {
+    if @is_choice(needed, other) {
+      agreed_count(agreement.given, other) < agreed_count(agreement.given, pairs)
+        or (agreed_count(agreement.given, other) == agreed_count(agreement.given, pairs)
+          and meets_prices(agreement.partners.left, prices, other))
+    }
   }
 }

@@ -186,7 +186,10 @@ inline fn Search.go_through(edit self, step: Step) {
 pub fn Partners.mirrored(self) -> Partners { Partners { left: @right, right: @left } }
 
 // Puts back each earlier pair whose two nodes are both unpaired.
-internal inline fn Partners.restore(edit self, before: Partners) {
+pub inline fn Partners.restore(edit self, before: Partners) {
+  require before.right.size == @right.size, @right.size <= u32.max_value()
+  require before.right.all(left => left == unpaired or left < @left.size)
+
   for right, left in before.right {
     if left == unpaired or @right[right] != unpaired or @left[left] != unpaired { continue }
     @left[left] = u32(right)

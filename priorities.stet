@@ -70,6 +70,7 @@ fn Graph.check_rivals(
 
   if rivals.size != partners.left.size { return false }
   for node, rival in rivals {
+    if rival != nobody and rival >= rivals.size { return false }
     if partners.left[node] == unpaired {
       if rival == nobody or not is_as_high(priorities, ties, rival, node) { return false }
     } else if rival != nobody and not is_as_high(priorities, ties, node, rival) {
@@ -195,6 +196,7 @@ spec fn Graph.are_rivals(
   rivals: [u32],
 ) -> Bool {
   rivals.size == @near_count(side)
+    and (every rival in rivals { rival == nobody or rival < rivals.size })
     and partners.left.size == @near_count(side)
     and partners.right.size == @far_count(side)
     and (every node, rival in rivals {

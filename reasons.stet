@@ -23,6 +23,7 @@ fn Graph.checked_reasons(
   require @has_room_in(pairing.partners)
   require edges.node_count == @edges.node_count, has_targets_below(edges, @far_count(side))
   proved require @is_pairing(pairing.pairs), @has_edges(side, edges)
+  claim if result is not none { @favors_side(side, priorities, pairing.pairs) }
   claim if result is not none and ties == :by_number {
     @keeps_by_rank(side, priorities, pairing.pairs)
   }
@@ -38,6 +39,7 @@ fn Graph.checked_reasons(
   partners = pairing.partners_from(side)
   if not @check_rivals(side, priorities, ties, partners, rivals) { return none }
 
+  proof rivals_show_none_does_better(self, side, priorities, ties, pairing.pairs, partners, rivals)
   proof rivals_show_who_is_kept(self, side, priorities, ties, pairing.pairs, partners, rivals)
   proof blockers_leave_no_way_out(
     self, side, priorities, ties, pairing.pairs, edges, partners, rivals,

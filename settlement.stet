@@ -149,6 +149,16 @@ fn Graph.settlement(
   require back_edges.node_count == @edges.node_count, has_targets_below(back_edges, @left_count)
   proved require @is_largest(pairing.pairs), are_in_order(pairing.pairs), @is_largest(largest.pairs)
   proved require @has_edges(:right, back_edges)
+  claim identical(result.pairing, old pairing)
+  claim @favors_priorities(left_priorities, right_priorities, result.pairing.pairs)
+  claim @is_explained(left_priorities, right_priorities, result)
+  claim if ties == :by_number {
+    @keeps_by_rank(:left, left_priorities, result.pairing.pairs)
+      and @keeps_by_rank(:right, right_priorities, result.pairing.pairs)
+  }
+
+  claim @gives_true_reasons(left_priorities, ties, result.pairing.pairs, result.left_reasons)
+  claim @gives_true_reasons(right_priorities, ties, result.pairing.pairs, result.right_reasons)
 
   left_reasons = @checked_reasons(:left, left_priorities, ties, pairing, @edges, rivals.left)
     else panic("the choice of who is left out fails its check")
@@ -238,10 +248,14 @@ pub spec fn Graph.is_explained(
   @are_unpaired(kept, settlement.left_out)
     and @can_look_up(settlement)
     and (every left in 0..@left_count {
-      @is_answer(:left, left_priorities, kept, left, settlement.reason_for_left(left))
+      if settlement.reason_for_left(left) returns answer {
+        @is_answer(:left, left_priorities, kept, left, answer)
+      }
     })
     and (every right in 0..@right_count {
-      @is_answer(:right, right_priorities, kept, right, settlement.reason_for_right(right))
+      if settlement.reason_for_right(right) returns answer {
+        @is_answer(:right, right_priorities, kept, right, answer)
+      }
     })
     and (any rest: Graph { @leaves(kept, rest) and rest.has_blocks(settlement.steps) })
     and @has_parts_in_order(settlement.steps)
@@ -303,10 +317,16 @@ pub spec fn Graph.are_alike(self, settled: Settlement, twin_settled: Settlement)
     and @can_look_up(settled)
     and @can_look_up(twin_settled)
     and (every left in 0..@left_count {
-      settled.reason_for_left(left) == twin_settled.reason_for_left(left)
+      if settled.reason_for_left(left) returns answer
+          and twin_settled.reason_for_left(left) returns twin_answer {
+        answer == twin_answer
+      }
     })
     and (every right in 0..@right_count {
-      settled.reason_for_right(right) == twin_settled.reason_for_right(right)
+      if settled.reason_for_right(right) returns answer
+          and twin_settled.reason_for_right(right) returns twin_answer {
+        answer == twin_answer
+      }
     })
     and are_steps_within(settled.steps, twin_settled.steps)
 }

@@ -205,3 +205,33 @@ proof fn same_nodes_are_explained_alike(
     same_steps(graph, twin, settled, twin_settled, rest, twin_rest)
   }
 }
+
+// Neither can have the lowest node that the other lacks.
+proof fn first_both_ways(side: Side, kept: [Link], twin_kept: [Link]) {
+  require comes_first(side, kept, twin_kept), comes_first(side, twin_kept, kept)
+  require every pair in kept { pair.end(side) >= 0 }
+  require every pair in twin_kept { pair.end(side) >= 0 }
+  claim keep_same_nodes(side, kept, twin_kept)
+
+  prove every pair in kept { is_paired(twin_kept, side, pair.end(side)) } by {
+    node_is_in_both(side, kept, twin_kept, pair)
+  }
+
+  prove every pair in twin_kept { is_paired(kept, side, pair.end(side)) } by {
+    node_is_in_both(side, twin_kept, kept, pair)
+  }
+}
+
+proof fn node_is_in_both(side: Side, kept: [Link], twin_kept: [Link], pair: Link) {
+  require comes_first(side, kept, twin_kept), comes_first(side, twin_kept, kept), kept.has(pair)
+  require every each in kept { each.end(side) >= 0 }
+  require every each in twin_kept { each.end(side) >= 0 }
+  decreases pair.end(side)
+  claim is_paired(twin_kept, side, pair.end(side))
+
+  prove every lower in twin_kept {
+    if lower.end(side) < pair.end(side) { is_paired(kept, side, lower.end(side)) }
+  } by {
+    node_is_in_both(side, twin_kept, kept, lower)
+  }
+}
