@@ -149,7 +149,6 @@ fn Graph.check_lowest(self, side: Side, is_needed: [Bool], pairing: Pairing, riv
   }
 
   proof rivals_show_who_is_kept(self, side, priorities, :by_number, pairing.pairs, partners, rivals)
-  proof needed_then_lowest(self, side, is_needed, priorities, pairing.pairs)
 }
 
 fn as_priorities(is_needed: [Bool]) -> List<Int> {

@@ -111,8 +111,6 @@ fn take_turns(lefts: [u32], priorities: [Int], ties: Ties) -> (List<u32>, List<u
 
   var ranked = List<u32>(), turns = List.filled(lefts.size, u32(0))
   for position, (key, left, at) in queue {
-    invariant ranked.size <= position
-
     shares_turn = ties == :unbroken and position > 0 and queue[position - 1].0 == key
     if not shares_turn { ranked.push(left) }
     edit slot = turns.get(at) else panic("a sort keeps its items")

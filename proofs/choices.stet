@@ -63,17 +63,6 @@ proof fn high_nodes_are_used_up(
     holder == unpaired or (holder < partners.left.size and partners.left[holder] == neighbor)
   }
 
-  prove every user in other {
-    if priority_of(priorities, user.end(side)) >= least {
-      node = used_node(side, priorities, partners, rivals, least, user)
-      0 <= node < partners.left.size
-        and partners.left[node] != unpaired
-        and priority_of(priorities, node) >= least
-        and has_rival_from(priorities, rivals, least, node)
-          == has_rival_from(priorities, rivals, least, user.end(side))
-    }
-  }
-
   pigeonhole(users, pair => used_node(side, priorities, partners, rivals, least, pair), nodes)
 }
 
@@ -90,7 +79,6 @@ proof fn rivals_show_none_does_better(
   require graph.are_rivals(side, priorities, ties, partners, rivals)
   claim graph.favors_side(side, priorities, pairs)
 
-  prove graph.are_rivals(side, priorities, :unbroken, partners, rivals)
   prove every other: List<Link> {
     every least: Int {
       if graph.is_pairing(other) {
@@ -135,35 +123,6 @@ proof fn as_good_stays_in_leeway(graph: Graph, pairs: [Link], leeway: Leeway) {
   }
 }
 
-// If two pairings have all the needed nodes, then only the numbers tell them apart.
-proof fn needed_then_lowest(
-  graph: Graph,
-  side: Side,
-  is_needed: [Bool],
-  priorities: [Int],
-  kept: [Link],
-) {
-  require is_needed.size == graph.near_count(side) == priorities.size
-  require every node, flag in is_needed {
-    priorities[node] == if flag { 1 } else { 0 }
-  }
-
-  require graph.is_pairing(kept), graph.keeps_by_rank(side, priorities, kept)
-
-  claim every other: List<Link> {
-    if pairs_all(kept, side, is_needed)
-        and pairs_all(other, side, is_needed)
-        and graph.is_pairing(other) {
-      comes_first(side, kept, other)
-    }
-  } by {
-    prove every offered in other {
-      is_paired(kept, side, offered.end(side))
-        or not graph.makes_room(side, priorities, kept, offered.end(side), other)
-    }
-  }
-}
-
 // Two pairings that both favor the priorities have as many nodes of each.
 proof fn as_many_of_each(side: Side, priorities: [Int]?, pairs: [Link], others: [Link]) {
   require does_as_well(side, priorities, pairs, others),
@@ -176,11 +135,9 @@ proof fn as_many_of_each(side: Side, priorities: [Int]?, pairs: [Link], others: 
       == others.count(pair => priority_of(priorities, pair.end(side)) == priority)
   } by {
     counts_differ_by_one_priority(side, priorities, priority, pairs)
+
+    // The same goes for the other pairing.
     counts_differ_by_one_priority(side, priorities, priority, others)
-    prove count_from(side, priorities, priority + 1, pairs)
-        == count_from(side, priorities, priority + 1, others) by {
-      cases priority < Int.max_value()
-    }
   }
 }
 

@@ -217,6 +217,7 @@ proof fn first_both_ways(side: Side, kept: [Link], twin_kept: [Link]) {
     node_is_in_both(side, kept, twin_kept, pair)
   }
 
+  // The two can trade places.
   prove every pair in twin_kept { is_paired(kept, side, pair.end(side)) } by {
     node_is_in_both(side, twin_kept, kept, pair)
   }
