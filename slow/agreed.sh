@@ -1,7 +1,8 @@
 #!/bin/sh
-# Times keeping agreed pairs on the two lattices. Each takes about a minute.
+# Times keeping agreed pairs on the two lattices and the band. Each takes about a minute.
 set -eu
 
 stet build test/agreed.stet -o tmp/agreed
 tmp/agreed grid
 tmp/agreed honeycomb
+tmp/agreed band

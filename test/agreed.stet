@@ -1,6 +1,7 @@
 // Times keeping agreed pairs on graphs with 300,000 nodes on each side, and fails if an answer is
-// wrong, or is far too slow. The argument is a shape. By default it tries the two quick ones.
-import bipartite { Count, Graph, Link, Pairing }
+// wrong, or is far too slow. The argument is a shape, or `band` for the slow case in README.md. By
+// default it tries the two quick shapes.
+import bipartite { Count, Graph, Link, Pairing, Settlement }
 import random { Rng }
 
 type Shape =
@@ -26,7 +27,7 @@ data WrongAnswer { name: Text }
 data TooSlow { name: Text }
 
 BadArguments is Shown {
-  fn text(self) -> Text { "usage: agreed [ring | grid | mesh | honeycomb]" }
+  fn text(self) -> Text { "usage: agreed [ring | grid | mesh | honeycomb | band]" }
 }
 
 fn links_of(shape: Shape, count: Count, edit rng: Rng) -> List<(Int, Int)> {
@@ -85,6 +86,13 @@ fn sample(shape: Shape, source: Source, count: Count) -> Sample {
   }
 }
 
+// Settles with three priorities a side, so that some nodes have to stay while their equals are
+// tied.
+fn Sample.settle_in_tiers(self) -> Settlement {
+  tiers = List.filled_by(@graph.left_count, node => node % 3)
+  @graph.settle_keeping(@agreed, tiers, tiers)
+}
+
 // Asks both ways, and gives each answer to `is_expected`.
 fn time_both_ways(name: Str, given: Sample, is_expected: fn(Pairing) -> Bool) {
   start = Clock.monotonic()
@@ -92,17 +100,23 @@ fn time_both_ways(name: Str, given: Sample, is_expected: fn(Pairing) -> Bool) {
   paired = Clock.monotonic()
   settlement = given.graph.settle_keeping(given.agreed)
   settled = Clock.monotonic()
+  in_tiers = given.settle_in_tiers().pairing
+  tiered = Clock.monotonic()
 
   Console.print("{name}: {given.graph.links.size} links, {given.agreed.size} agreed")
   Console.print("  pairing {(paired - start).ms()} ms, {pairing.dropped.size} dropped")
   Console.print(
     "  settling {(settled - paired).ms()} ms, {settlement.pairing.dropped.size} dropped"
   )
-  if not is_expected(pairing) or not is_expected(settlement.pairing) { fail WrongAnswer { name } }
+  Console.print("  in tiers {(tiered - settled).ms()} ms, {in_tiers.dropped.size} dropped")
+  if not is_expected(pairing) or not is_expected(settlement.pairing) or not is_expected(in_tiers) {
+    fail WrongAnswer { name }
+  }
 
-  // A settlement's pairing is one of the largest, so it can't keep more.
-  if settlement.pairing.dropped.size < pairing.dropped.size { fail WrongAnswer { name } }
-  if max(paired - start, settled - paired) > limit { fail TooSlow { name } }
+  // Settling only drops more pairs for a priority.
+  if settlement.pairing.dropped.size != pairing.dropped.size { fail WrongAnswer { name } }
+  if in_tiers.dropped.size < pairing.dropped.size { fail WrongAnswer { name } }
+  if max(paired - start, max(settled - paired, tiered - settled)) > limit { fail TooSlow { name } }
 }
 
 // The agreed pairs decide a whole ring, and each left node is paired with the one `offset` further
@@ -135,9 +149,39 @@ fn time_chain() {
   if elapsed > 10s { fail TooSlow { name: "chain" } }
 }
 
+// Each left node is linked to its own right node, and to three of those just before it. The agreed
+// pairs leave out the last left nodes, and the new priorities leave out the first.
+fn time_band() {
+  right_count = full_size - 1400
+  var rng = random.new(1), links = List<(Int, Int)>()
+  for left in 0..full_size {
+    for right in [left] + List.filled_by(3, _ => left - 1 - rng.below(3000)) {
+      if 0 <= right < right_count { links.push((left, right)) }
+    }
+  }
+
+  graph = Graph(full_size, right_count, links)
+  agreed = tuples_of(graph.settle().pairing.pairs)
+  priorities = List.filled_by(full_size, left => left)
+  start = Clock.monotonic()
+  plain = graph.settle(priorities)
+  settled = Clock.monotonic()
+  settlement = graph.settle_keeping(agreed, priorities)
+  kept = Clock.monotonic()
+
+  Console.print("band: {links.size} links, {agreed.size} agreed")
+  Console.print("  with no list {(settled - start).ms()} ms")
+  Console.print("  settling {(kept - settled).ms()} ms, {settlement.pairing.dropped.size} dropped")
+
+  // No two left nodes are tied.
+  if settlement.left_out.left != plain.left_out.left { fail WrongAnswer { name: "band" } }
+  if kept - settled > limit { fail TooSlow { name: "band" } }
+}
+
 fn main() {
   shapes: List<Shape> = match Env.args() {
     [] => [:ring, :mesh]
+    ["band"] => return time_band()
     [word] if Shape.from_name(word) is some(shape) => [shape]
     else => fail BadArguments {}
   }

@@ -93,13 +93,15 @@ for shape in chain star; do
   expect_growth "reasons, $shape" $linear $(($3 - $1)) $(($4 - $2))
 done
 
-# This is the work that agreed pairs add to a pairing. Settling adds the same search, on fewer nodes.
+# This is the work that agreed pairs add to a pairing, and that settling with them adds.
 for shape in ring mesh grid honeycomb; do
   limit=$worst_case
   if [ $shape = ring ]; then limit=$((linear * 14 / 10)); fi
   given="given = sample(:$shape, :careless, size)"
   plain=$(work test/agreed.stet "$given; given.graph.largest_pairing().pairs.size")
   keeping=$(work test/agreed.stet "$given; given.graph.largest_pairing_keeping(given.agreed).pairs.size")
-  set -- $plain $keeping
+  settling=$(work test/agreed.stet "$given; given.settle_in_tiers().steps.size")
+  set -- $plain $keeping $settling
   expect_growth "agreed pairs, $shape" $limit $(($3 - $1)) $(($4 - $2))
+  expect_growth "settling with agreed pairs, $shape" $limit $(($5 - $1)) $(($6 - $2))
 done
