@@ -73,7 +73,8 @@ fn Leeway.needs(self, node: Int) -> Bool {
   rival == nobody or not is_as_high(@priorities, :unbroken, rival, node)
 }
 
-// Whoever takes over a partner must have a rival as high as its holder has, and not be below that.
+// Whether the link can be used without costing a priority. Its node has to be as high as its own
+// rival, and that rival as high as the rival of whoever holds the link's other end.
 fn Leeway.allows(self, link: Link) -> Bool {
   require 0 <= link.near(@side) < @rivals.size, 0 <= link.far(@side) < @partners.right.size
 
@@ -86,8 +87,8 @@ fn Leeway.allows(self, link: Link) -> Bool {
       and is_as_high(@priorities, :unbroken, node, rival))
 }
 
-// Those that have the most agreed pairs. They only use links that their prices just pay for, and
-// pair every node that has a price.
+// Narrows the choices down to those that have the most agreed pairs, by the prices of any one of
+// them. They only use links that have no slack, and pair every node whose price is above 0.
 fn Choices.at_prices(self, agreed: [u32], prices: Prices) -> Choices {
   require agreed.size == @graph.left_count
   require prices.left.size == @graph.left_count, prices.right.size == @graph.right_count
@@ -131,6 +132,7 @@ fn Choices.lowest_numbered(self, start: Pairing) -> Pairing {
   pairing
 }
 
+// Panics unless the rivals show that this side keeps the needed nodes, and then the lowest numbers.
 fn Graph.check_lowest(self, side: Side, is_needed: [Bool], pairing: Pairing, rivals: [u32]) {
   require @has_room_in(pairing.partners), is_needed.size == @near_count(side)
   proved require @is_pairing(pairing.pairs)
@@ -187,7 +189,7 @@ spec fn Leeway.has(self, pairs: [Link]) -> Bool {
   }) and every node in 0..@rivals.size { not @needs(node) or is_paired(pairs, @side, node) }
 }
 
-// No pair has any slack, and every node that has a price is paired.
+// No pair has any slack, and every node whose price is above 0 is paired.
 spec fn meets_prices(agreed: [u32], prices: Prices, pairs: [Link]) -> Bool {
   (every pair in pairs {
     price_at(prices.left, pair.left) + price_at(prices.right, pair.right)

@@ -7,7 +7,7 @@ spec fn price_at(prices: [i32], node: Int) -> Int {
 }
 
 // If no unpaired node of a side has a negative price, the paired ones cost no more than all of
-// them, and only cost as much if they include every node that has a price.
+// them, and only cost as much if they include every node whose price is above 0.
 proof fn paired_cost_no_more(prices: [i32], pairs: [Link], side: Side) {
   require pairs.all_distinct(pair => pair.end(side))
   require every pair in pairs { 0 <= pair.end(side) < prices.size }
