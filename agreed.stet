@@ -76,6 +76,14 @@ pub fn Graph.settle_keeping(
   }
 
   claim if succeeds {
+    cover = result.pairing.cover
+    @is_cover(cover)
+      and cover.size() == result.pairing.pairs.size
+      and is_ascending(cover.left)
+      and is_ascending(cover.right)
+  }
+
+  claim if succeeds {
     @has_room_in(result.pairing.partners) and @has_every_partner_in(result.pairing)
   }
 
