@@ -129,9 +129,13 @@ test "a rota is redone after a link goes" {
 }
 ```
 
-An agreed pair that's still a link stays, unless that would break an earlier promise:
-- **It never costs a pair.** The pairing is still a largest one. If no largest pairing has all the agreed links, you get one that has as many as possible. One lost link can move a long chain of pairs.
-- **It never outranks a priority.** `settle_keeping` leaves out the same nodes as `settle`, for the same reasons, and its steps have the same nodes and needs. It pairs the kept nodes so as to keep as many agreed pairs as possible. A tie still goes to the lower node number, so to favor those who already have a place, give them a higher priority.
+An agreed pair that's still a link is only dropped for a larger pairing, a higher priority or other agreed pairs. One lost link can still move a long chain of pairs. `largest_pairing_keeping` gives a largest pairing that has as many agreed pairs as any does. `settle_keeping` chooses by these, in order:
+1. The pairing is a largest one.
+2. Each side keeps as many nodes of each priority as `settle` does.
+3. Of such pairings, it has the most agreed pairs.
+4. If that leaves a choice of who is kept, each side's nodes are taken from the lowest number up. A node is kept if some such pairing has it and those already kept.
+
+So an agreed pair wins a tie, and a published rota comes back whole if you ask in the same way, however its items are now numbered, and even if unused links have gone. The left-out nodes, reasons, steps and lookups all go by the nodes that are kept in the end. A reason's other members have at least the node's priority, whatever their numbers.
 
 To hold a pair whatever it costs, remove the other links of its two nodes.
 
@@ -139,7 +143,15 @@ To hold a pair whatever it costs, remove the other links of its two nodes.
 
 Both calls fail with `BadAgreedPair { position }` at the first pair that names a node that doesn't exist, or shares a node with an earlier, different pair, whether or not they're links. Positions start at 0. `BadPriorities` comes first if both are wrong.
 
-Agreed pairs add O(nodes + links × nodes^¾) time at worst, by the Hungarian method. With 300,000 nodes on each side and up to 1.2 million links, the pairs of an earlier answer added up to about 2 seconds. A quarter of a million pairs picked at random added 1 or 2 on a ring or on random links, and 10 to 15 on a grid or a honeycomb. test/agreed.stet times them, and slow/agreed.sh, which the gate doesn't run, does so for the last two shapes.
+Agreed pairs add O(nodes + links × nodes^¾) time at worst, by the Hungarian method, and `settle_keeping` may take as long again as `settle` to break the ties that are left. **Expect a wait when many agreed pairs have to go, and the places that they free are far from those who need them,** as in a long band or a lattice. Changing the priorities can be enough to cause that. With 300,000 nodes on a side and up to 1.2 million links:
+
+| The agreed pairs | Time |
+|-|-|
+| An earlier answer's, with the same priorities and few links lost | Up to about 3 seconds more than with no list |
+| A quarter of a million picked at random | 1 or 2 seconds more on a ring or on random links, and 10 to 20 on a grid or a honeycomb |
+| An earlier answer's, on a band whose priorities have changed | 30 seconds, against 4 with no list, and nearly a minute on a slower machine |
+
+That band is 300,000 by 298,600. Each left node n is linked to right node n, and to three random ones of the 3,000 before n, where those exist. It's settled with no priorities, and then again with those pairs agreed and each left node's number as its priority. That drops about 184,000 pairs. test/agreed.stet times all of these, though the gate leaves the lattices and the band to slow/agreed.sh.
 
 ## What's proved
 `Graph(…)` keeps exactly the links that it was given, refuses only the input described above, and never panics.
@@ -154,7 +166,7 @@ The searches for the pairing, the blocks, who is left out, the steps and which a
 - **The order of the lists.** `pairs` and each block's pairs are in order of their left nodes. Every list of nodes, and `needs`, is in ascending order. The left side's shortages come first, and each side's are in order of their first members.
 - **The lookups.** Every node of the graph can be looked up. Its partner is the one that `pairs` gives it, and its place is the one part or block that lists it.
 
-In any settlement that comes back, it's proved that:
+In any settlement that `settle` returns, it's proved that:
 - **Priorities never cost a pair.** All that's said above of the pairing, its cover, their order and the partner lookups holds here too.
 - **Nodes are kept by rank.** A node is paired exactly if some pairing pairs it and all the kept nodes that outrank it. `left_out` lists exactly the others, in ascending order.
 - **Each reason is true.** Every left-out node has one, no kept node does, and asking about a node of the graph never panics. The node ranks last in its reason, and the other members are kept. Its `neighbors` are exactly the nodes that the members are linked to, and are one fewer. Of the groups made of that node and kept ones, it's the only smallest one that's short of neighbors.
@@ -166,14 +178,17 @@ It's also proved that `settle` fails exactly when a list doesn't have one priori
 In any answer to a list of agreed pairs, it's proved that:
 - **Agreed pairs never cost a pair.** All that's said above of the pairing, its cover, their order and the partner lookups holds here too.
 - **Each agreed pair is kept or dropped,** and never both. `dropped` has nothing else, and is in order of first position.
-- **The fewest are dropped.** With `largest_pairing_keeping`, no largest pairing has more of the agreed pairs. With `settle_keeping`, no pairing of all the kept nodes has more, but who is kept is decided first, so it can drop many more. Either call can drop a pair that's still a link.
-- **A settlement differs from `settle`'s only in its pairs.** It has the same cover, left-out nodes and reasons. Each step has the same nodes and needs, and holds the new pairs.
-- **An answer's own pairs come back,** with none dropped, if you ask in the same way with the same links in any order.
+- **The fewest are dropped.** With `largest_pairing_keeping`, no largest pairing has more of the agreed pairs. With `settle_keeping`, none that's as good by priority has more. That's one that keeps as many nodes at or above each priority, on each side.
+- **Agreed pairs never outrank a priority.** Each side keeps as many nodes of each priority as with `settle`, and no pairing keeps more at or above any priority. So nobody is left out in favor of someone with a lower one.
+- **The node numbers come last.** If `settle_keeping` leaves a node out, no pairing that's as good, and has as many agreed pairs, has both that node and the kept ones of its side with lower numbers.
+- **A settlement is explained by the nodes that it keeps.** All that's said above of `left_out`, the reasons, the steps and their lookups holds here too, except that a reason's other members only have at least the node's priority.
+- **The order of the links and of the agreed pairs doesn't matter,** and nor do repeats, to who is left out of a settlement, their reasons, or which nodes share a step.
+- **An answer's own pairs come back,** with none dropped, if you ask in the same way with the links in any order, even if unused ones have gone.
 - **An empty list changes nothing.**
 
 It's also proved that agreed pairs are refused exactly when one names a node that doesn't exist, or shares a node with an earlier, different pair. The error gives the first such position, and bad priorities are reported first.
 
-**What's proved about the order of the links assumes that each node keeps its number.** A `Builder` numbers items as they first appear, and settling breaks ties by number. So giving a `Builder` the same links in another order can change who is left out, and `settle_keeping` can then drop an answer's own pairs. To avoid that, add the items in a fixed order with `add_left` and `add_right` before you link them, or use priorities that have no ties.
+**What's proved about two calls assumes that each node keeps its number.** A `Builder` numbers items as they first appear, and a tie that no agreed pair decides goes by number. So giving a `Builder` the same links in another order can change who wins such a tie. To avoid that, add the items in a fixed order with `add_left` and `add_right` before you link them, or use priorities that have no ties.
 
 In the package's own code, no index is out of range, and no arithmetic overflows. `Graph(…)`, `largest_pairing()`, `structure()`, `settle(…)`, the two calls that keep agreed pairs and asking for a reason always end, though for the rounds of Hopcroft-Karp and the phases of the Hungarian method that's because each is checked to have added a pair. `stet add` still counts calls of `panic`: those are these checks, a few like them, and the `graph` package's own.
 
@@ -182,9 +197,10 @@ A `Builder` gives each different item one number, in order of first appearance, 
 ## What's only tested
 - That no check fails, so that `largest_pairing()`, `structure()`, `settle(…)` and the two calls that keep agreed pairs don't panic.
 - That the order of the agreed pairs doesn't change which of them stay.
+- That an answer's own pairs come back after the items are numbered differently.
 - That a reason's other members are exactly those who could give up their place, and that the steps of the balanced part group the same nodes as `blocks`.
 - That the shortages are short by as many nodes in all as the pairing leaves out.
-- The time. Tests count the rounds, on graphs that need about √nodes of them, and check that each round leaves only longer paths. test/work.sh counts all the work on 15 shapes of graph at two sizes, and fails if it grows much faster than promised, or if nodes that have no links cost much more in a large graph than in an empty one. It checks the growth of settling on four shapes, with rising, falling and random priorities, of long and short reasons, and of keeping agreed pairs on four shapes.
+- The time. Tests count the rounds, on graphs that need about √nodes of them, and check that each round leaves only longer paths. test/work.sh counts all the work on 15 shapes of graph at two sizes, and fails if it grows much faster than promised, or if nodes that have no links cost much more in a large graph than in an empty one. It checks the growth of settling on four shapes, with rising, falling and random priorities, of long and short reasons, and of both calls that keep agreed pairs on four shapes.
 
 The tests also compare the package with slow, plain models, on every graph of up to 3 by 4 or 4 by 3 nodes, and on random ones of up to 24 by 24.
 
