@@ -212,6 +212,60 @@ test "if one of two agreed pairs has to make way for a priority, the lower numbe
   expect both.left_out == Nodes { left: [1], right: [] }
 }
 
+test "a graph with no left nodes accepts an empty list, and no other" {
+  graph = Graph(0, 2, [])
+  settlement = graph.settle_keeping([])
+  expect settlement.left_out == Nodes { left: [], right: [0, 1] } and settlement.steps.is_empty()
+  expect settlement.reason_for_right(0) == Shortage { side: :right, members: [0], neighbors: [] }
+  expect settlement.reason_for_right(1) == Shortage { side: :right, members: [1], neighbors: [] }
+
+  expect graph.largest_pairing_keeping([(0, 0)]) fails BadAgreedPair { position: 0 }
+  expect graph.settle_keeping([(0, 0)]) fails BadAgreedPair { position: 0 }
+}
+
+test "an agreed pair that isn't a link gives its node no place" {
+  settlement = Graph(3, 1, [(0, 0), (1, 0)]).settle_keeping([(2, 0)])
+  expect_pairs(settlement.pairing, [(0, 0)], dropped: [(2, 0)])
+  expect settlement.left_out == Nodes { left: [1, 2], right: [] }
+  expect settlement.reason_for_left(1) == Shortage { side: :left, members: [0, 1], neighbors: [0] }
+  expect settlement.reason_for_left(2) == Shortage { side: :left, members: [2], neighbors: [] }
+}
+
+test "on the right side too, the places that no agreed pair decides go to the lowest numbers" {
+  graph = Graph(2, 4, model.numbers(4).flat_map(right => [(0, right), (1, right)]))
+  settlement = graph.settle_keeping([(0, 3)])
+  expect_pairs(settlement.pairing, [(0, 3), (1, 0)], dropped: [])
+  expect settlement.steps.size == 1 and settlement.left_out == Nodes { left: [], right: [1, 2] }
+  expect settlement.reason_for_right(2)
+    == Shortage { side: :right, members: [0, 2, 3], neighbors: [0, 1] }
+}
+
+test "agreed pairs break ties on both sides at once, but yield to the least gap in priority" {
+  graph = Graph(3, 3, [(0, 0), (1, 0), (2, 1), (2, 2)])
+  agreed = [(2, 2), (1, 0)]
+  tied = graph.settle_keeping(agreed)
+  expect_pairs(tied.pairing, [(1, 0), (2, 2)], dropped: [])
+  expect tied.left_out == Nodes { left: [0], right: [1] }
+  expect tied.steps.map(step => as_tuples(step.pairs)) == [[(1, 0)], [(2, 2)]]
+  expect tied.steps.map(step => step.needs) == [[], []]
+
+  (least, most) = (Int.min_value(), Int.max_value())
+  outranked = graph.settle_keeping(agreed, [least + 1, least, 0], [0, most, most - 1])
+  expect_pairs(outranked.pairing, [(0, 0), (2, 1)], dropped: [(2, 2), (1, 0)])
+}
+
+test "a priority moves a chain of agreed pairs only as far as the first node that it outranks" {
+  agreed = [(1, 0), (2, 1), (3, 2)]
+  graph = Graph(4, 3, [(0, 0), (1, 1), (2, 2), (1, 0), (2, 1), (3, 2)])
+  near = graph.settle_keeping(agreed, [1, 0, 0, 0])
+  expect_pairs(near.pairing, [(0, 0), (2, 1), (3, 2)], dropped: [(1, 0)])
+  expect near.left_out == Nodes { left: [1], right: [] }
+
+  far = graph.settle_keeping(agreed, [1, 1, 1, 0])
+  expect_pairs(far.pairing, [(0, 0), (1, 1), (2, 2)], dropped: agreed)
+  expect far.left_out == Nodes { left: [3], right: [] }
+}
+
 test "on every small graph, with any pairing agreed, no largest pairing has more of it" {
   model.each_small_problem(problem => {
     graph = Graph(problem.left_count, problem.right_count, problem.links)

@@ -9,6 +9,20 @@ test "an item with no links is still a node" {
   expect structure.undersupplied.right.map(right => builder.rights[right]) == [102]
 }
 
+test "the two sides are numbered apart, and later links don't change an earlier graph" {
+  var builder = Builder<Text, Text>.new()
+  builder.link("a", "b")
+  first = builder.graph()
+  builder.link("b", "b")
+  builder.link("a", "a")
+  second = builder.graph()
+
+  expect builder.lefts == ["a", "b"] and builder.rights == ["b", "a"]
+  expect first.left_count == 1 and first.right_count == 1
+  expect first.structure().usages == [:forced]
+  expect second.structure().usages == [:unusable, :forced, :forced]
+}
+
 // With so few items, they often repeat, and the two sides often have the same one.
 type Item = Int where 10 <= it < 14
 
