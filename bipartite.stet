@@ -10,6 +10,7 @@ pub module
 must only panic explicitly
 
 part agreed
+part agreement
 part builder
 part choices
 part pairing
