@@ -14,6 +14,7 @@ part agreement
 part builder
 part choices
 part pairing
+part prices
 part priorities
 part ranks
 part reasons
@@ -26,6 +27,7 @@ part proofs/blocks
 part proofs/choices
 part proofs/covers
 part proofs/pieces
+part proofs/prices
 part proofs/priorities
 part proofs/reasons
 part proofs/sameness

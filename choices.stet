@@ -188,30 +188,3 @@ spec fn Leeway.has(self, pairs: [Link]) -> Bool {
       and @allows(pair)
   }) and every node in 0..@rivals.size { not @needs(node) or is_paired(pairs, @side, node) }
 }
-
-// No pair has any slack, and every node whose price is above 0 is paired.
-spec fn meets_prices(agreed: [u32], prices: Prices, pairs: [Link]) -> Bool {
-  (every pair in pairs {
-    price_at(prices.left, pair.left) + price_at(prices.right, pair.right)
-      == if is_partner(agreed, pair) { 1 } else { 0 }
-  })
-    and (every left, price in prices.left { price <= 0 or is_paired(pairs, :left, left) })
-    and every right, price in prices.right { price <= 0 or is_paired(pairs, :right, right) }
-}
-
-// No choice has more agreed pairs than these, and one that has as many meets the prices.
-spec fn Graph.is_best_choice(
-  self,
-  needed: Needed,
-  agreement: Agreement,
-  prices: Prices,
-  pairs: [Link],
-) -> Bool {
-  every other: List<Link> {
-    if @is_choice(needed, other) {
-      agreed_count(agreement.given, other) < agreed_count(agreement.given, pairs)
-        or (agreed_count(agreement.given, other) == agreed_count(agreement.given, pairs)
-          and meets_prices(agreement.partners.left, prices, other))
-    }
-  }
-}
