@@ -13,6 +13,7 @@ part agreed
 part agreement
 part builder
 part choices
+part laws
 part pairing
 part prices
 part priorities

@@ -143,14 +143,6 @@ pub spec fn Graph.favors_side(self, side: Side, priorities: [Int]?, pairs: [Link
   }
 }
 
-// The two have as many nodes of each priority on this side.
-pub spec fn keep_as_many(side: Side, priorities: [Int]?, pairs: [Link], others: [Link]) -> Bool {
-  every priority: Int {
-    pairs.count(pair => priority_of(priorities, pair.end(side)) == priority)
-      == others.count(pair => priority_of(priorities, pair.end(side)) == priority)
-  }
-}
-
 // `other` is a largest pairing, and does as well as `pairs` by the priorities of each side.
 pub spec fn Graph.is_as_good(
   self,

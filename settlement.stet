@@ -282,55 +282,6 @@ pub spec fn Graph.are_unpaired(self, pairs: [Link], nodes: Nodes) -> Bool {
     }
 }
 
-// Who is left out, their reasons, and which nodes share a step don't depend on the order of the
-// links, or on repeats.
-pub proof fn settling_ignores_link_order(
-  graph: Graph,
-  twin: Graph,
-  left_priorities: [Int]?,
-  right_priorities: [Int]?,
-  settled: Settlement,
-  twin_settled: Settlement,
-) {
-  require graph.has_same_links(twin)
-  require graph.settle(left_priorities, right_priorities) returns first
-    and identical(first, settled)
-  require twin.settle(left_priorities, right_priorities) returns second
-    and identical(second, twin_settled)
-
-  // The two graphs can trade places, so this holds the other way round too.
-  claim graph.are_alike(settled, twin_settled)
-
-  kept = settled.pairing.pairs
-  twin_kept = twin_settled.pairing.pairs
-  same_nodes_are_kept(graph, twin, :left, left_priorities, kept, twin_kept)
-  same_nodes_are_kept(graph, twin, :right, right_priorities, kept, twin_kept)
-  same_nodes_are_explained_alike(
-    graph, twin, left_priorities, right_priorities, settled, twin_settled,
-  )
-}
-
-// The two leave out the same nodes for the same reasons, and nodes that share a step in the first
-// also do in the second.
-pub spec fn Graph.are_alike(self, settled: Settlement, twin_settled: Settlement) -> Bool {
-  settled.left_out == twin_settled.left_out
-    and @can_look_up(settled)
-    and @can_look_up(twin_settled)
-    and (every left in 0..@left_count {
-      if settled.reason_for_left(left) returns answer
-          and twin_settled.reason_for_left(left) returns twin_answer {
-        answer == twin_answer
-      }
-    })
-    and (every right in 0..@right_count {
-      if settled.reason_for_right(right) returns answer
-          and twin_settled.reason_for_right(right) returns twin_answer {
-        answer == twin_answer
-      }
-    })
-    and are_steps_within(settled.steps, twin_settled.steps)
-}
-
 // Every node of the graph can be asked for its reason and its step.
 spec fn Graph.can_look_up(self, settlement: Settlement) -> Bool {
   settlement.ranks.left.size == @left_count == settlement.left_reasons.partners.left.size
@@ -351,11 +302,7 @@ pub spec fn Graph.has_same_links(self, twin: Graph) -> Bool {
     and every link in twin.links { @links.has(link) }
 }
 
-// Nodes that share one of `steps` also share one of `others`.
-pub spec fn are_steps_within(steps: [Block], others: [Block]) -> Bool {
-  every step in steps {
-    any other in others {
-      every pair in step.pairs { has_both_ends(other.pairs, pair) }
-    }
-  }
+// `twin` has the same nodes and no new link, and still has these pairs.
+pub spec fn Graph.only_loses_unused_links(self, pairs: [Link], twin: Graph) -> Bool {
+  twin.is_within(self) and every pair in pairs { twin.links.has(pair) }
 }
