@@ -101,16 +101,15 @@ pub fn Graph.settle_keeping(
     @settle(left_priorities, right_priorities) returns plain and identical(result, plain)
   }
 
-  // Bad priorities are refused first, and a bad list before any search.
-  lefts = @priorities(:left, left_priorities)
-  rights = @priorities(:right, right_priorities)
-  agreement = @agreement(agreed)
   if agreed.is_empty() { return @settle(left_priorities, right_priorities) }
 
+  // Bad priorities are refused first, and a bad list before any search.
+  priorities = @checked_priorities(left_priorities, right_priorities)
+  agreement = @agreement(agreed)
   back_edges = @back_edges()
   largest = @largest_pairing()
-  (favored, rivals) = @favoring(lefts, rights, :unbroken, largest, back_edges)
-  as_good = @as_good_as(left_priorities, right_priorities, favored, rivals)
+  (favored, rivals) = @favoring(priorities, :unbroken, largest, back_edges)
+  as_good = @as_good_as(priorities, favored, rivals)
   prove @is_as_good(left_priorities, right_priorities, favored.pairs, favored.pairs)
   (rearranged, prices) = as_good.graph.rearranged(favored, agreement, as_good.needed)
   best = as_good.at_prices(agreement.partners.left, prices)
@@ -122,8 +121,7 @@ pub fn Graph.settle_keeping(
   // The same rivals suit every pairing that's as good.
   pairing = chosen.with_dropped(agreement)
   proof equal_cover_shows_largest(self, pairing.pairs, pairing.cover)
-  settlement =
-    @settlement(left_priorities, right_priorities, :unbroken, pairing, rivals, largest, back_edges)
+  settlement = @settlement(pairing, priorities, rivals, largest, back_edges)
   spec pairs = settlement.pairing.pairs
   prove every other: List<Link> {
     if @is_as_good(left_priorities, right_priorities, other, pairs) { as_good.has(other) }

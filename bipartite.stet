@@ -41,7 +41,8 @@ import ./hopcroft_karp { Partners, unpaired }
 import ./hungarian { Prices }
 import ./karp_sipser
 import ./reach { Walk, has_edge, has_targets_below, is_reached, reaches_goal, leads, reaches }
-import ./spencer_mayr { Ties, nobody }
+import ./spencer_mayr { nobody }
+import ./standing { Ties, are_priorities_for, is_as_high }
 
 // The most nodes that a side can have, and the most links. The searches come from the package
 // `graph`, and this is all that it can hold.

@@ -15,25 +15,18 @@ type Leeway { side: Side, priorities: [Int]?, partners: Partners, rivals: [u32] 
   where rivals.size == partners.left.size
 
 // The pairings that are as good as this one by the priorities of both sides.
-fn Graph.as_good_as(
-  self,
-  left_priorities: [Int]?,
-  right_priorities: [Int]?,
-  pairing: Pairing,
-  rivals: Rivals,
-) -> Choices {
+fn Graph.as_good_as(self, priorities: Priorities, pairing: Pairing, rivals: Rivals) -> Choices {
   require @has_room_in(pairing.partners)
   proved require @is_pairing(pairing.pairs)
-  proved require has_one_each(left_priorities, @left_count),
-    has_one_each(right_priorities, @right_count)
+  proved require @has_priorities(priorities)
   claim result.graph.left_count == @left_count and result.graph.right_count == @right_count
   claim result.graph.is_within(self)
   claim every other: List<Link> {
-    if @is_as_good(left_priorities, right_priorities, other, pairing.pairs) { result.has(other) }
+    if @is_as_good(priorities.left, priorities.right, other, pairing.pairs) { result.has(other) }
   }
 
-  left = @leeway(:left, left_priorities, pairing, rivals.left)
-  right = @leeway(:right, right_priorities, pairing, rivals.right)
+  left = @leeway(:left, priorities.left, pairing, rivals.left)
+  right = @leeway(:right, priorities.right, pairing, rivals.right)
   Choices {
     graph: @with_links(@links.filter(link => left.allows(link) and right.allows(link))),
     needed: Needed {
@@ -126,7 +119,8 @@ fn Choices.lowest_numbered(self, start: Pairing) -> Pairing {
 
   lefts = as_priorities(@needed.left)
   rights = as_priorities(@needed.right)
-  (pairing, rivals) = @graph.favoring(lefts, rights, :by_number, start, @graph.back_edges())
+  priorities = Priorities { left: lefts, right: rights }
+  (pairing, rivals) = @graph.favoring(priorities, :by_number, start, @graph.back_edges())
   @graph.check_lowest(:left, @needed.left, pairing, rivals.left)
   @graph.check_lowest(:right, @needed.right, pairing, rivals.right)
   pairing

@@ -2,56 +2,64 @@
 
 part of bipartite
 
+// This side's list doesn't have exactly one priority for each node.
+pub data BadPriorities { side: Side }
+
+BadPriorities is Shown {
+  fn text(self) -> Text {
+    "the {@side.name} side needs exactly one priority for each node"
+  }
+}
+
+// A side that has no list has its priorities all equal.
+data Priorities { left: [Int]?, right: [Int]? }
+
 // Each node's rival, as `spencer_mayr.Favored` describes it.
-data Rivals { left: List<u32>, right: List<u32> }
+data Rivals { ties: Ties, left: List<u32>, right: List<u32> }
 
-fn Graph.priorities(self, side: Side, given: [Int]?) -> List<Int> fails BadPriorities {
-  claim if succeeds { result.size == @near_count(side) }
+// If both lists are wrong, the left one is named.
+fn Graph.checked_priorities(self, left: [Int]?, right: [Int]?) -> Priorities fails BadPriorities {
+  claim if succeeds { @has_priorities(result) }
 
-  priorities = given else return List.filled(@near_count(side), 0)
-  if priorities.size != @near_count(side) { fail BadPriorities { side } }
-  priorities
+  if not are_priorities_for(left, @left_count) { fail BadPriorities { side: :left } }
+  if not are_priorities_for(right, @right_count) { fail BadPriorities { side: :right } }
+  Priorities { left, right }
+}
+
+fn Graph.has_priorities(self, priorities: Priorities) -> Bool {
+  are_priorities_for(priorities.left, @left_count)
+    and are_priorities_for(priorities.right, @right_count)
 }
 
 // Turns a largest pairing into one that favors the higher nodes of each side. The rivals are the
 // evidence for that, and still have to be checked.
 fn Graph.favoring(
   self,
-  left_priorities: [Int],
-  right_priorities: [Int],
+  priorities: Priorities,
   ties: Ties,
   largest: Pairing,
   back_edges: directed.Graph,
 ) -> (Pairing, Rivals) {
-  require left_priorities.size == @left_count, right_priorities.size == @right_count
-  require @has_room_in(largest.partners)
+  require @has_priorities(priorities), @has_room_in(largest.partners)
   require back_edges.node_count == @edges.node_count, has_targets_below(back_edges, @left_count)
   claim @has_room_in(result.0.partners)
   claim @is_largest(result.0.pairs) and are_in_order(result.0.pairs) and result.0.dropped.is_empty()
   claim result.0.cover == largest.cover and result.0.cover.size() == result.0.pairs.size
+  claim result.1.ties == ties
 
   // Each search only changes the pairs of its own unbalanced part, so neither undoes the other.
-  for_left = spencer_mayr.search(@edges, left_priorities, ties, largest.partners)
-  for_right = spencer_mayr.search(back_edges, right_priorities, ties, for_left.partners.mirrored())
+  for_left = spencer_mayr.search(@edges, priorities.left, ties, largest.partners)
+  for_right = spencer_mayr.search(back_edges, priorities.right, ties, for_left.partners.mirrored())
 
   pairing = @checked_pairing(pairs_of(for_right.partners.right), largest.cover)
     else panic("the settled pairing fails its check")
   proof equal_cover_shows_largest(self, pairing.pairs, pairing.cover)
-  (pairing, Rivals { left: for_left.rivals, right: for_right.rivals })
+  (pairing, Rivals { ties, left: for_left.rivals, right: for_right.rivals })
 }
 
 // The partners, with this side as the left one.
 fn Pairing.partners_from(self, side: Side) -> Partners {
   if side == :left { @partners } else { @partners.mirrored() }
-}
-
-// Whether `node` is at least as high as `other`. It's false if the list lacks either.
-fn is_as_high(priorities: [Int]?, ties: Ties, node: Int, other: Int) -> Bool {
-  holds_in_tie = ties == :unbroken or node <= other
-  given = priorities else return holds_in_tie
-  given.get(node) is some(priority)
-    and given.get(other) is some(other_priority)
-    and (priority > other_priority or (priority == other_priority and holds_in_tie))
 }
 
 // Checks that no unpaired node of this side could take the place of a lower one. An unpaired node

@@ -19,15 +19,6 @@ pub type Settlement {
   claim @ranks.fits(@pairing.pairs) and @ranks.has_blocks_for(@pairing.pairs)
   claim are_blocks_of(@pairing.pairs, @ranks, @steps)
 
-// This side's list doesn't have exactly one priority for each node.
-pub data BadPriorities { side: Side }
-
-BadPriorities is Shown {
-  fn text(self) -> Text {
-    "the {@side.name} side needs exactly one priority for each node"
-  }
-}
-
 // Decides who is left out. Each side's nodes are taken from the highest priority down, and in a tie
 // from the lowest number up. A node is kept if it can be paired along with those already kept.
 //
@@ -125,22 +116,19 @@ pub fn Graph.settle(
       }
   }
 
-  lefts = @priorities(:left, left_priorities)
-  rights = @priorities(:right, right_priorities)
+  priorities = @checked_priorities(left_priorities, right_priorities)
   back_edges = @back_edges()
   largest = @largest_pairing()
-  (pairing, rivals) = @favoring(lefts, rights, :by_number, largest, back_edges)
-  @settlement(left_priorities, right_priorities, :by_number, pairing, rivals, largest, back_edges)
+  (pairing, rivals) = @favoring(priorities, :by_number, largest, back_edges)
+  @settlement(pairing, priorities, rivals, largest, back_edges)
 }
 
 // Checks that the pairing favors the higher nodes, and explains it. The steps of the balanced part
 // are put in the order that `largest` gives its blocks.
 fn Graph.settlement(
   self,
-  left_priorities: [Int]?,
-  right_priorities: [Int]?,
-  ties: Ties,
   take pairing: Pairing,
+  priorities: Priorities,
   rivals: Rivals,
   largest: Pairing,
   take back_edges: directed.Graph,
@@ -150,20 +138,22 @@ fn Graph.settlement(
   proved require @is_largest(pairing.pairs), are_in_order(pairing.pairs), @is_largest(largest.pairs)
   proved require @has_edges(:right, back_edges)
   claim identical(result.pairing, old pairing)
-  claim @favors_priorities(left_priorities, right_priorities, result.pairing.pairs)
-  claim @is_explained(left_priorities, right_priorities, result)
-  claim if ties == :by_number {
-    @keeps_by_rank(:left, left_priorities, result.pairing.pairs)
-      and @keeps_by_rank(:right, right_priorities, result.pairing.pairs)
+  claim @favors_priorities(priorities.left, priorities.right, result.pairing.pairs)
+  claim @is_explained(priorities.left, priorities.right, result)
+  claim if rivals.ties == :by_number {
+    @keeps_by_rank(:left, priorities.left, result.pairing.pairs)
+      and @keeps_by_rank(:right, priorities.right, result.pairing.pairs)
   }
 
-  claim @gives_true_reasons(left_priorities, ties, result.pairing.pairs, result.left_reasons)
-  claim @gives_true_reasons(right_priorities, ties, result.pairing.pairs, result.right_reasons)
+  claim @gives_true_reasons(priorities.left, rivals.ties, result.pairing.pairs, result.left_reasons)
+  claim @gives_true_reasons(
+    priorities.right, rivals.ties, result.pairing.pairs, result.right_reasons,
+  )
 
-  left_reasons = @checked_reasons(:left, left_priorities, ties, pairing, @edges, rivals.left)
+  left_reasons = @checked_reasons(:left, priorities.left, rivals.ties, pairing, @edges, rivals.left)
     else panic("the choice of who is left out fails its check")
   right_reasons = @checked_reasons(
-    :right, right_priorities, ties, pairing, back_edges, rivals.right,
+    :right, priorities.right, rivals.ties, pairing, back_edges, rivals.right,
   ) else panic("the choice of who is left out fails its check")
 
   left_out = Nodes {

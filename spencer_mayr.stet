@@ -12,14 +12,10 @@
 import graph as directed
 import ./crowds { Crowd }
 import ./hopcroft_karp { Partners, unpaired }
+import ./standing { Ties, are_priorities_for, priority_at }
 
 // The rival of a node that every largest pairing pairs.
 pub const nobody: u32 = 0xffff_ffff
-
-// Which of two nodes with the same priority is the higher.
-pub type Ties =
-  | by_number  // The one with the lower number.
-  | unbroken   // Neither. They share a turn, and the search keeps whichever it comes to.
 
 pub data Favored {
   partners: Partners,
@@ -33,11 +29,11 @@ pub data Favored {
 // Turns a largest pairing into one that favors the higher nodes. The same right nodes stay paired.
 pub fn search(
   edges: directed.Graph,
-  priorities: [Int],
+  priorities: [Int]?,
   ties: Ties,
   take partners: Partners,
 ) -> Favored {
-  require partners.fit(edges), priorities.size == partners.left.size
+  require partners.fit(edges), are_priorities_for(priorities, partners.left.size)
   claim result.partners.fit(edges)
   claim result.partners.left.size == old partners.left.size
   claim result.partners.right.size == old partners.right.size
@@ -79,14 +75,16 @@ pub fn search(
 // itself. This goes back along the alternating paths from each paired node, from the lowest up.
 fn point_to_weakest(
   edges: directed.Graph,
-  priorities: [Int],
+  priorities: [Int]?,
   partners: Partners,
   edit rivals: [u32],
 ) {
-  require partners.fit(edges), priorities.size == partners.left.size, rivals.size == priorities.size
+  require partners.fit(edges), are_priorities_for(priorities, partners.left.size)
+  require rivals.size == partners.left.size
 
   crowd = Crowd(edges, partners, has_everyone: false)
-  var order = List.filled_by(crowd.lefts.size, node => (priorities[crowd.lefts[node]], node))
+  var order =
+    List.filled_by(crowd.lefts.size, node => (priority_at(priorities, crowd.lefts[node]), node))
   order.sort()
 
   back_edges = crowd.edges.reversed()
@@ -101,12 +99,15 @@ fn point_to_weakest(
 }
 
 // Returns a node for each turn, from the highest down, and the turn that each of these nodes has.
-fn take_turns(lefts: [u32], priorities: [Int], ties: Ties) -> (List<u32>, List<u32>) {
-  require lefts.size <= u32.max_value(), lefts.all(left => left < priorities.size)
+// The nodes of an unbroken tie share a turn, and the search keeps whichever it comes to.
+fn take_turns(lefts: [u32], priorities: [Int]?, ties: Ties) -> (List<u32>, List<u32>) {
+  require lefts.size <= u32.max_value()
+  require if priorities is some(given) { lefts.all(left => left < given.size) } else { true }
   claim result.1.size == lefts.size
 
   // Negating the smallest priority would overflow.
-  var queue = List.filled_by(lefts.size, at => (-1 - priorities[lefts[at]], lefts[at], at))
+  var queue =
+    List.filled_by(lefts.size, at => (-1 - priority_at(priorities, lefts[at]), lefts[at], at))
   queue.sort()
 
   var ranked = List<u32>(), turns = List.filled(lefts.size, u32(0))
