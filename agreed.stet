@@ -36,9 +36,11 @@ pub fn Graph.largest_pairing_keeping(self, agreed: [(Int, Int)]) -> Pairing fail
   pairing.with_dropped(agreement)
 }
 
-// Settles the shortages, and keeps as many nodes of each priority as `settle` does. But it breaks
-// ties so as to have the most agreed pairs, and only then by the node numbers. A pair is dropped if
-// it isn't a link, or for a larger pairing, a higher priority or other agreed pairs.
+// Settles the shortages, and chooses its pairing by these rules, in order:
+// 1. It's a largest one.
+// 2. Each side keeps as many nodes of each priority as `settle` does.
+// 3. It has the most agreed pairs.
+// 4. It keeps the nodes with the lowest numbers.
 pub fn Graph.settle_keeping(
   self,
   agreed: [(Int, Int)],
@@ -107,30 +109,19 @@ pub fn Graph.settle_keeping(
   priorities = @checked_priorities(left_priorities, right_priorities)
   agreement = @agreement(agreed)
   back_edges = @back_edges()
-  largest = @largest_pairing()
-  (favored, rivals) = @favoring(priorities, :unbroken, largest, back_edges)
-  as_good = @as_good_as(priorities, favored, rivals)
-  prove @is_as_good(left_priorities, right_priorities, favored.pairs, favored.pairs)
-  (rearranged, prices) = as_good.graph.rearranged(favored, agreement, as_good.needed)
-  best = as_good.at_prices(agreement.partners.left, prices)
-  chosen = best.lowest_numbered(rearranged)
-  if agreement.count_in(chosen.pairs) != agreement.count_in(rearranged.pairs) {
-    panic("the choice among ties loses an agreed pair")
-  }
 
-  // The same rivals suit every pairing that's as good.
-  pairing = chosen.with_dropped(agreement)
+  // Each rule narrows down the choices that the one before it leaves.
+  largest = @largest_pairing()
+  (by_priority, rivals) = @best_by_priority(priorities, largest, back_edges)
+  by_agreement = by_priority.best_by_agreement(agreement)
+  by_number = by_agreement.best_by_number(agreement)
+
+  pairing = by_number.with_dropped(agreement)
   proof equal_cover_shows_largest(self, pairing.pairs, pairing.cover)
   settlement = @settlement(pairing, priorities, rivals, largest, back_edges)
-  spec pairs = settlement.pairing.pairs
-  prove every other: List<Link> {
-    if @is_as_good(left_priorities, right_priorities, other, pairs) { as_good.has(other) }
-  } by {
-    prove @is_as_good(left_priorities, right_priorities, other, favored.pairs)
-  }
-
-  prove @is_as_good(left_priorities, right_priorities, pairs, pairs)
-  prove best.has(pairs)
+  proof narrowing_keeps_rules(
+    self, priorities, agreed, by_priority, by_agreement, settlement.pairing.pairs,
+  )
   settlement
 }
 

@@ -3,9 +3,12 @@
 
 part of bipartite
 
-// The largest pairings of this graph that pair all the needed nodes.
-type Choices { graph: Graph, needed: Needed }
-  where needed.left.size == graph.left_count, needed.right.size == graph.right_count
+// The largest pairings of this graph that pair all the needed nodes. `example` is one of them, for
+// the next search to start from.
+type Choices { graph: Graph, needed: Needed, example: Pairing }
+  where needed.left.size == graph.left_count,
+    needed.right.size == graph.right_count,
+    graph.has_room_in(example.partners)
 
 // A flag for each node, which is set if the node has to be paired.
 data Needed { left: List<Bool>, right: List<Bool> }
@@ -14,26 +17,31 @@ data Needed { left: List<Bool>, right: List<Bool> }
 type Leeway { side: Side, priorities: [Int]?, partners: Partners, rivals: [u32] }
   where rivals.size == partners.left.size
 
-// The pairings that are as good as this one by the priorities of both sides.
-fn Graph.as_good_as(self, priorities: Priorities, pairing: Pairing, rivals: Rivals) -> Choices {
-  require @has_room_in(pairing.partners)
-  proved require @is_pairing(pairing.pairs)
-  proved require @has_priorities(priorities)
-  claim result.graph.left_count == @left_count and result.graph.right_count == @right_count
-  claim result.graph.is_within(self)
-  claim every other: List<Link> {
-    if @is_as_good(priorities.left, priorities.right, other, pairing.pairs) { result.has(other) }
-  }
+// The largest pairings that are best by the priorities of both sides. The same rivals suit them
+// all.
+fn Graph.best_by_priority(
+  self,
+  priorities: Priorities,
+  largest: Pairing,
+  back_edges: directed.Graph,
+) -> (Choices, Rivals) {
+  require @has_priorities(priorities), @has_room_in(largest.partners)
+  require back_edges.node_count == @edges.node_count, has_targets_below(back_edges, @left_count)
+  claim result.0.graph.left_count == @left_count and result.0.graph.right_count == @right_count
+  claim result.0.example.cover == largest.cover and result.0.has(result.0.example.pairs)
+  claim @has_all_as_good(priorities, result.0)
 
+  (pairing, rivals) = @favoring(priorities, :unbroken, largest, back_edges)
   left = @leeway(:left, priorities.left, pairing, rivals.left)
   right = @leeway(:right, priorities.right, pairing, rivals.right)
-  Choices {
-    graph: @with_links(@links.filter(link => left.allows(link) and right.allows(link))),
-    needed: Needed {
-      left: List.filled_by(@left_count, node => left.needs(node)),
-      right: List.filled_by(@right_count, node => right.needs(node)),
-    },
+  graph = @with_links(@links.filter(link => left.allows(link) and right.allows(link)))
+  needed = Needed {
+    left: List.filled_by(@left_count, node => left.needs(node)),
+    right: List.filled_by(@right_count, node => right.needs(node)),
   }
+
+  prove @is_as_good(priorities.left, priorities.right, pairing.pairs, pairing.pairs)
+  (Choices { graph, needed, example: pairing }, rivals)
 }
 
 fn Graph.leeway(self, side: Side, priorities: [Int]?, pairing: Pairing, rivals: [u32]) -> Leeway {
@@ -80,18 +88,18 @@ fn Leeway.allows(self, link: Link) -> Bool {
       and is_as_high(@priorities, :unbroken, node, rival))
 }
 
-// Narrows the choices down to those that have the most agreed pairs, by the prices of any one of
-// them. They only use links that have no slack, and pair every node whose price is above 0.
-fn Choices.at_prices(self, agreed: [u32], prices: Prices) -> Choices {
-  require agreed.size == @graph.left_count
-  require prices.left.size == @graph.left_count, prices.right.size == @graph.right_count
+// The choices that have the most agreed pairs. By the prices of any one of them, they only use
+// links that have no slack, and pair every node whose price is above 0.
+fn Choices.best_by_agreement(self, agreement: Agreement) -> Choices {
+  require @graph.has_room_in(agreement.partners)
+  proved require @has(@example.pairs)
   claim result.graph.left_count == @graph.left_count
   claim result.graph.right_count == @graph.right_count
-  claim result.graph.is_within(@graph)
-  claim every other: List<Link> {
-    if @has(other) and meets_prices(agreed, prices, other) { result.has(other) }
-  }
+  claim result.example.cover == @example.cover
+  claim @has_most_agreed_in(agreement.given, result)
 
+  (pairing, prices) = @graph.rearranged(@example, agreement, @needed)
+  agreed = agreement.partners.left
   Choices {
     graph: @graph.with_links(@graph.links.filter(link => slack_of(link, agreed, prices) == 0)),
     needed: Needed {
@@ -101,28 +109,28 @@ fn Choices.at_prices(self, agreed: [u32], prices: Prices) -> Choices {
         node => @needed.right[node] or prices.right[node] > 0,
       ),
     },
+    example: pairing,
   }
 }
 
-// Turns one of these pairings into the one that keeps the lowest numbers. That's settling by a
-// priority that only the needed nodes have.
-fn Choices.lowest_numbered(self, start: Pairing) -> Pairing {
-  require @graph.has_room_in(start.partners)
+// The choice that keeps the lowest numbers. That's settling by a priority that only the needed
+// nodes have.
+fn Choices.best_by_number(self, agreement: Agreement) -> Pairing {
+  require @graph.has_room_in(agreement.partners)
   claim @graph.has_room_in(result.partners)
-  claim @graph.is_pairing(result.pairs) and are_in_order(result.pairs)
-  claim result.cover == start.cover and result.cover.size() == result.pairs.size
-  claim every other: List<Link> {
-    if @has(result.pairs) and @has(other) {
-      comes_first(:left, result.pairs, other) and comes_first(:right, result.pairs, other)
-    }
-  }
+  claim result.cover == @example.cover and result.cover.size() == result.pairs.size
+  claim are_in_order(result.pairs) and @is_first(agreement.given, result.pairs)
 
   lefts = as_priorities(@needed.left)
   rights = as_priorities(@needed.right)
   priorities = Priorities { left: lefts, right: rights }
-  (pairing, rivals) = @graph.favoring(priorities, :by_number, start, @graph.back_edges())
+  (pairing, rivals) = @graph.favoring(priorities, :by_number, @example, @graph.back_edges())
   @graph.check_lowest(:left, @needed.left, pairing, rivals.left)
   @graph.check_lowest(:right, @needed.right, pairing, rivals.right)
+  if agreement.count_in(pairing.pairs) != agreement.count_in(@example.pairs) {
+    panic("the choice among ties loses an agreed pair")
+  }
+
   pairing
 }
 
@@ -161,6 +169,40 @@ fn Graph.with_links(self, links: [Link]) -> Graph {
   Graph(@left_count, @right_count, links.map(link => (link.left, link.right))) catch _ {
     panic("the links were checked")
   }
+}
+
+// The choices only use this graph's links, and include every pairing that's as good as their
+// example.
+spec fn Graph.has_all_as_good(self, priorities: Priorities, choices: Choices) -> Bool {
+  choices.graph.is_within(self) and @is_pairing(choices.example.pairs) and every other: List<Link> {
+    if @is_as_good(priorities.left, priorities.right, other, choices.example.pairs) {
+      choices.has(other)
+    }
+  }
+}
+
+// None of these choices has more agreed pairs than the example of `best`, and those that have as
+// many are among `best`, which has no new link.
+spec fn Choices.has_most_agreed_in(self, agreed: [(Int, Int)], best: Choices) -> Bool {
+  most = agreed_count(agreed, best.example.pairs)
+  best.graph.is_within(@graph) and every other: List<Link> {
+    if @has(other) {
+      agreed_count(agreed, other) < most
+        or (agreed_count(agreed, other) == most and best.has(other))
+    }
+  }
+}
+
+// This pairing has as many agreed pairs as the example. If it's one of the choices, none of the
+// others keeps lower numbers.
+spec fn Choices.is_first(self, agreed: [(Int, Int)], pairs: List<Link>) -> Bool {
+  @graph.is_pairing(pairs)
+    and agreed_count(agreed, pairs) == agreed_count(agreed, @example.pairs)
+    and every other: List<Link> {
+      if @has(pairs) and @has(other) {
+        comes_first(:left, pairs, other) and comes_first(:right, pairs, other)
+      }
+    }
 }
 
 spec fn Choices.has(self, pairs: [Link]) -> Bool { @graph.is_choice(@needed, pairs) }

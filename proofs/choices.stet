@@ -151,3 +151,34 @@ proof fn counts_differ_by_one_priority(
     == count_from(side, priorities, priority, pairs)
       - count_from(side, priorities, priority + 1, pairs)
 }
+
+// The pairs favor the priorities, so whatever is as good as they are was among the first choices.
+// That includes the pairs themselves.
+proof fn narrowing_keeps_rules(
+  graph: Graph,
+  priorities: Priorities,
+  agreed: [(Int, Int)],
+  by_priority: Choices,
+  by_agreement: Choices,
+  pairs: List<Link>,
+) {
+  spec lefts = priorities.left
+  spec rights = priorities.right
+
+  require graph.is_largest(pairs), graph.favors_priorities(lefts, rights, pairs)
+  require graph.has_all_as_good(priorities, by_priority)
+  require by_priority.has_most_agreed_in(agreed, by_agreement)
+  require by_agreement.is_first(agreed, pairs)
+
+  claim graph.keeps_most_for_its_priorities(agreed, lefts, rights, pairs)
+  claim graph.keeps_lowest_numbers(agreed, lefts, rights, pairs)
+
+  prove every other: List<Link> {
+    if graph.is_as_good(lefts, rights, other, pairs) { by_priority.has(other) }
+  } by {
+    prove graph.is_as_good(lefts, rights, other, by_priority.example.pairs)
+  }
+
+  prove graph.is_as_good(lefts, rights, pairs, pairs)
+  prove by_agreement.has(pairs)
+}
