@@ -10,19 +10,7 @@ pub fn Graph.largest_pairing_keeping(self, agreed: [(Int, Int)]) -> Pairing fail
   claim if fails BadAgreedPair { position } { @refuses_at(agreed, position) }
 
   // Agreed pairs never cost a pair.
-  claim if succeeds { @is_largest(result.pairs) and @is_cover(result.cover) }
-  claim if succeeds {
-    result.cover.size() == result.pairs.size and are_in_order(result.pairs)
-  }
-
-  claim if succeeds {
-    is_ascending(result.cover.left) and is_ascending(result.cover.right)
-  }
-
-  claim if succeeds {
-    @has_room_in(result.partners) and @has_every_partner_in(result)
-  }
-
+  claim if succeeds { @is_sound(result) }
   claim if succeeds { are_dropped(agreed, result.pairs, result.dropped) }
   claim if succeeds { @keeps_most(agreed, result.pairs) }
   claim if agreed.is_empty() { succeeds and identical(result, @largest_pairing()) }
@@ -59,22 +47,7 @@ pub fn Graph.settle_keeping(
   }
 
   // Agreed pairs never cost a pair.
-  claim if succeeds {
-    @is_largest(result.pairing.pairs) and are_in_order(result.pairing.pairs)
-  }
-
-  claim if succeeds {
-    cover = result.pairing.cover
-    @is_cover(cover)
-      and cover.size() == result.pairing.pairs.size
-      and is_ascending(cover.left)
-      and is_ascending(cover.right)
-  }
-
-  claim if succeeds {
-    @has_room_in(result.pairing.partners) and @has_every_partner_in(result.pairing)
-  }
-
+  claim if succeeds { @is_sound(result.pairing) }
   claim if succeeds and @settle(left_priorities, right_priorities) returns plain {
     result.pairing.cover == plain.pairing.cover
   }

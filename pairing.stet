@@ -24,11 +24,7 @@ pub type Pairing {
 // Takes O(nodes + links × sqrt(nodes)) time at worst.
 pub fn Graph.largest_pairing(self) -> Pairing {
   claim terminates
-  claim @is_largest(result.pairs)
-  claim @is_cover(result.cover) and result.cover.size() == result.pairs.size
-  claim @has_room_in(result.partners) and @has_every_partner_in(result)
-  claim are_in_order(result.pairs)
-  claim is_ascending(result.cover.left) and is_ascending(result.cover.right)
+  claim @is_sound(result)
   claim result.dropped.is_empty()
 
   found = hopcroft_karp.search(@edges, karp_sipser.guess(@edges, @left_count, @right_count))
@@ -157,6 +153,19 @@ fn flags_of(nodes: [Int], count: Size) -> List<Bool> {
   var flags = List.filled(count, false)
   for node in nodes { flags[node] = true }
   flags
+}
+
+// What holds of every Pairing that a call returns, whatever the priorities and the agreed pairs.
+pub spec fn Graph.is_sound(self, pairing: Pairing) -> Bool {
+  Pairing { pairs, cover, .. } = pairing
+  @is_largest(pairs)
+    and @is_cover(cover)
+    and cover.size() == pairs.size
+    and are_in_order(pairs)
+    and is_ascending(cover.left)
+    and is_ascending(cover.right)
+    and @has_room_in(pairing.partners)
+    and @has_every_partner_in(pairing)
 }
 
 // Every pair is a link, and no node is in two of them.

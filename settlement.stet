@@ -40,15 +40,7 @@ pub fn Graph.settle(
 
   // Priorities never cost a pair.
   claim if succeeds {
-    @is_largest(result.pairing.pairs) and @is_cover(result.pairing.cover)
-  }
-
-  claim if succeeds { result.pairing.cover.size() == result.pairing.pairs.size }
-  claim if succeeds { result.pairing.dropped.is_empty() }
-  claim if succeeds {
-    are_in_order(result.pairing.pairs)
-      and is_ascending(result.pairing.cover.left)
-      and is_ascending(result.pairing.cover.right)
+    @is_sound(result.pairing) and result.pairing.dropped.is_empty()
   }
 
   claim if succeeds { @keeps_by_rank(:left, left_priorities, result.pairing.pairs) }
@@ -99,10 +91,6 @@ pub fn Graph.settle(
   }
 
   // Every node can be looked up.
-  claim if succeeds {
-    @has_room_in(result.pairing.partners) and @has_every_partner_in(result.pairing)
-  }
-
   claim if succeeds {
     result.ranks.left.size == @left_count and result.ranks.right.size == @right_count
   }

@@ -49,11 +49,7 @@ pub type Structure {
 // Finds a largest pairing, and explains it. The explanation takes about linear time.
 pub fn Graph.structure(self) -> Structure {
   claim terminates
-  claim @is_largest(result.pairing.pairs)
-  claim @is_cover(result.pairing.cover)
-  claim result.pairing.cover.size() == result.pairing.pairs.size
-  claim are_in_order(result.pairing.pairs)
-  claim is_ascending(result.pairing.cover.left) and is_ascending(result.pairing.cover.right)
+  claim @is_sound(result.pairing)
   claim every shortage in result.shortages { @is_shortage(shortage) and @is_piece(shortage) }
   claim @lists_every_spare(:left, result.shortages) and @lists_every_spare(:right, result.shortages)
   claim are_apart(result.shortages) and are_listed_in_order(result.shortages)
@@ -70,7 +66,6 @@ pub fn Graph.structure(self) -> Structure {
   claim @is_unbalanced(:right, result.undersupplied.right, result.undersupplied.left)
 
   // Every node can be looked up.
-  claim @has_room_in(result.pairing.partners) and @has_every_partner_in(result.pairing)
   claim result.ranks.left.size == @left_count and result.ranks.right.size == @right_count
   claim every left in 0..@left_count { result.lists_left(result.place_of_left(left), left) }
   claim every right in 0..@right_count { result.lists_right(result.place_of_right(right), right) }
