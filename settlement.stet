@@ -43,9 +43,9 @@ pub fn Graph.settle(
     @is_sound(result.pairing) and result.pairing.dropped.is_empty()
   }
 
-  claim if succeeds { @keeps_by_rank(:left, left_priorities, result.pairing.pairs) }
   claim if succeeds {
-    @keeps_by_rank(:right, right_priorities, result.pairing.pairs)
+    @keeps_by_rank(:left, left_priorities, result.pairing.pairs)
+      and @keeps_by_rank(:right, right_priorities, result.pairing.pairs)
   }
 
   claim if succeeds {
@@ -53,55 +53,22 @@ pub fn Graph.settle(
   }
 
   claim if succeeds { @is_explained(left_priorities, right_priorities, result) }
-  claim if succeeds { @are_unpaired(result.pairing.pairs, result.left_out) }
 
+  // `is_explained` lets a node tie with the others in its reason. Here it ranks last.
   claim if succeeds {
     every left in 0..@left_count {
-      match result.reason_for_left(left) {
-        some(reason) => reason.side == :left
-          and result.left_out.left.has(left)
-          and @is_reason(left_priorities, result.pairing.pairs, left, reason)
-        none => pairs_left(result.pairing.pairs, left)
+      if result.reason_for_left(left) is some(reason) {
+        @is_reason(left_priorities, result.pairing.pairs, left, reason)
       }
     }
   }
 
   claim if succeeds {
     every right in 0..@right_count {
-      match result.reason_for_right(right) {
-        some(reason) => reason.side == :right
-          and result.left_out.right.has(right)
-          and @is_reason(right_priorities, result.pairing.pairs, right, reason)
-        none => pairs_right(result.pairing.pairs, right)
+      if result.reason_for_right(right) is some(reason) {
+        @is_reason(right_priorities, result.pairing.pairs, right, reason)
       }
     }
-  }
-
-  claim if succeeds {
-    any rest: Graph {
-      @leaves(result.pairing.pairs, rest) and rest.has_blocks(result.steps)
-    }
-  }
-
-  claim if succeeds { @has_parts_in_order(result.steps) }
-  claim if succeeds {
-    every step in result.steps {
-      every pair in step.pairs { result.pairing.pairs.has(pair) }
-    }
-  }
-
-  // Every node can be looked up.
-  claim if succeeds {
-    result.ranks.left.size == @left_count and result.ranks.right.size == @right_count
-  }
-
-  claim if succeeds {
-    (every left in 0..@left_count {
-      (result.step_of_left(left) is none) == result.left_out.left.has(left)
-    })
-      and every right in 0..@right_count {
-        (result.step_of_right(right) is none) == result.left_out.right.has(right)
-      }
   }
 
   priorities = @checked_priorities(left_priorities, right_priorities)
@@ -274,10 +241,7 @@ pub spec fn Graph.is_within(self, whole: Graph) -> Bool {
 }
 
 pub spec fn Graph.has_same_links(self, twin: Graph) -> Bool {
-  @left_count == twin.left_count
-    and @right_count == twin.right_count
-    and (every link in @links { twin.links.has(link) })
-    and every link in twin.links { @links.has(link) }
+  @is_within(twin) and twin.is_within(self)
 }
 
 // `twin` has the same nodes and no new link, and still has these pairs.

@@ -114,7 +114,17 @@ proof fn block_is_within(graph: Graph, twin: Graph, block: Block, twin_block: Bl
     right: twin_block.pairs.map(pair => pair.right),
   }
 
+  // The proof needs a long search without these steps, and may then fail in a user's project.
+  prove every node: Int {
+    group.left.has(node) == pairs_left(twin_block.pairs, node)
+      and group.right.has(node) == pairs_right(twin_block.pairs, node)
+  }
+
+  // The twin's block is kept together in this graph too.
   prove graph.keeps_together(group)
+
+  // It has one left node of the block, and so has them all.
+  prove every pair in block.pairs { group.left.has(pair.left) }
 }
 
 proof fn same_steps(
