@@ -14,6 +14,7 @@ part agreement
 part builder
 part choices
 part laws
+part leeway
 part pairing
 part prices
 part priorities
@@ -41,8 +42,9 @@ import ./hopcroft_karp { Partners, unpaired }
 import ./hungarian { Prices }
 import ./karp_sipser
 import ./reach { Walk, has_edge, has_targets_below, is_reached, reaches_goal, leads, reaches }
-import ./spencer_mayr { nobody }
-import ./standing { Ties, are_priorities_for, is_as_high }
+import ./spencer_mayr
+import ./standing { Ties, are_priorities_for, is_as_high, nobody }
+import ./weakest
 
 // The most nodes that a side can have, and the most links. The searches come from the package
 // `graph`, and this is all that it can hold.

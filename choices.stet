@@ -13,10 +13,6 @@ type Choices { graph: Graph, needed: Needed, example: Pairing }
 // A flag for each node, which is set if the node has to be paired.
 data Needed { left: List<Bool>, right: List<Bool> }
 
-// What the priorities of one side leave open. That side is the left one of `partners`.
-type Leeway { side: Side, priorities: [Int]?, partners: Partners, rivals: [u32] }
-  where rivals.size == partners.left.size
-
 // The largest pairings that are best by the priorities of both sides. The same rivals suit them
 // all.
 fn Graph.best_by_priority(
@@ -31,9 +27,9 @@ fn Graph.best_by_priority(
   claim result.0.example.cover == largest.cover and result.0.has(result.0.example.pairs)
   claim @has_all_as_good(priorities, result.0)
 
-  (pairing, rivals) = @favoring(priorities, :unbroken, largest, back_edges)
-  left = @leeway(:left, priorities.left, pairing, rivals.left)
-  right = @leeway(:right, priorities.right, pairing, rivals.right)
+  (pairing, _) = @favoring(priorities, :unbroken, largest, back_edges)
+  left = @leeway(:left, priorities.left, pairing, @edges)
+  right = @leeway(:right, priorities.right, pairing, back_edges)
   graph = @with_links(@links.filter(link => left.allows(link) and right.allows(link)))
   needed = Needed {
     left: List.filled_by(@left_count, node => left.needs(node)),
@@ -41,51 +37,8 @@ fn Graph.best_by_priority(
   }
 
   prove @is_as_good(priorities.left, priorities.right, pairing.pairs, pairing.pairs)
+  rivals = Rivals { ties: :unbroken, left: take left.weakest, right: take right.weakest }
   (Choices { graph, needed, example: pairing }, rivals)
-}
-
-fn Graph.leeway(self, side: Side, priorities: [Int]?, pairing: Pairing, rivals: [u32]) -> Leeway {
-  require @has_room_in(pairing.partners)
-  proved require @is_pairing(pairing.pairs), has_one_each(priorities, @near_count(side))
-  claim result.side == side and result.rivals.size == @near_count(side)
-  claim result.partners.right.size == @far_count(side)
-  claim every other: List<Link> {
-    if @is_pairing(other) and does_as_well(side, priorities, other, pairing.pairs) {
-      result.has(other)
-    }
-  }
-
-  partners = pairing.partners_from(side)
-  if rivals.size != @near_count(side)
-      or not @check_rivals(side, priorities, :unbroken, partners, rivals) {
-    panic("the choice of priorities fails its check")
-  }
-
-  leeway = Leeway { side, priorities, partners, rivals }
-  proof as_good_stays_in_leeway(self, pairing.pairs, leeway)
-  leeway
-}
-
-// A node that's above its rival could only be replaced by a lower one.
-fn Leeway.needs(self, node: Int) -> Bool {
-  require 0 <= node < @rivals.size
-
-  rival = @rivals[node]
-  rival == nobody or not is_as_high(@priorities, :unbroken, rival, node)
-}
-
-// Whether the link can be used without costing a priority. Its node has to be as high as its own
-// rival, and that rival as high as the rival of whoever holds the link's other end.
-fn Leeway.allows(self, link: Link) -> Bool {
-  require 0 <= link.near(@side) < @rivals.size, 0 <= link.far(@side) < @partners.right.size
-
-  node = link.near(@side)
-  rival = @rivals[node]
-  next = @rivals.get(@partners.right[link.far(@side)]) else return true
-  next == nobody
-    or (rival != nobody
-      and is_as_high(@priorities, :unbroken, rival, next)
-      and is_as_high(@priorities, :unbroken, node, rival))
 }
 
 // The choices that have the most agreed pairs. By the prices of any one of them, they only use
@@ -215,12 +168,4 @@ spec fn Graph.is_choice(self, needed: Needed, pairs: [Link]) -> Bool {
 
 spec fn pairs_all(pairs: [Link], side: Side, is_needed: [Bool]) -> Bool {
   every node, flag in is_needed { not flag or is_paired(pairs, side, node) }
-}
-
-spec fn Leeway.has(self, pairs: [Link]) -> Bool {
-  (every pair in pairs {
-    0 <= pair.end(@side) < @rivals.size
-      and 0 <= pair.end(@side.other()) < @partners.right.size
-      and @allows(pair)
-  }) and every node in 0..@rivals.size { not @needs(node) or is_paired(pairs, @side, node) }
 }

@@ -12,17 +12,14 @@
 import graph as directed
 import ./crowds { Crowd }
 import ./hopcroft_karp { Partners, unpaired }
-import ./standing { Ties, are_priorities_for, priority_at }
-
-// The rival of a node that every largest pairing pairs.
-pub const nobody: u32 = 0xffff_ffff
+import ./standing { Ties, are_priorities_for, nobody, priority_at }
 
 pub data Favored {
   partners: Partners,
 
-  // If ties go by number, a left node's rival is the highest of the unpaired nodes that could take
-  // its place, and an unpaired node is its own. Otherwise it's the lowest of the paired nodes whose
-  // place the node could take, which shows more plainly what can be traded without a loss.
+  // A left node's rival is the highest of the unpaired nodes that could take its place, or
+  // `nobody`. An unpaired node is its own. If ties are unbroken, any node of the same priority may
+  // stand in.
   rivals: List<u32>,
 }
 
@@ -67,35 +64,7 @@ pub fn search(
     rivals[left] = ranked.get(cutoffs[node]) else panic("a cutoff is some node's turn")
   }
 
-  if ties == :unbroken { point_to_weakest(edges, priorities, partners, edit rivals) }
   Favored { partners, rivals }
-}
-
-// Gives each node of the crowd, as its rival, the lowest paired node that it reaches. That may be
-// itself. This goes back along the alternating paths from each paired node, from the lowest up.
-fn point_to_weakest(
-  edges: directed.Graph,
-  priorities: [Int]?,
-  partners: Partners,
-  edit rivals: [u32],
-) {
-  require partners.fit(edges), are_priorities_for(priorities, partners.left.size)
-  require rivals.size == partners.left.size
-
-  crowd = Crowd(edges, partners, has_everyone: false)
-  var order =
-    List.filled_by(crowd.lefts.size, node => (priority_at(priorities, crowd.lefts[node]), node))
-  order.sort()
-
-  back_edges = crowd.edges.reversed()
-  var is_marked = List.filled(crowd.lefts.size, false)
-  for (_, node) in order {
-    weakest = crowd.lefts.get(node) else panic("a sort keeps its items")
-    if is_marked[node] or partners.left[weakest] == unpaired { continue }
-    for each in back_edges.mark_reached(edit is_marked, [node], (_, _) => true) {
-      rivals[crowd.lefts.get(each) else panic("an edge starts at a node")] = weakest
-    }
-  }
 }
 
 // Returns a node for each turn, from the highest down, and the turn that each of these nodes has.

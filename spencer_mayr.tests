@@ -1,4 +1,5 @@
 import ./model { Problem }
+import ./weakest
 
 // Runs the search from a largest pairing that's grown from `start`.
 fn expect_agreement(problem: Problem, priorities: [Int], ties: Ties, start: [(Int, Int)]) {
@@ -28,7 +29,12 @@ fn expect_agreement(problem: Problem, priorities: [Int], ties: Ties, start: [(In
     :by_number => expect paired == kept and rivals == rivals_in(problem, priorities, kept)
     :unbroken => {
       expect model.priorities_of(paired, priorities) == model.priorities_of(kept, priorities)
-      expect rivals.map(rival => priorities.get(rival)) == weakest_in(problem, priorities, paired)
+      expect rivals.map(rival => priorities.get(rival))
+        == rivals_in(problem, priorities, paired).map(rival => priorities.get(rival))
+
+      // The weakest nodes are found from this search's answer.
+      expect weakest.search(edges, priorities, partners).map(node => priorities.get(node))
+        == weakest_in(problem, priorities, paired)
     }
   }
 }

@@ -1,6 +1,9 @@
 // How high a node stands among the others of its side, for the searches by priority and their
 // check. Priorities are listed by node number, and a side that has no list has them all equal.
 
+// Takes the place of a node's number where there's no one to compare with.
+pub const nobody: u32 = 0xffff_ffff
+
 // Which of two nodes with the same priority is the higher.
 pub type Ties =
   | by_number  // The one with the lower number.

@@ -97,7 +97,7 @@ proof fn as_good_stays_in_leeway(graph: Graph, pairs: [Link], leeway: Leeway) {
   spec priorities = leeway.priorities
 
   require graph.has_partners(side, pairs, leeway.partners)
-  require graph.are_rivals(side, priorities, :unbroken, leeway.partners, leeway.rivals)
+  require graph.are_rivals(side, priorities, :unbroken, leeway.partners, leeway.weakest)
   require has_one_each(priorities, graph.near_count(side))
 
   claim every other: List<Link> {
@@ -105,7 +105,7 @@ proof fn as_good_stays_in_leeway(graph: Graph, pairs: [Link], leeway: Leeway) {
       leeway.has(other)
     }
   } by {
-    Leeway { partners, rivals, .. } = leeway
+    Leeway { partners, weakest: rivals, .. } = leeway
     prove every node in 0..rivals.size {
       if leeway.needs(node) { is_paired(other, side, node) }
     } by {
