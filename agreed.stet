@@ -85,13 +85,13 @@ pub fn Graph.settle_keeping(
 
   // Each rule narrows down the choices that the one before it leaves.
   largest = @largest_pairing()
-  (by_priority, rivals) = @best_by_priority(priorities, largest, back_edges)
+  (by_priority, thresholds) = @best_by_priority(priorities, largest, back_edges)
   by_agreement = by_priority.best_by_agreement(agreement)
   by_number = by_agreement.best_by_number(agreement)
 
   pairing = by_number.with_dropped(agreement)
   proof equal_cover_shows_largest(self, pairing.pairs, pairing.cover)
-  settlement = @settlement(pairing, priorities, rivals, largest, back_edges)
+  settlement = @settlement(pairing, priorities, thresholds, largest, back_edges)
   proof narrowing_keeps_rules(
     self, priorities, agreed, by_priority, by_agreement, settlement.pairing.pairs,
   )

@@ -24,6 +24,7 @@ part settlement
 part shortages
 part steps
 part structure
+part thresholds
 part proofs/agreed
 part proofs/blocks
 part proofs/choices
@@ -35,6 +36,7 @@ part proofs/reasons
 part proofs/sameness
 part proofs/steps
 part proofs/swaps
+part proofs/thresholds
 part proofs/usages
 
 import graph as directed

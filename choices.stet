@@ -13,14 +13,14 @@ type Choices { graph: Graph, needed: Needed, example: Pairing }
 // A flag for each node, which is set if the node has to be paired.
 data Needed { left: List<Bool>, right: List<Bool> }
 
-// The largest pairings that are best by the priorities of both sides. The same rivals suit them
-// all.
+// The largest pairings that are best by the priorities of both sides. The thresholds are the
+// weakest nodes in reach, which unlike the rivals suit them all.
 fn Graph.best_by_priority(
   self,
   priorities: Priorities,
   largest: Pairing,
   back_edges: directed.Graph,
-) -> (Choices, Rivals) {
+) -> (Choices, Thresholds) {
   require @has_priorities(priorities), @has_room_in(largest.partners)
   require back_edges.node_count == @edges.node_count, has_targets_below(back_edges, @left_count)
   claim result.0.graph.left_count == @left_count and result.0.graph.right_count == @right_count
@@ -37,8 +37,8 @@ fn Graph.best_by_priority(
   }
 
   prove @is_as_good(priorities.left, priorities.right, pairing.pairs, pairing.pairs)
-  rivals = Rivals { ties: :unbroken, left: take left.weakest, right: take right.weakest }
-  (Choices { graph, needed, example: pairing }, rivals)
+  thresholds = Thresholds { ties: :unbroken, left: take left.weakest, right: take right.weakest }
+  (Choices { graph, needed, example: pairing }, thresholds)
 }
 
 // The choices that have the most agreed pairs. By the prices of any one of them, they only use
@@ -77,9 +77,9 @@ fn Choices.best_by_number(self, agreement: Agreement) -> Pairing {
   lefts = as_priorities(@needed.left)
   rights = as_priorities(@needed.right)
   priorities = Priorities { left: lefts, right: rights }
-  (pairing, rivals) = @graph.favoring(priorities, :by_number, @example, @graph.back_edges())
-  @graph.check_lowest(:left, @needed.left, pairing, rivals.left)
-  @graph.check_lowest(:right, @needed.right, pairing, rivals.right)
+  (pairing, thresholds) = @graph.favoring(priorities, :by_number, @example, @graph.back_edges())
+  @graph.check_lowest(:left, @needed.left, pairing, thresholds.left)
+  @graph.check_lowest(:right, @needed.right, pairing, thresholds.right)
   if agreement.count_in(pairing.pairs) != agreement.count_in(@example.pairs) {
     panic("the choice among ties loses an agreed pair")
   }
@@ -87,8 +87,9 @@ fn Choices.best_by_number(self, agreement: Agreement) -> Pairing {
   pairing
 }
 
-// Panics unless the rivals show that this side keeps the needed nodes, and then the lowest numbers.
-fn Graph.check_lowest(self, side: Side, is_needed: [Bool], pairing: Pairing, rivals: [u32]) {
+// Panics unless the thresholds show that this side keeps the needed nodes, and then the lowest
+// numbers.
+fn Graph.check_lowest(self, side: Side, is_needed: [Bool], pairing: Pairing, thresholds: [u32]) {
   require @has_room_in(pairing.partners), is_needed.size == @near_count(side)
   proved require @is_pairing(pairing.pairs)
   claim every other: List<Link> {
@@ -101,11 +102,13 @@ fn Graph.check_lowest(self, side: Side, is_needed: [Bool], pairing: Pairing, riv
 
   priorities = as_priorities(is_needed)
   partners = pairing.partners_from(side)
-  if not @check_rivals(side, priorities, :by_number, partners, rivals) {
+  if not @check_thresholds(side, priorities, :by_number, partners, thresholds) {
     panic("the choice among ties fails its check")
   }
 
-  proof rivals_show_who_is_kept(self, side, priorities, :by_number, pairing.pairs, partners, rivals)
+  proof thresholds_show_who_is_kept(
+    self, side, priorities, :by_number, pairing.pairs, partners, thresholds,
+  )
 }
 
 fn as_priorities(is_needed: [Bool]) -> List<Int> {

@@ -1,4 +1,4 @@
-// Which nodes and links a pairing can do without, or use, and still be as good by priority.
+// Which nodes a pairing has to keep, and which links it can use, to stay as good by priority.
 
 part of bipartite
 
@@ -40,7 +40,7 @@ fn Graph.leeway(
     partners,
   }
 
-  if not @check_rivals(side, priorities, :unbroken, leeway.partners, leeway.weakest) {
+  if not @check_thresholds(side, priorities, :unbroken, leeway.partners, leeway.weakest) {
     panic("the choice of priorities fails its check")
   }
 
@@ -62,15 +62,15 @@ fn Leeway.allows(self, link: Link) -> Bool {
   require 0 <= link.near(@side) < @weakest.size, 0 <= link.far(@side) < @partners.right.size
 
   // Nobody loses a place if the far end has no holder, or has one that every largest pairing pairs.
-  holders = @weakest.get(@partners.right[link.far(@side)]) else return true
-  if holders == nobody { return true }
+  theirs = @weakest.get(@partners.right[link.far(@side)]) else return true
+  if theirs == nobody { return true }
 
   // Otherwise the place is one of those that go with the weakest in the holder's reach. The node
   // has to have none weaker in its own reach, and be at least as high itself.
   node = link.near(@side)
   own = @weakest[node]
   own != nobody
-    and is_as_high(@priorities, :unbroken, own, holders)
+    and is_as_high(@priorities, :unbroken, own, theirs)
     and is_as_high(@priorities, :unbroken, node, own)
 }
 

@@ -1,4 +1,4 @@
-// Who outranks whom, and the check that a pairing keeps the right nodes.
+// Who outranks whom, and which nodes a pairing should therefore keep.
 
 part of bipartite
 
@@ -14,9 +14,6 @@ BadPriorities is Shown {
 // A side that has no list has its priorities all equal.
 data Priorities { left: [Int]?, right: [Int]? }
 
-// Each node's rival, as `spencer_mayr.Favored` describes it.
-data Rivals { ties: Ties, left: List<u32>, right: List<u32> }
-
 // If both lists are wrong, the left one is named.
 fn Graph.checked_priorities(self, left: [Int]?, right: [Int]?) -> Priorities fails BadPriorities {
   claim if succeeds { @has_priorities(result) }
@@ -31,15 +28,15 @@ fn Graph.has_priorities(self, priorities: Priorities) -> Bool {
     and are_priorities_for(priorities.right, @right_count)
 }
 
-// Turns a largest pairing into one that favors the higher nodes of each side. The rivals are the
-// evidence for that, and still have to be checked.
+// Turns a largest pairing into one that favors the higher nodes of each side. The thresholds are
+// the nodes' rivals, and still have to be checked.
 fn Graph.favoring(
   self,
   priorities: Priorities,
   ties: Ties,
   largest: Pairing,
   back_edges: directed.Graph,
-) -> (Pairing, Rivals) {
+) -> (Pairing, Thresholds) {
   require @has_priorities(priorities), @has_room_in(largest.partners)
   require back_edges.node_count == @edges.node_count, has_targets_below(back_edges, @left_count)
   claim @has_room_in(result.0.partners)
@@ -54,46 +51,12 @@ fn Graph.favoring(
   pairing = @checked_pairing(pairs_of(for_right.partners.right), largest.cover)
     else panic("the settled pairing fails its check")
   proof equal_cover_shows_largest(self, pairing.pairs, pairing.cover)
-  (pairing, Rivals { ties, left: for_left.rivals, right: for_right.rivals })
+  (pairing, Thresholds { ties, left: for_left.rivals, right: for_right.rivals })
 }
 
 // The partners, with this side as the left one.
 fn Pairing.partners_from(self, side: Side) -> Partners {
   if side == :left { @partners } else { @partners.mirrored() }
-}
-
-// Checks that no unpaired node of this side could take the place of a lower one. An unpaired node
-// isn't above its rival, the rivals only get higher along an alternating path, and no paired node
-// is below its rival. This side is the left one of `partners`.
-fn Graph.check_rivals(
-  self,
-  side: Side,
-  priorities: [Int]?,
-  ties: Ties,
-  partners: Partners,
-  rivals: [u32],
-) -> Bool {
-  require partners.left.size == @near_count(side), partners.right.size == @far_count(side)
-  claim if result { @are_rivals(side, priorities, ties, partners, rivals) }
-
-  if rivals.size != partners.left.size { return false }
-  for node, rival in rivals {
-    if rival != nobody and rival >= rivals.size { return false }
-    if partners.left[node] == unpaired {
-      if rival == nobody or not is_as_high(priorities, ties, rival, node) { return false }
-    } else if rival != nobody and not is_as_high(priorities, ties, node, rival) {
-      return false
-    }
-  }
-
-  @links.all(link => {
-    rival = rivals[link.near(side)]
-    holder = partners.right[link.far(side)]
-    rival == nobody
-      or (rivals.get(holder) is some(next)
-        and next != nobody
-        and is_as_high(priorities, ties, next, rival))
-  })
 }
 
 // Either there's no list, or it has one priority for each node.
@@ -178,42 +141,6 @@ pub spec fn count_from(side: Side, priorities: [Int]?, least: Int, pairs: [Link]
 
 pub spec fn is_paired(pairs: [Link], side: Side, node: Int) -> Bool {
   any pair in pairs { pair.end(side) == node }
-}
-
-spec fn is_above(priorities: [Int]?, ties: Ties, node: Int, other: Int) -> Bool {
-  match ties {
-    :by_number => outranks(priorities, node, other)
-    :unbroken => priority_of(priorities, node) > priority_of(priorities, other)
-  }
-}
-
-spec fn Graph.are_rivals(
-  self,
-  side: Side,
-  priorities: [Int]?,
-  ties: Ties,
-  partners: Partners,
-  rivals: [u32],
-) -> Bool {
-  rivals.size == @near_count(side)
-    and (every rival in rivals { rival == nobody or rival < rivals.size })
-    and partners.left.size == @near_count(side)
-    and partners.right.size == @far_count(side)
-    and (every node, rival in rivals {
-      if partners.left[node] == unpaired {
-        rival != nobody and not is_above(priorities, ties, node, rival)
-      } else {
-        rival == nobody or not is_above(priorities, ties, rival, node)
-      }
-    })
-    and every link in @links {
-      rival = rivals[link.end(side)]
-      holder = partners.right[link.end(side.other())]
-      rival == nobody
-        or (holder < rivals.size
-          and rivals[holder] != nobody
-          and not is_above(priorities, ties, rival, rivals[holder]))
-    }
 }
 
 // These are the partners that the pairs give, with this side as the left one.

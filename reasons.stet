@@ -10,7 +10,7 @@ type Reasons { side: Side, edges: directed.Graph, partners: Partners } where par
     holder == unpaired or @partners.left[holder] == neighbor
   }
 
-// Returns none unless the rivals show that the pairing keeps the right nodes of this side.
+// Returns none unless the thresholds show that the pairing keeps the right nodes of this side.
 fn Graph.checked_reasons(
   self,
   side: Side,
@@ -18,7 +18,7 @@ fn Graph.checked_reasons(
   ties: Ties,
   pairing: Pairing,
   take edges: directed.Graph,
-  rivals: [u32],
+  thresholds: [u32],
 ) -> Reasons? {
   require @has_room_in(pairing.partners)
   require edges.node_count == @edges.node_count, has_targets_below(edges, @far_count(side))
@@ -37,15 +37,19 @@ fn Graph.checked_reasons(
   }
 
   partners = pairing.partners_from(side)
-  if not @check_rivals(side, priorities, ties, partners, rivals) { return none }
+  if not @check_thresholds(side, priorities, ties, partners, thresholds) { return none }
 
-  proof rivals_show_none_does_better(self, side, priorities, ties, pairing.pairs, partners, rivals)
-  proof rivals_show_who_is_kept(self, side, priorities, ties, pairing.pairs, partners, rivals)
+  proof thresholds_show_none_does_better(
+    self, side, priorities, ties, pairing.pairs, partners, thresholds,
+  )
+  proof thresholds_show_who_is_kept(
+    self, side, priorities, ties, pairing.pairs, partners, thresholds,
+  )
   proof blockers_leave_no_way_out(
-    self, side, priorities, ties, pairing.pairs, edges, partners, rivals,
+    self, side, priorities, ties, pairing.pairs, edges, partners, thresholds,
   )
   reasons = Reasons { side, edges, partners }
-  proof every_reach_is_reason(self, priorities, ties, pairing.pairs, reasons, rivals)
+  proof every_reach_is_reason(self, priorities, ties, pairing.pairs, reasons, thresholds)
   reasons
 }
 

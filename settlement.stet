@@ -74,8 +74,8 @@ pub fn Graph.settle(
   priorities = @checked_priorities(left_priorities, right_priorities)
   back_edges = @back_edges()
   largest = @largest_pairing()
-  (pairing, rivals) = @favoring(priorities, :by_number, largest, back_edges)
-  @settlement(pairing, priorities, rivals, largest, back_edges)
+  (pairing, thresholds) = @favoring(priorities, :by_number, largest, back_edges)
+  @settlement(pairing, priorities, thresholds, largest, back_edges)
 }
 
 // Checks that the pairing favors the higher nodes, and explains it. The steps of the balanced part
@@ -84,7 +84,7 @@ fn Graph.settlement(
   self,
   take pairing: Pairing,
   priorities: Priorities,
-  rivals: Rivals,
+  thresholds: Thresholds,
   largest: Pairing,
   take back_edges: directed.Graph,
 ) -> Settlement {
@@ -95,20 +95,23 @@ fn Graph.settlement(
   claim identical(result.pairing, old pairing)
   claim @favors_priorities(priorities.left, priorities.right, result.pairing.pairs)
   claim @is_explained(priorities.left, priorities.right, result)
-  claim if rivals.ties == :by_number {
+  claim if thresholds.ties == :by_number {
     @keeps_by_rank(:left, priorities.left, result.pairing.pairs)
       and @keeps_by_rank(:right, priorities.right, result.pairing.pairs)
   }
 
-  claim @gives_true_reasons(priorities.left, rivals.ties, result.pairing.pairs, result.left_reasons)
   claim @gives_true_reasons(
-    priorities.right, rivals.ties, result.pairing.pairs, result.right_reasons,
+    priorities.left, thresholds.ties, result.pairing.pairs, result.left_reasons,
+  )
+  claim @gives_true_reasons(
+    priorities.right, thresholds.ties, result.pairing.pairs, result.right_reasons,
   )
 
-  left_reasons = @checked_reasons(:left, priorities.left, rivals.ties, pairing, @edges, rivals.left)
-    else panic("the choice of who is left out fails its check")
+  left_reasons = @checked_reasons(
+    :left, priorities.left, thresholds.ties, pairing, @edges, thresholds.left,
+  ) else panic("the choice of who is left out fails its check")
   right_reasons = @checked_reasons(
-    :right, priorities.right, rivals.ties, pairing, back_edges, rivals.right,
+    :right, priorities.right, thresholds.ties, pairing, back_edges, thresholds.right,
   ) else panic("the choice of who is left out fails its check")
 
   left_out = Nodes {

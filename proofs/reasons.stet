@@ -55,10 +55,10 @@ proof fn blockers_leave_no_way_out(
   pairs: [Link],
   edges: directed.Graph,
   partners: Partners,
-  rivals: [u32],
+  thresholds: [u32],
 ) {
   require graph.has_partners(side, pairs, partners), graph.has_edges(side, edges)
-  require graph.are_rivals(side, priorities, ties, partners, rivals)
+  require graph.are_thresholds(side, priorities, ties, partners, thresholds)
   claim has_no_way_out(edges, partners)
 
   prove every node, partner in partners.left {
@@ -66,7 +66,7 @@ proof fn blockers_leave_no_way_out(
       any group: List<Int> { group.has(node) and is_closed(edges, partners, group) }
     }
   } by {
-    blockers_are_closed(graph, side, priorities, ties, pairs, partners, rivals, node)
+    blockers_are_closed(graph, side, priorities, ties, pairs, partners, thresholds, node)
   }
 }
 
@@ -103,18 +103,25 @@ proof fn reach_is_reason(
   ties: Ties,
   pairs: [Link],
   reasons: Reasons,
-  rivals: [u32],
+  thresholds: [u32],
   node: Int,
   found: Shortage,
 ) {
   require graph.is_pairing(pairs), graph.has_reasons(pairs, reasons)
-  require graph.are_rivals(reasons.side, priorities, ties, reasons.partners, rivals)
+  require graph.are_thresholds(reasons.side, priorities, ties, reasons.partners, thresholds)
   require reasons.is_reach(node, found)
   claim graph.is_smallest_short_group(pairs, node, found)
   claim every member in found.members { not is_above(priorities, ties, node, member) }
 
-  blockers_are_closed(graph, reasons.side, priorities, ties, pairs, reasons.partners, rivals, node)
-  reach_is_within(reasons, node, found, blockers(priorities, ties, reasons.partners, rivals, node))
+  blockers_are_closed(
+    graph, reasons.side, priorities, ties, pairs, reasons.partners, thresholds, node,
+  )
+  reach_is_within(
+    reasons,
+    node,
+    found,
+    blockers(priorities, ties, reasons.partners, thresholds, node),
+  )
   prove every group: Shortage {
     if group.side == found.side
         and graph.is_shortage(group)
@@ -139,10 +146,10 @@ proof fn every_reach_is_reason(
   ties: Ties,
   pairs: [Link],
   reasons: Reasons,
-  rivals: [u32],
+  thresholds: [u32],
 ) {
   require graph.is_pairing(pairs), graph.has_reasons(pairs, reasons)
-  require graph.are_rivals(reasons.side, priorities, ties, reasons.partners, rivals)
+  require graph.are_thresholds(reasons.side, priorities, ties, reasons.partners, thresholds)
   claim graph.gives_true_reasons(priorities, ties, pairs, reasons)
 
   prove every node: Int {
@@ -153,6 +160,6 @@ proof fn every_reach_is_reason(
       }
     }
   } by {
-    reach_is_reason(graph, priorities, ties, pairs, reasons, rivals, node, found)
+    reach_is_reason(graph, priorities, ties, pairs, reasons, thresholds, node, found)
   }
 }
