@@ -19,8 +19,12 @@ pub fn Graph.largest_pairing_keeping(self, agreed: [(Int, Int)]) -> Pairing fail
   largest = @largest_pairing()
   if agreed.is_empty() { return largest }
 
-  needed = Needed { left: List.filled(@left_count, false), right: List.filled(@right_count, false) }
-  (pairing, _) = @rearranged(largest, agreement, needed)
+  essential = Essential {
+    left: List.filled(@left_count, false),
+    right: List.filled(@right_count, false),
+  }
+
+  (pairing, _) = @rearranged(largest, agreement, essential)
   pairing.with_dropped(agreement)
 }
 

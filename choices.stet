@@ -3,15 +3,15 @@
 
 part of bipartite
 
-// The largest pairings of this graph that pair all the needed nodes. `example` is one of them, for
-// the next search to start from.
-type Choices { graph: Graph, needed: Needed, example: Pairing }
-  where needed.left.size == graph.left_count,
-    needed.right.size == graph.right_count,
+// The largest pairings of this graph that pair all the essential nodes. `example` is one of them,
+// for the next search to start from.
+type Choices { graph: Graph, essential: Essential, example: Pairing }
+  where essential.left.size == graph.left_count,
+    essential.right.size == graph.right_count,
     graph.has_room_in(example.partners)
 
-// A flag for each node, which is set if the node has to be paired.
-data Needed { left: List<Bool>, right: List<Bool> }
+// A flag for each node, which is set if the node is essential, and so has to be paired.
+data Essential { left: List<Bool>, right: List<Bool> }
 
 // The largest pairings that are best by the priorities of both sides. The thresholds are the
 // weakest nodes in reach, which unlike the rivals suit them all.
@@ -31,14 +31,14 @@ fn Graph.best_by_priority(
   left = @leeway(:left, priorities.left, pairing, @edges)
   right = @leeway(:right, priorities.right, pairing, back_edges)
   graph = @with_links(@links.filter(link => left.allows(link) and right.allows(link)))
-  needed = Needed {
-    left: List.filled_by(@left_count, node => left.needs(node)),
-    right: List.filled_by(@right_count, node => right.needs(node)),
+  essential = Essential {
+    left: List.filled_by(@left_count, node => left.is_essential(node)),
+    right: List.filled_by(@right_count, node => right.is_essential(node)),
   }
 
   prove @is_as_good(priorities.left, priorities.right, pairing.pairs, pairing.pairs)
   thresholds = Thresholds { ties: :unbroken, left: take left.weakest, right: take right.weakest }
-  (Choices { graph, needed, example: pairing }, thresholds)
+  (Choices { graph, essential, example: pairing }, thresholds)
 }
 
 // The choices that have the most agreed pairs. By the prices of any one of them, they only use
@@ -51,22 +51,25 @@ fn Choices.best_by_agreement(self, agreement: Agreement) -> Choices {
   claim result.example.cover == @example.cover
   claim @has_most_agreed_in(agreement.given, result)
 
-  (pairing, prices) = @graph.rearranged(@example, agreement, @needed)
+  (pairing, prices) = @graph.rearranged(@example, agreement, @essential)
   agreed = agreement.partners.left
   Choices {
     graph: @graph.with_links(@graph.links.filter(link => slack_of(link, agreed, prices) == 0)),
-    needed: Needed {
-      left: List.filled_by(prices.left.size, node => @needed.left[node] or prices.left[node] > 0),
+    essential: Essential {
+      left: List.filled_by(
+        prices.left.size,
+        node => @essential.left[node] or prices.left[node] > 0,
+      ),
       right: List.filled_by(
         prices.right.size,
-        node => @needed.right[node] or prices.right[node] > 0,
+        node => @essential.right[node] or prices.right[node] > 0,
       ),
     },
     example: pairing,
   }
 }
 
-// The choice that keeps the lowest numbers. That's settling by a priority that only the needed
+// The choice that keeps the lowest numbers. That's settling by a priority that only the essential
 // nodes have.
 fn Choices.best_by_number(self, agreement: Agreement) -> Pairing {
   require @graph.has_room_in(agreement.partners)
@@ -74,12 +77,12 @@ fn Choices.best_by_number(self, agreement: Agreement) -> Pairing {
   claim result.cover == @example.cover and result.cover.size() == result.pairs.size
   claim are_in_order(result.pairs) and @is_first(agreement.given, result.pairs)
 
-  lefts = as_priorities(@needed.left)
-  rights = as_priorities(@needed.right)
+  lefts = as_priorities(@essential.left)
+  rights = as_priorities(@essential.right)
   priorities = Priorities { left: lefts, right: rights }
   (pairing, thresholds) = @graph.favoring(priorities, :by_number, @example, @graph.back_edges())
-  @graph.check_lowest(:left, @needed.left, pairing, thresholds.left)
-  @graph.check_lowest(:right, @needed.right, pairing, thresholds.right)
+  @graph.check_lowest(:left, @essential.left, pairing, thresholds.left)
+  @graph.check_lowest(:right, @essential.right, pairing, thresholds.right)
   if agreement.count_in(pairing.pairs) != agreement.count_in(@example.pairs) {
     panic("the choice among ties loses an agreed pair")
   }
@@ -87,20 +90,20 @@ fn Choices.best_by_number(self, agreement: Agreement) -> Pairing {
   pairing
 }
 
-// Panics unless the thresholds show that this side keeps the needed nodes, and then the lowest
+// Panics unless the thresholds show that this side keeps the essential nodes, and then the lowest
 // numbers.
-fn Graph.check_lowest(self, side: Side, is_needed: [Bool], pairing: Pairing, thresholds: [u32]) {
-  require @has_room_in(pairing.partners), is_needed.size == @near_count(side)
+fn Graph.check_lowest(self, side: Side, is_essential: [Bool], pairing: Pairing, thresholds: [u32]) {
+  require @has_room_in(pairing.partners), is_essential.size == @near_count(side)
   proved require @is_pairing(pairing.pairs)
   claim every other: List<Link> {
     if @is_pairing(other)
-        and pairs_all(other, side, is_needed)
-        and pairs_all(pairing.pairs, side, is_needed) {
+        and pairs_all(other, side, is_essential)
+        and pairs_all(pairing.pairs, side, is_essential) {
       comes_first(side, pairing.pairs, other)
     }
   }
 
-  priorities = as_priorities(is_needed)
+  priorities = as_priorities(is_essential)
   partners = pairing.partners_from(side)
   if not @check_thresholds(side, priorities, :by_number, partners, thresholds) {
     panic("the choice among ties fails its check")
@@ -111,10 +114,10 @@ fn Graph.check_lowest(self, side: Side, is_needed: [Bool], pairing: Pairing, thr
   )
 }
 
-fn as_priorities(is_needed: [Bool]) -> List<Int> {
-  claim result.size == is_needed.size
+fn as_priorities(is_essential: [Bool]) -> List<Int> {
+  claim result.size == is_essential.size
 
-  is_needed.map(flag => if flag { 1 } else { 0 })
+  is_essential.map(flag => if flag { 1 } else { 0 })
 }
 
 // The same nodes, with just these of the links.
@@ -161,14 +164,14 @@ spec fn Choices.is_first(self, agreed: [(Int, Int)], pairs: List<Link>) -> Bool 
     }
 }
 
-spec fn Choices.has(self, pairs: [Link]) -> Bool { @graph.is_choice(@needed, pairs) }
+spec fn Choices.has(self, pairs: [Link]) -> Bool { @graph.is_choice(@essential, pairs) }
 
-spec fn Graph.is_choice(self, needed: Needed, pairs: [Link]) -> Bool {
+spec fn Graph.is_choice(self, essential: Essential, pairs: [Link]) -> Bool {
   @is_largest(pairs)
-    and pairs_all(pairs, :left, needed.left)
-    and pairs_all(pairs, :right, needed.right)
+    and pairs_all(pairs, :left, essential.left)
+    and pairs_all(pairs, :right, essential.right)
 }
 
-spec fn pairs_all(pairs: [Link], side: Side, is_needed: [Bool]) -> Bool {
-  every node, flag in is_needed { not flag or is_paired(pairs, side, node) }
+spec fn pairs_all(pairs: [Link], side: Side, is_essential: [Bool]) -> Bool {
+  every node, flag in is_essential { not flag or is_paired(pairs, side, node) }
 }

@@ -1,18 +1,19 @@
 // The Hungarian search for the pairing that has the most agreed pairs, of those that pair the same
-// right nodes, and all the left nodes that are needed.
+// right nodes, and all the left nodes that are essential. An essential node is one that has to be
+// paired.
 //
 // Each node has a price, and a link's slack is what its two prices add up to, less 1 if it's
-// agreed. No slack is ever negative, and a pair's is 0. A left node that isn't needed never has a
-// negative price, and has a price of 0 while it's unpaired. So once all the other nodes are paired,
-// no other way to pair them has more agreed pairs.
+// agreed. No slack is ever negative, and a pair's is 0. A left node that isn't essential never has
+// a negative price, and has a price of 0 while it's unpaired. So once all the other nodes are
+// paired, no other way to pair them has more agreed pairs.
 //
 // The search starts with every agreed pair in place, which leaves some right nodes waiting. Each
 // phase moves the prices until a path with no slack leads to every one of those, and then lets
 // Hopcroft-Karp swap along such paths. A node that waits for k phases needs a path that breaks at
 // least k - 1 more agreed pairs than it mends, so there are O(sqrt(nodes)) phases.
 //
-// That can leave needed left nodes waiting. So the two sides trade places, and more phases pair
-// those, by paths that start wherever a node that isn't needed can let go of its partner.
+// That can leave essential left nodes waiting. So the two sides trade places, and more phases pair
+// those, by paths that start wherever a node that isn't essential can let go of its partner.
 
 import graph as directed
 import ./crowds { Crowd }
@@ -29,19 +30,19 @@ fn Prices.mirrored(self) -> Prices { Prices { left: @right, right: @left } }
 // A node that has no edges has a price of 0.
 pub data Priced { partners: Partners, prices: Prices }
 
-// These all go by a crowd's numbers. `is_needed` flags the right nodes that have to be paired.
-type Search { agreed: Partners, is_needed: List<Bool>, partners: Partners, prices: Prices }
+// These all go by a crowd's numbers. `is_essential` flags the right nodes that have to be paired.
+type Search { agreed: Partners, is_essential: List<Bool>, partners: Partners, prices: Prices }
 
 // `agreed` has each left node's agreed partner, which is ignored unless an edge leads to it. Each
-// needed left node or right node that has an edge must be paired, by an edge. Nodes with no edges
-// keep their partners.
+// essential left node or right node that has an edge must be paired, by an edge. Nodes with no
+// edges keep their partners.
 pub fn search(
   edges: directed.Graph,
   agreed: [u32],
-  is_needed: [Bool],
+  is_essential: [Bool],
   take partners: Partners,
 ) -> Priced {
-  require partners.fit(edges), agreed.size == partners.left.size, is_needed.size == agreed.size
+  require partners.fit(edges), agreed.size == partners.left.size, is_essential.size == agreed.size
   claim result.partners.fit(edges)
   claim result.partners.left.size == old partners.left.size
   claim result.partners.right.size == old partners.right.size
@@ -52,7 +53,7 @@ pub fn search(
   rights = crowd.lefts.map(left => partners.left[left])
   var state = Search(crowd, rights, agreed)
   state.pair_all(crowd.edges)
-  state.pair_needed_lefts(crowd.edges, crowd.lefts.map(left => is_needed[left]))
+  state.pair_essential_lefts(crowd.edges, crowd.lefts.map(left => is_essential[left]))
 
   var prices = Prices {
     left: List.filled(partners.left.size, i32(0)),
@@ -81,9 +82,9 @@ fn Search.new(crowd: Crowd, rights: [u32], agreed: [u32]) -> Search {
   require rights.size == crowd.lefts.size, crowd.lefts.all(left => left < agreed.size)
   claim result.fits(crowd.edges)
 
-  nobody = List.filled(rights.size, unpaired)
+  no_partners = List.filled(rights.size, unpaired)
   free = List.filled(rights.size, i32(0))
-  var partners = Partners { left: nobody, right: nobody }
+  var partners = Partners { left: no_partners, right: no_partners }
   var prices = Prices { left: free, right: free }
   for node, left in crowd.lefts {
     right =
@@ -101,17 +102,17 @@ fn Search.new(crowd: Crowd, rights: [u32], agreed: [u32]) -> Search {
     }
   }
 
-  Search { agreed: usable, is_needed: rights.map(right => right != unpaired), partners, prices }
+  Search { agreed: usable, is_essential: rights.map(right => right != unpaired), partners, prices }
 }
 
 // Runs phases on the mirror image, if any of these left nodes is unpaired.
-fn Search.pair_needed_lefts(edit self, edges: directed.Graph, take is_needed: List<Bool>) {
-  require @fits(edges), is_needed.size == edges.node_count
+fn Search.pair_essential_lefts(edit self, edges: directed.Graph, take is_essential: List<Bool>) {
+  require @fits(edges), is_essential.size == edges.node_count
   claim @fits(edges)
 
   var mirror = Search {
     agreed: @agreed.mirrored(),
-    is_needed,
+    is_essential,
     partners: @partners.mirrored(),
     prices: @prices.mirrored(),
   }
@@ -147,11 +148,11 @@ fn Search.pair_all(edit self, edges: directed.Graph) {
 }
 
 fn Search.count_waiting(self) -> Size {
-  require @is_needed.size == @partners.right.size
+  require @is_essential.size == @partners.right.size
 
   var waiting: Size = 0
   for right, left in @partners.right {
-    if left == unpaired and @is_needed[right] { waiting += 1 }
+    if left == unpaired and @is_essential[right] { waiting += 1 }
   }
 
   waiting
@@ -171,9 +172,9 @@ fn Search.measure_distances(self, edges: directed.Graph, waiting: Int) -> (List<
     if partner == unpaired { @reach_from(left, 0, edges, edit distances, edit layers) }
   }
 
-  // A node that isn't needed lets go of its partner once its price has come down to 0.
+  // A node that isn't essential lets go of its partner once its price has come down to 0.
   for right, partner in @partners.right {
-    if partner == unpaired or @is_needed[right] { continue }
+    if partner == unpaired or @is_essential[right] { continue }
     reach_at(right, @prices.right[right], edit distances, edit layers)
   }
 
@@ -186,7 +187,7 @@ fn Search.measure_distances(self, edges: directed.Graph, waiting: Int) -> (List<
       holder = @partners.right[right]
       if holder != unpaired {
         @reach_from(holder, distance, edges, edit distances, edit layers)
-      } else if @is_needed[right] {
+      } else if @is_essential[right] {
         found += 1
       }
 
@@ -221,12 +222,12 @@ inline fn reach_at(right: Int, distance: Int, edit distances: [u32], edit layers
 // This leaves no slack on the shortest paths, up to the furthest distance.
 fn Search.move_prices(edit self, distances: [u32], furthest: Size) {
   require @prices.right.size == distances.size, @partners.right.size == distances.size
-  require @is_needed.size == distances.size
+  require @is_essential.size == distances.size
   require @partners.right.all(left => left == unpaired or left < @prices.left.size)
 
   for right, distance in distances {
     holder = @partners.right[right]
-    if holder == unpaired and not @is_needed[right] { continue }
+    if holder == unpaired and not @is_essential[right] { continue }
     change = min(Int(distance), furthest)
     @prices.right[right] = as_price(@prices.right[right] - change)
     if holder != unpaired {
@@ -235,7 +236,7 @@ fn Search.move_prices(edit self, distances: [u32], furthest: Size) {
   }
 }
 
-// The spare right nodes let go of their partners, and get back those that no waiting node needs.
+// The spare right nodes let go of their partners, and get back those that no waiting node takes.
 fn Search.swap_along_tight_edges(edit self, edges: directed.Graph) {
   require @fits(edges)
   claim @fits(edges)
@@ -275,7 +276,7 @@ fn as_price(amount: Int) -> i32 {
 
 // Whether this right node can be left unpaired at the present prices.
 inline fn Search.is_spare(self, right: Int) -> Bool {
-  not @is_needed[right] and @prices.right[right] == 0
+  not @is_essential[right] and @prices.right[right] == 0
 }
 
 inline fn Search.slack(self, left: Int, right: Int) -> Int {
@@ -286,7 +287,7 @@ fn Search.fits(self, edges: directed.Graph) -> Bool {
   @partners.fit(edges)
     and @agreed.left.size == edges.node_count
     and @agreed.right.size == edges.node_count
-    and @is_needed.size == edges.node_count
+    and @is_essential.size == edges.node_count
     and @partners.left.size == edges.node_count
     and @partners.right.size == edges.node_count
     and @prices.left.size == edges.node_count

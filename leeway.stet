@@ -50,7 +50,7 @@ fn Graph.leeway(
 
 // Whether the node has to stay paired. If it's above the weakest node in its reach, a pairing that
 // left it out would do better to leave out that one.
-fn Leeway.needs(self, node: Int) -> Bool {
+fn Leeway.is_essential(self, node: Int) -> Bool {
   require 0 <= node < @weakest.size
 
   own = @weakest[node]
@@ -79,5 +79,5 @@ spec fn Leeway.has(self, pairs: [Link]) -> Bool {
     0 <= pair.end(@side) < @weakest.size
       and 0 <= pair.end(@side.other()) < @partners.right.size
       and @allows(pair)
-  }) and every node in 0..@weakest.size { not @needs(node) or is_paired(pairs, @side, node) }
+  }) and every node in 0..@weakest.size { not @is_essential(node) or is_paired(pairs, @side, node) }
 }

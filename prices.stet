@@ -4,30 +4,30 @@
 part of bipartite
 
 // Turns a largest pairing into one that has the most agreed pairs, of those that pair all the
-// needed nodes. The cover suits them all, and the prices show that none has more.
+// essential nodes. The cover suits them all, and the prices show that none has more.
 fn Graph.rearranged(
   self,
   largest: Pairing,
   agreement: Agreement,
-  needed: Needed,
+  essential: Essential,
 ) -> (Pairing, Prices) {
   require @has_room_in(largest.partners), @has_room_in(agreement.partners)
-  require needed.left.size == @left_count, needed.right.size == @right_count
+  require essential.left.size == @left_count, essential.right.size == @right_count
   proved require @is_largest(largest.pairs)
   claim @has_room_in(result.0.partners)
   claim result.1.left.size == @left_count and result.1.right.size == @right_count
   claim @is_largest(result.0.pairs) and are_in_order(result.0.pairs)
   claim result.0.cover == largest.cover and result.0.cover.size() == result.0.pairs.size
-  claim @is_best_choice(needed, agreement, result.1, result.0.pairs)
+  claim @is_best_choice(essential, agreement, result.1, result.0.pairs)
 
   ranks = @rank_nodes(largest)
   agreed = agreement.partners
   for_left =
-    hungarian.search(@usable_edges(:left, ranks), agreed.left, needed.left, largest.partners)
+    hungarian.search(@usable_edges(:left, ranks), agreed.left, essential.left, largest.partners)
   for_right = hungarian.search(
     @usable_edges(:right, ranks),
     agreed.right,
-    needed.right,
+    essential.right,
     for_left.partners.mirrored(),
   )
 
@@ -45,12 +45,14 @@ fn Graph.rearranged(
     }),
   }
 
-  if not @check_prices(ranks, needed, agreed.left, pairing.pairs, prices) {
+  if not @check_prices(ranks, essential, agreed.left, pairing.pairs, prices) {
     panic("the choice of agreed pairs fails its check")
   }
 
   proof equal_cover_shows_largest(self, pairing.pairs, pairing.cover)
-  proof prices_show_most_kept(self, largest.pairs, ranks, needed, agreement, pairing.pairs, prices)
+  proof prices_show_most_kept(
+    self, largest.pairs, ranks, essential, agreement, pairing.pairs, prices,
+  )
   (pairing, prices)
 }
 
@@ -75,32 +77,34 @@ fn Graph.usable_edges(self, side: Side, ranks: Ranks) -> directed.Graph {
   edges_of(usable, @near_count(side), @far_count(side)) else panic("the links were checked")
 }
 
-// Checks that no largest pairing of the needed nodes has more agreed pairs. No usable link has a
+// Checks that no largest pairing of the essential nodes has more agreed pairs. No usable link has a
 // negative slack, and no node that can be left out has a negative price. So no such pairing has
 // more agreed pairs than all the prices add up to.
 fn Graph.check_prices(
   self,
   ranks: Ranks,
-  needed: Needed,
+  essential: Essential,
   agreed: [u32],
   pairs: [Link],
   prices: Prices,
 ) -> Bool {
-  require needed.left.size == @left_count, needed.right.size == @right_count
+  require essential.left.size == @left_count, essential.right.size == @right_count
   require ranks.left.size == @left_count, ranks.right.size == @right_count
   require prices.left.size == @left_count, prices.right.size == @right_count
   require agreed.size == @left_count, are_within(pairs, @left_count, @right_count)
-  claim if result { @are_prices(ranks, needed, agreed, prices) }
+  claim if result { @are_prices(ranks, essential, agreed, prices) }
   claim if result {
     pairs.count(pair => is_partner(agreed, pair)) == total_of(prices)
   }
 
   for left, price in prices.left {
-    if price < 0 and ranks.left[left] == 0 and not needed.left[left] { return false }
+    if price < 0 and ranks.left[left] == 0 and not essential.left[left] { return false }
   }
 
   for right, price in prices.right {
-    if price < 0 and ranks.right[right] == ranks.last and not needed.right[right] { return false }
+    if price < 0 and ranks.right[right] == ranks.last and not essential.right[right] {
+      return false
+    }
   }
 
   for link in @links {
@@ -124,13 +128,13 @@ fn slack_of(link: Link, agreed: [u32], prices: Prices) -> Int {
 // No choice has more agreed pairs than these, and one that has as many meets the prices.
 spec fn Graph.is_best_choice(
   self,
-  needed: Needed,
+  essential: Essential,
   agreement: Agreement,
   prices: Prices,
   pairs: [Link],
 ) -> Bool {
   every other: List<Link> {
-    if @is_choice(needed, other) {
+    if @is_choice(essential, other) {
       agreed_count(agreement.given, other) < agreed_count(agreement.given, pairs)
         or (agreed_count(agreement.given, other) == agreed_count(agreement.given, pairs)
           and meets_prices(agreement.partners.left, prices, other))
@@ -151,17 +155,17 @@ spec fn meets_prices(agreed: [u32], prices: Prices, pairs: [Link]) -> Bool {
 spec fn Graph.are_prices(
   self,
   ranks: Ranks,
-  needed: Needed,
+  essential: Essential,
   agreed: [u32],
   prices: Prices,
 ) -> Bool {
-  prices.left.size == ranks.left.size == needed.left.size
-    and prices.right.size == ranks.right.size == needed.right.size
+  prices.left.size == ranks.left.size == essential.left.size
+    and prices.right.size == ranks.right.size == essential.right.size
     and (every left, price in prices.left {
-      price >= 0 or ranks.left[left] != 0 or needed.left[left]
+      price >= 0 or ranks.left[left] != 0 or essential.left[left]
     })
     and (every right, price in prices.right {
-      price >= 0 or ranks.right[right] != ranks.last or needed.right[right]
+      price >= 0 or ranks.right[right] != ranks.last or essential.right[right]
     })
     and every link in @links {
       if is_level(link, ranks) {

@@ -13,7 +13,7 @@ fn passes_as_most_kept(side: Side, chosen: Int, near: List<i32>, far: List<i32>)
 
   graph.check_prices(
     graph.rank_nodes(graph.largest_pairing()),
-    Needed { left: prices.left.map(_ => false), right: prices.right.map(_ => false) },
+    Essential { left: prices.left.map(_ => false), right: prices.right.map(_ => false) },
     agreed,
     [graph.links[chosen]],
     prices,

@@ -2,8 +2,8 @@
 
 part of bipartite
 
-// A needed node can only be used up by itself, and one that isn't below its threshold by whoever
-// takes over its partner.
+// An essential node can only be used up by itself, and one that isn't below its threshold by
+// whoever takes over its partner.
 proof fn as_good_stays_in_leeway(graph: Graph, pairs: [Link], leeway: Leeway) {
   spec side = leeway.side
   spec priorities = leeway.priorities
@@ -19,7 +19,7 @@ proof fn as_good_stays_in_leeway(graph: Graph, pairs: [Link], leeway: Leeway) {
   } by {
     Leeway { partners, weakest: thresholds, .. } = leeway
     prove every node in 0..thresholds.size {
-      if leeway.needs(node) { is_paired(other, side, node) }
+      if leeway.is_essential(node) { is_paired(other, side, node) }
     } by {
       least = priority_of(priorities, node)
       high_nodes_are_used_up(graph, side, priorities, pairs, partners, thresholds, other, least)

@@ -45,7 +45,7 @@ proof fn prices_show_most_kept(
   graph: Graph,
   largest: List<Link>,
   ranks: Ranks,
-  needed: Needed,
+  essential: Essential,
   agreement: Agreement,
   pairs: List<Link>,
   prices: Prices,
@@ -53,15 +53,15 @@ proof fn prices_show_most_kept(
   spec agreed = agreement.partners.left
 
   require graph.is_largest(largest), graph.is_ranking(largest, ranks), graph.is_pairing(pairs)
-  require graph.are_prices(ranks, needed, agreed, prices)
+  require graph.are_prices(ranks, essential, agreed, prices)
   require pairs.count(pair => is_partner(agreed, pair)) == total_of(prices)
 
-  claim graph.is_best_choice(needed, agreement, prices, pairs)
+  claim graph.is_best_choice(essential, agreement, prices, pairs)
 
   prove every link in graph.links { is_partner(agreed, link) == is_agreed(agreement.given, link) }
   prove agreed_count(agreement.given, pairs) == total_of(prices)
   prove every other: List<Link> {
-    if graph.is_choice(needed, other) {
+    if graph.is_choice(essential, other) {
       agreed_count(agreement.given, other) < total_of(prices)
         or (agreed_count(agreement.given, other) == total_of(prices)
           and meets_prices(agreed, prices, other))
