@@ -15,10 +15,10 @@ part builder
 part choices
 part laws
 part leeway
+part levels
 part pairing
 part prices
 part priorities
-part ranks
 part reasons
 part settlement
 part shortages

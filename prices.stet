@@ -20,12 +20,12 @@ fn Graph.rearranged(
   claim result.0.cover == largest.cover and result.0.cover.size() == result.0.pairs.size
   claim @is_best_choice(essential, agreement, result.1, result.0.pairs)
 
-  ranks = @rank_nodes(largest)
+  levels = @find_levels(largest)
   agreed = agreement.partners
   for_left =
-    hungarian.search(@usable_edges(:left, ranks), agreed.left, essential.left, largest.partners)
+    hungarian.search(@usable_edges(:left, levels), agreed.left, essential.left, largest.partners)
   for_right = hungarian.search(
-    @usable_edges(:right, ranks),
+    @usable_edges(:right, levels),
     agreed.right,
     essential.right,
     for_left.partners.mirrored(),
@@ -35,41 +35,41 @@ fn Graph.rearranged(
     else panic("the rearranged pairing fails its check")
 
   prices = Prices {
-    left: List.filled_by(@left_count, left => match ranks.chooser(ranks.left[left]) {
+    left: List.filled_by(@left_count, left => match levels.chooser(levels.left[left]) {
       :left => for_left.prices.left[left]
       :right => for_right.prices.right[left]
     }),
-    right: List.filled_by(@right_count, right => match ranks.chooser(ranks.right[right]) {
+    right: List.filled_by(@right_count, right => match levels.chooser(levels.right[right]) {
       :left => for_left.prices.right[right]
       :right => for_right.prices.left[right]
     }),
   }
 
-  if not @check_prices(ranks, essential, agreed.left, pairing.pairs, prices) {
+  if not @check_prices(levels, essential, agreed.left, pairing.pairs, prices) {
     panic("the choice of agreed pairs fails its check")
   }
 
   proof equal_cover_shows_largest(self, pairing.pairs, pairing.cover)
   proof prices_show_most_kept(
-    self, largest.pairs, ranks, essential, agreement, pairing.pairs, prices,
+    self, largest.pairs, levels, essential, agreement, pairing.pairs, prices,
   )
   (pairing, prices)
 }
 
-// The side that the search starts from at this rank. Every largest pairing pairs all of the other.
-fn Ranks.chooser(self, rank: u32) -> Side {
-  if rank == @last { :right } else { :left }
+// The side that the search starts from at this level. Every largest pairing pairs all of the other.
+fn Levels.chooser(self, level: u32) -> Side {
+  if level == @last { :right } else { :left }
 }
 
-// The links that some largest pairing has, at the ranks where this side chooses, as edges from it.
-fn Graph.usable_edges(self, side: Side, ranks: Ranks) -> directed.Graph {
-  require ranks.left.size == @left_count, ranks.right.size == @right_count
+// The links that some largest pairing has, at the levels where this side chooses, as edges from it.
+fn Graph.usable_edges(self, side: Side, levels: Levels) -> directed.Graph {
+  require levels.left.size == @left_count, levels.right.size == @right_count
   claim result.node_count == @edges.node_count and has_targets_below(result, @far_count(side))
 
   var usable = List<(Int, Int)>()
   for link in @links {
-    rank = ranks.left[link.left]
-    if rank == ranks.right[link.right] and ranks.chooser(rank) == side {
+    level = levels.left[link.left]
+    if level == levels.right[link.right] and levels.chooser(level) == side {
       usable.push((link.near(side), link.far(side)))
     }
   }
@@ -82,33 +82,33 @@ fn Graph.usable_edges(self, side: Side, ranks: Ranks) -> directed.Graph {
 // more agreed pairs than all the prices add up to.
 fn Graph.check_prices(
   self,
-  ranks: Ranks,
+  levels: Levels,
   essential: Essential,
   agreed: [u32],
   pairs: [Link],
   prices: Prices,
 ) -> Bool {
   require essential.left.size == @left_count, essential.right.size == @right_count
-  require ranks.left.size == @left_count, ranks.right.size == @right_count
+  require levels.left.size == @left_count, levels.right.size == @right_count
   require prices.left.size == @left_count, prices.right.size == @right_count
   require agreed.size == @left_count, are_within(pairs, @left_count, @right_count)
-  claim if result { @are_prices(ranks, essential, agreed, prices) }
+  claim if result { @are_prices(levels, essential, agreed, prices) }
   claim if result {
     pairs.count(pair => is_partner(agreed, pair)) == total_of(prices)
   }
 
   for left, price in prices.left {
-    if price < 0 and ranks.left[left] == 0 and not essential.left[left] { return false }
+    if price < 0 and levels.left[left] == 0 and not essential.left[left] { return false }
   }
 
   for right, price in prices.right {
-    if price < 0 and ranks.right[right] == ranks.last and not essential.right[right] {
+    if price < 0 and levels.right[right] == levels.last and not essential.right[right] {
       return false
     }
   }
 
   for link in @links {
-    is_usable = ranks.left[link.left] == ranks.right[link.right]
+    is_usable = levels.left[link.left] == levels.right[link.right]
     if is_usable and slack_of(link, agreed, prices) < 0 { return false }
   }
 
@@ -154,21 +154,21 @@ spec fn meets_prices(agreed: [u32], prices: Prices, pairs: [Link]) -> Bool {
 
 spec fn Graph.are_prices(
   self,
-  ranks: Ranks,
+  levels: Levels,
   essential: Essential,
   agreed: [u32],
   prices: Prices,
 ) -> Bool {
-  prices.left.size == ranks.left.size == essential.left.size
-    and prices.right.size == ranks.right.size == essential.right.size
+  prices.left.size == levels.left.size == essential.left.size
+    and prices.right.size == levels.right.size == essential.right.size
     and (every left, price in prices.left {
-      price >= 0 or ranks.left[left] != 0 or essential.left[left]
+      price >= 0 or levels.left[left] != 0 or essential.left[left]
     })
     and (every right, price in prices.right {
-      price >= 0 or ranks.right[right] != ranks.last or essential.right[right]
+      price >= 0 or levels.right[right] != levels.last or essential.right[right]
     })
     and every link in @links {
-      if is_level(link, ranks) {
+      if is_level(link, levels) {
         prices.left[link.left] + prices.right[link.right]
           >= if is_partner(agreed, link) { 1 } else { 0 }
       }

@@ -12,7 +12,7 @@ fn passes_as_most_kept(side: Side, chosen: Int, near: List<i32>, far: List<i32>)
   }
 
   graph.check_prices(
-    graph.rank_nodes(graph.largest_pairing()),
+    graph.find_levels(graph.largest_pairing()),
     Essential { left: prices.left.map(_ => false), right: prices.right.map(_ => false) },
     agreed,
     [graph.links[chosen]],

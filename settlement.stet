@@ -12,12 +12,12 @@ pub type Settlement {
   // from the oversupplied part come first, and those from the undersupplied part last.
   pub readonly steps: List<Block>,
 
-  ranks: Ranks,
+  levels: Levels,
   left_reasons: Reasons,
   right_reasons: Reasons,
 }
-  claim @ranks.fits(@pairing.pairs) and @ranks.has_blocks_for(@pairing.pairs)
-  claim are_blocks_of(@pairing.pairs, @ranks, @steps)
+  claim @levels.fits(@pairing.pairs) and @levels.has_blocks_for(@pairing.pairs)
+  claim are_blocks_of(@pairing.pairs, @levels, @steps)
 
 // Decides who is left out. Each side's nodes are taken from the highest priority down, and in a tie
 // from the lowest number up. A node is kept if it can be paired along with those already kept.
@@ -119,10 +119,10 @@ fn Graph.settlement(
     right: positions_of(unpaired, pairing.partners.right),
   }
 
-  places = @rank_nodes(largest)
-  (steps, ranks) = @steps(pairing, places)
+  places = @find_levels(largest)
+  (steps, levels) = @steps(pairing, places)
   proof parts_follow_from_places(self, largest.pairs, places, pairing.pairs, steps)
-  Settlement { pairing, left_out, steps, ranks, left_reasons, right_reasons }
+  Settlement { pairing, left_out, steps, levels, left_reasons, right_reasons }
 }
 
 // Why this left node is left out, or none if it's kept. That's the smallest group, made of the node
@@ -146,22 +146,22 @@ pub fn Settlement.reason_for_right(self, right: Int) -> Shortage? {
 
 // The position of the step that has this left node, or none if it's left out.
 pub fn Settlement.step_of_left(self, left: Int) -> Int? {
-  require 0 <= left < @ranks.left.size
+  require 0 <= left < @levels.left.size
   claim (result is not none) == pairs_left(@pairing.pairs, left)
   claim if result is some(at) { 0 <= at < @steps.size }
   claim every at, step in @steps { pairs_left(step.pairs, left) == (result == at) }
 
-  if @ranks.place(@ranks.left[left]) is :block(at) { at } else { none }
+  if @levels.place(@levels.left[left]) is :block(at) { at } else { none }
 }
 
 // The same, for a right node.
 pub fn Settlement.step_of_right(self, right: Int) -> Int? {
-  require 0 <= right < @ranks.right.size
+  require 0 <= right < @levels.right.size
   claim (result is not none) == pairs_right(@pairing.pairs, right)
   claim if result is some(at) { 0 <= at < @steps.size }
   claim every at, step in @steps { pairs_right(step.pairs, right) == (result == at) }
 
-  if @ranks.place(@ranks.right[right]) is :block(at) { at } else { none }
+  if @levels.place(@levels.right[right]) is :block(at) { at } else { none }
 }
 
 // The links without repeats, as edges from a right node's number to a left node's.
@@ -232,8 +232,8 @@ pub spec fn Graph.are_unpaired(self, pairs: [Link], nodes: Nodes) -> Bool {
 
 // Every node of the graph can be asked for its reason and its step.
 spec fn Graph.can_look_up(self, settlement: Settlement) -> Bool {
-  settlement.ranks.left.size == @left_count == settlement.left_reasons.partners.left.size
-    and settlement.ranks.right.size == @right_count == settlement.right_reasons.partners.left.size
+  settlement.levels.left.size == @left_count == settlement.left_reasons.partners.left.size
+    and settlement.levels.right.size == @right_count == settlement.right_reasons.partners.left.size
 }
 
 // This has the same nodes as `whole`, and no other links.

@@ -2,9 +2,9 @@
 
 part of bipartite
 
-// Returns the steps, and ranks that say which step each node is in. `places` are the ranks of the
+// Returns the steps, and levels that say which step each node is in. `places` are the levels of the
 // whole graph.
-fn Graph.steps(self, pairing: Pairing, places: Ranks) -> (List<Block>, Ranks) {
+fn Graph.steps(self, pairing: Pairing, places: Levels) -> (List<Block>, Levels) {
   require @has_room_in(pairing.partners), places.left.size == @left_count
   proved require @is_largest(pairing.pairs), are_in_order(pairing.pairs)
   claim result.1.left.size == @left_count and result.1.right.size == @right_count
@@ -16,19 +16,19 @@ fn Graph.steps(self, pairing: Pairing, places: Ranks) -> (List<Block>, Ranks) {
 
   // The pairs all remain, so there's no need to search again.
   proof largest_in_rest(self, pairing.pairs, rest)
-  unsorted = rest.rank_nodes(pairing)
+  unsorted = rest.find_levels(pairing)
   proof pairs_are_in_blocks(self, pairing.pairs, rest, unsorted)
-  ranks = unsorted.in_order_of(places)
-  if not rest.check_ranks(pairing.pairs, ranks) or not ranks.check_order(places) {
+  levels = unsorted.in_order_of(places)
+  if not rest.check_levels(pairing.pairs, levels) or not levels.check_order(places) {
     panic("the order of the steps fails its check")
   }
 
-  steps = rest.blocks(pairing.pairs, ranks)
+  steps = rest.blocks(pairing.pairs, levels)
   prove every at, step in steps { rest.is_block(step) } by {
-    block_is_right(rest, pairing.pairs, ranks, steps, at)
+    block_is_right(rest, pairing.pairs, levels, steps, at)
   }
 
-  (steps, ranks)
+  (steps, levels)
 }
 
 // The unpaired nodes lose their links. They stay in the graph, so that no node's number changes,
@@ -58,67 +58,67 @@ fn Graph.without_unpaired(self, pairing: Pairing) -> Graph {
   Graph(@left_count, @right_count, links) catch _ { panic("the links were checked") }
 }
 
-// The same blocks, sorted by the ranks that their nodes have in `places`, and then by their own. So
-// if no link leads up in either ranking, none does in the result.
-fn Ranks.in_order_of(self, places: Ranks) -> Ranks {
+// The same blocks, sorted by the levels that their nodes have in `places`, and then by their own.
+// So if no link leads up in either of the two, none does in the result.
+fn Levels.in_order_of(self, places: Levels) -> Levels {
   require places.left.size == @left.size
   claim result.left.size == @left.size and result.right.size == @right.size
   claim result.last == @last
-  claim every left, rank in @left { result.is_block(result.left[left]) == @is_block(rank) }
-  claim every left, rank in @left {
-    every other, other_rank in @left {
-      if result.left[left] == result.left[other] { rank == other_rank }
+  claim every left, level in @left { result.is_block(result.left[left]) == @is_block(level) }
+  claim every left, level in @left {
+    every other, other_level in @left {
+      if result.left[left] == result.left[other] { level == other_level }
     }
   }
 
   var order = List.filled(@last - 1, (u32(0), u32(0)))
-  for left, rank in @left {
+  for left, level in @left {
     invariant every done in @left[..left] {
       if @is_block(done) { order[done - 1].1 == done }
     }
 
-    if @is_block(rank) { order[rank - 1] = (places.left[left], rank) }
+    if @is_block(level) { order[level - 1] = (places.left[left], level) }
   }
 
   order.sort()
 
-  var moved = List.filled(@last, unranked)
-  for at, (_, rank) in order {
+  var moved = List.filled(@last, no_level)
+  for at, (_, level) in order {
     invariant every each, to in moved {
-      to == unranked or (0 < to <= at and order[to - 1].1 == each)
+      to == no_level or (0 < to <= at and order[to - 1].1 == each)
     }
 
-    invariant every done in order[..at] { done.1 < moved.size and moved[done.1] != unranked }
+    invariant every done in order[..at] { done.1 < moved.size and moved[done.1] != no_level }
 
-    edit slot = moved.get(rank) else panic("a sort keeps its items")
+    edit slot = moved.get(level) else panic("a sort keeps its items")
     slot = u32(at + 1)
   }
 
-  Ranks {
-    left: @left.map(rank => if @is_block(rank) { moved[rank] } else { rank }),
-    right: @right.map(rank => if @is_block(rank) { moved[rank] } else { rank }),
+  Levels {
+    left: @left.map(level => if @is_block(level) { moved[level] } else { level }),
+    right: @right.map(level => if @is_block(level) { moved[level] } else { level }),
     last: @last,
   }
 }
 
 // Checks that each block is within one of the places, and that those are in order.
-fn Ranks.check_order(self, places: Ranks) -> Bool {
+fn Levels.check_order(self, places: Levels) -> Bool {
   require places.left.size == @left.size
   claim if result {
-    every left, rank in @left {
+    every left, level in @left {
       every other, later in @left {
-        if 0 < rank < later < @last { places.left[left] <= places.left[other] }
+        if 0 < level < later < @last { places.left[left] <= places.left[other] }
       }
     }
   }
 
   var place_of = List.filled(@last - 1, u32(0))
-  for left, rank in @left {
-    if @is_block(rank) { place_of[rank - 1] = places.left[left] }
+  for left, level in @left {
+    if @is_block(level) { place_of[level - 1] = places.left[left] }
   }
 
-  for left, rank in @left {
-    if @is_block(rank) and place_of[rank - 1] != places.left[left] { return false }
+  for left, level in @left {
+    if @is_block(level) and place_of[level - 1] != places.left[left] { return false }
   }
 
   place_of.is_sorted()
@@ -159,7 +159,7 @@ pub spec fn Graph.has_parts_in_order(self, steps: [Block]) -> Bool {
   }
 }
 
-spec fn are_in_order_of(places: Ranks, steps: [Block]) -> Bool {
+spec fn are_in_order_of(places: Levels, steps: [Block]) -> Bool {
   every later in 0..steps.size {
     every at in 0..later {
       every first in steps[at].pairs {
@@ -173,6 +173,6 @@ spec fn are_in_order_of(places: Ranks, steps: [Block]) -> Bool {
   }
 }
 
-spec fn Ranks.has_blocks_for(self, pairs: [Link]) -> Bool {
+spec fn Levels.has_blocks_for(self, pairs: [Link]) -> Bool {
   every pair in pairs { is_level(pair, self) and 0 < @left[pair.left] < @last }
 }

@@ -41,10 +41,10 @@ pub type Structure {
   // Those of a part are in order of their first members.
   pub readonly shortages: List<Shortage>,
 
-  ranks: Ranks,
+  levels: Levels,
 }
-  claim @ranks.fits(@pairing.pairs) and are_blocks_of(@pairing.pairs, @ranks, @blocks)
-  claim @ranks.lists_rank(@oversupplied, 0) and @ranks.lists_rank(@undersupplied, @ranks.last)
+  claim @levels.fits(@pairing.pairs) and are_blocks_of(@pairing.pairs, @levels, @blocks)
+  claim @levels.lists_level(@oversupplied, 0) and @levels.lists_level(@undersupplied, @levels.last)
 
 // Finds a largest pairing, and explains it. The explanation takes about linear time.
 pub fn Graph.structure(self) -> Structure {
@@ -66,7 +66,7 @@ pub fn Graph.structure(self) -> Structure {
   claim @is_unbalanced(:right, result.undersupplied.right, result.undersupplied.left)
 
   // Every node can be looked up.
-  claim result.ranks.left.size == @left_count and result.ranks.right.size == @right_count
+  claim result.levels.left.size == @left_count and result.levels.right.size == @right_count
   claim every left in 0..@left_count { result.lists_left(result.place_of_left(left), left) }
   claim every right in 0..@right_count { result.lists_right(result.place_of_right(right), right) }
 
@@ -76,90 +76,90 @@ pub fn Graph.structure(self) -> Structure {
   }
 
   pairing = @largest_pairing()
-  ranks = @rank_nodes(pairing)
-  blocks = @blocks(pairing.pairs, ranks)
-  oversupplied = ranks.nodes_at(0)
-  undersupplied = ranks.nodes_at(ranks.last)
-  proof parts_are_exact(self, pairing.pairs, ranks, oversupplied, undersupplied)
+  levels = @find_levels(pairing)
+  blocks = @blocks(pairing.pairs, levels)
+  oversupplied = levels.nodes_at(0)
+  undersupplied = levels.nodes_at(levels.last)
+  proof parts_are_exact(self, pairing.pairs, levels, oversupplied, undersupplied)
   shortages = @shortages(:left, oversupplied.left, oversupplied.right)
     + @shortages(:right, undersupplied.right, undersupplied.left)
 
   prove every at, block in blocks { @is_block(block) } by {
-    block_is_right(self, pairing.pairs, ranks, blocks, at)
+    block_is_right(self, pairing.pairs, levels, blocks, at)
   }
 
-  prove every link in @links { @has_usage(link, usage_of(link, ranks, blocks)) } by {
-    usage_is_right(self, pairing.pairs, ranks, blocks, link)
+  prove every link in @links { @has_usage(link, usage_of(link, levels, blocks)) } by {
+    usage_is_right(self, pairing.pairs, levels, blocks, link)
   }
 
   Structure {
     pairing,
-    usages: @links.map(link => usage_of(link, ranks, blocks)),
+    usages: @links.map(link => usage_of(link, levels, blocks)),
     oversupplied,
     undersupplied,
     blocks,
     shortages,
-    ranks,
+    levels,
   }
 }
 
 pub fn Structure.place_of_left(self, left: Int) -> Place {
-  require 0 <= left < @ranks.left.size
+  require 0 <= left < @levels.left.size
   claim every place: Place { @lists_left(place, left) == (place == result) }
 
-  @ranks.place(@ranks.left[left])
+  @levels.place(@levels.left[left])
 }
 
 pub fn Structure.place_of_right(self, right: Int) -> Place {
-  require 0 <= right < @ranks.right.size
+  require 0 <= right < @levels.right.size
   claim every place: Place { @lists_right(place, right) == (place == result) }
 
-  @ranks.place(@ranks.right[right])
+  @levels.place(@levels.right[right])
 }
 
 // Every largest pairing stays within the parts and blocks. Inside one of those, any link can be
 // chosen, and any can be avoided unless it's all that a block has.
-fn usage_of(link: Link, ranks: Ranks, blocks: [Block]) -> Usage {
-  require 0 <= link.left < ranks.left.size, 0 <= link.right < ranks.right.size
-  require blocks.size == ranks.last - 1
+fn usage_of(link: Link, levels: Levels, blocks: [Block]) -> Usage {
+  require 0 <= link.left < levels.left.size, 0 <= link.right < levels.right.size
+  require blocks.size == levels.last - 1
 
-  rank = ranks.left[link.left]
-  if rank != ranks.right[link.right] { return :unusable }
-  if ranks.place(rank) is :block(at) and blocks[at].pairs.size == 1 { :forced } else { :optional }
+  level = levels.left[link.left]
+  if level != levels.right[link.right] { return :unusable }
+  if levels.place(level) is :block(at) and blocks[at].pairs.size == 1 { :forced } else { :optional }
 }
 
-fn Graph.blocks(self, pairs: [Link], ranks: Ranks) -> List<Block> {
-  require ranks.left.size == @left_count, ranks.right.size == @right_count
+fn Graph.blocks(self, pairs: [Link], levels: Levels) -> List<Block> {
+  require levels.left.size == @left_count, levels.right.size == @right_count
   require are_within(pairs, @left_count, @right_count)
-  proved require @is_ranking(pairs, ranks), @is_pairing(pairs), are_in_order(pairs)
-  claim result.size == ranks.last - 1
+  proved require @are_levels(pairs, levels), @is_pairing(pairs), are_in_order(pairs)
+  claim result.size == levels.last - 1
   claim every block in result { are_in_order(block.pairs) }
-  claim are_blocks_of(pairs, ranks, result)
+  claim are_blocks_of(pairs, levels, result)
   claim @is_in_dependency_order(result) and @has_exact_needs(result)
 
-  var blocks = List.filled(ranks.last - 1, Block { pairs: [], needs: [] })
+  var blocks = List.filled(levels.last - 1, Block { pairs: [], needs: [] })
   for done, pair in pairs {
-    invariant are_blocks_of(pairs[..done], ranks, blocks)
+    invariant are_blocks_of(pairs[..done], levels, blocks)
 
-    if ranks.place(ranks.left[pair.left]) is :block(at) { blocks[at].pairs.push(pair) }
+    if levels.place(levels.left[pair.left]) is :block(at) { blocks[at].pairs.push(pair) }
   }
 
   for done, link in @links {
-    invariant every at, block in blocks { are_needs_of(@links[..done], ranks, at, block.needs) }
+    invariant every at, block in blocks { are_needs_of(@links[..done], levels, at, block.needs) }
 
-    :block(at) = ranks.place(ranks.left[link.left]) else continue
-    :block(needed) = ranks.place(ranks.right[link.right]) else continue
+    :block(at) = levels.place(levels.left[link.left]) else continue
+    :block(needed) = levels.place(levels.right[link.right]) else continue
     if needed != at { blocks[at].needs.push(needed) }
   }
 
   for edit block in blocks {
-    invariant every at in 0..blocks.size { are_needs_of(@links, ranks, at, blocks[at].needs) }
+    invariant every at in 0..blocks.size { are_needs_of(@links, levels, at, blocks[at].needs) }
 
     block.needs.sort()
     block.needs.dedup()
   }
 
-  proof needs_follow_from_ranks(self, pairs, ranks, blocks)
+  proof needs_follow_from_levels(self, pairs, levels, blocks)
   blocks
 }
 
@@ -260,36 +260,36 @@ spec fn needs_come_first(blocks: [Block]) -> Bool {
   }
 }
 
-// Each block has exactly the pairs of its rank.
-spec fn are_blocks_of(pairs: [Link], ranks: Ranks, blocks: [Block]) -> Bool {
-  blocks.size == ranks.last - 1
+// Each block has exactly the pairs of its level.
+spec fn are_blocks_of(pairs: [Link], levels: Levels, blocks: [Block]) -> Bool {
+  blocks.size == levels.last - 1
     and (every at, block in blocks {
       block.pairs.all_distinct(pair => pair.left) and every pair in block.pairs {
-        pairs.has(pair) and is_level(pair, ranks) and ranks.left[pair.left] == at + 1
+        pairs.has(pair) and is_level(pair, levels) and levels.left[pair.left] == at + 1
       }
     })
     and every pair in pairs {
-      if is_level(pair, ranks) and 0 < ranks.left[pair.left] < ranks.last {
-        blocks[ranks.left[pair.left] - 1].pairs.has(pair)
+      if is_level(pair, levels) and 0 < levels.left[pair.left] < levels.last {
+        blocks[levels.left[pair.left] - 1].pairs.has(pair)
       }
     }
 }
 
 // These are the earlier blocks that the links lead to from the block at `at`.
-spec fn are_needs_of(links: [Link], ranks: Ranks, at: Int, needs: [Int]) -> Bool {
+spec fn are_needs_of(links: [Link], levels: Levels, at: Int, needs: [Int]) -> Bool {
   (every needed in needs {
-    0 <= needed < at and any link in links { leads_between(link, ranks, at + 1, needed + 1) }
+    0 <= needed < at and any link in links { leads_between(link, levels, at + 1, needed + 1) }
   })
     and every link in links {
-      if ranks.left.get(link.left) is some(from) and ranks.right.get(link.right) is some(to) {
+      if levels.left.get(link.left) is some(from) and levels.right.get(link.right) is some(to) {
         if from == at + 1 and 0 < to < from { needs.has(to - 1) }
       }
     }
 }
 
-spec fn leads_between(link: Link, ranks: Ranks, from: Int, to: Int) -> Bool {
-  0 <= link.left < ranks.left.size
-    and 0 <= link.right < ranks.right.size
-    and ranks.left[link.left] == from
-    and ranks.right[link.right] == to
+spec fn leads_between(link: Link, levels: Levels, from: Int, to: Int) -> Bool {
+  0 <= link.left < levels.left.size
+    and 0 <= link.right < levels.right.size
+    and levels.left[link.left] == from
+    and levels.right[link.right] == to
 }

@@ -44,7 +44,7 @@ proof fn prices_pay_for_pairs(prices: Prices, given: [(Int, Int)], pairs: [Link]
 proof fn prices_show_most_kept(
   graph: Graph,
   largest: List<Link>,
-  ranks: Ranks,
+  levels: Levels,
   essential: Essential,
   agreement: Agreement,
   pairs: List<Link>,
@@ -52,8 +52,8 @@ proof fn prices_show_most_kept(
 ) {
   spec agreed = agreement.partners.left
 
-  require graph.is_largest(largest), graph.is_ranking(largest, ranks), graph.is_pairing(pairs)
-  require graph.are_prices(ranks, essential, agreed, prices)
+  require graph.is_largest(largest), graph.are_levels(largest, levels), graph.is_pairing(pairs)
+  require graph.are_prices(levels, essential, agreed, prices)
   require pairs.count(pair => is_partner(agreed, pair)) == total_of(prices)
 
   claim graph.is_best_choice(essential, agreement, prices, pairs)
@@ -67,7 +67,7 @@ proof fn prices_show_most_kept(
           and meets_prices(agreed, prices, other))
     }
   } by {
-    follows_ranks(graph, largest, ranks, other)
+    follows_levels(graph, largest, levels, other)
     paired_cost_no_more(prices.left, other, :left)
     paired_cost_no_more(prices.right, other, :right)
     prices_pay_for_pairs(prices, agreement.given, other)

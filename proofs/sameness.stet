@@ -158,7 +158,7 @@ proof fn same_steps(
       rest,
       twin_rest,
       step,
-      twin_settled.steps[twin_settled.ranks.left[left] - 1],
+      twin_settled.steps[twin_settled.levels.left[left] - 1],
       left,
     )
   }

@@ -18,10 +18,10 @@ proof fn rest_is_used_up(graph: Graph, pairs: List<Link>, rest: Graph, other: Li
   pigeonhole(other, pair => pair.right, pairs.map(pair => pair.right))
 }
 
-proof fn pairs_are_in_blocks(graph: Graph, pairs: List<Link>, rest: Graph, ranks: Ranks) {
+proof fn pairs_are_in_blocks(graph: Graph, pairs: List<Link>, rest: Graph, levels: Levels) {
   require graph.leaves(pairs, rest), rest.is_largest(pairs)
-  require rest.is_ranking(pairs, ranks), rest.can_spare_ends(ranks)
-  claim ranks.has_blocks_for(pairs)
+  require rest.are_levels(pairs, levels), rest.can_spare_ends(levels)
+  claim levels.has_blocks_for(pairs)
 
   prove every other: List<Link> {
     if rest.is_largest(other) {
@@ -37,11 +37,11 @@ proof fn pairs_are_in_blocks(graph: Graph, pairs: List<Link>, rest: Graph, ranks
 proof fn parts_follow_from_places(
   graph: Graph,
   largest: List<Link>,
-  places: Ranks,
+  places: Levels,
   pairs: List<Link>,
   steps: [Block],
 ) {
-  require graph.is_largest(largest), graph.is_ranking(largest, places), graph.can_spare_ends(places)
+  require graph.is_largest(largest), graph.are_levels(largest, places), graph.can_spare_ends(places)
   require graph.is_largest(pairs), are_in_order_of(places, steps)
   require every step in steps {
     every pair in step.pairs { pairs.has(pair) }
@@ -49,5 +49,5 @@ proof fn parts_follow_from_places(
 
   claim graph.has_parts_in_order(steps)
 
-  every_largest_follows_ranks(graph, largest, places)
+  every_largest_follows_levels(graph, largest, places)
 }

@@ -132,23 +132,23 @@ proof fn ends_can_be_spared(
   needs: directed.Graph,
   is_unpaired: [Bool],
   has_spare_link: [Bool],
-  ranks: Ranks,
+  levels: Levels,
 ) {
-  require graph.is_largest(pairs), graph.is_ranking(pairs, ranks), graph.are_needs(pairs, needs)
+  require graph.is_largest(pairs), graph.are_levels(pairs, levels), graph.are_needs(pairs, needs)
   require graph.have_spare_links(pairs, has_spare_link)
   require every left, is_flagged in is_unpaired {
     if is_flagged { not pairs_left(pairs, left) }
   }
 
-  require every left, rank in ranks.left {
-    if rank == 0 { is_reached(needs, is_unpaired, left) }
+  require every left, level in levels.left {
+    if level == 0 { is_reached(needs, is_unpaired, left) }
   }
 
-  require every left, rank in ranks.left {
-    if rank == ranks.last { reaches_goal(needs, has_spare_link, left) }
+  require every left, level in levels.left {
+    if level == levels.last { reaches_goal(needs, has_spare_link, left) }
   }
 
-  claim graph.can_spare_ends(ranks)
+  claim graph.can_spare_ends(levels)
 
   prove every left in 0..graph.left_count {
     every start in 0..is_unpaired.size {
@@ -187,11 +187,11 @@ proof fn level_links_are_usable(
   graph: Graph,
   pairs: List<Link>,
   needs: directed.Graph,
-  ranks: Ranks,
+  levels: Levels,
 ) {
-  require graph.is_largest(pairs), graph.is_ranking(pairs, ranks), graph.are_needs(pairs, needs)
-  require graph.can_spare_ends(ranks), blocks_are_connected(needs, ranks.left, ranks.last)
-  claim graph.can_use_level_links(ranks)
+  require graph.is_largest(pairs), graph.are_levels(pairs, levels), graph.are_needs(pairs, needs)
+  require graph.can_spare_ends(levels), blocks_are_connected(needs, levels.left, levels.last)
+  claim graph.can_use_level_links(levels)
 
   prove every link in graph.links {
     every other: List<Link> {
@@ -236,14 +236,14 @@ proof fn group_has_cycles(
   cycles_are_usable(graph, pairs, needs)
 }
 
-proof fn blocks_are_whole(graph: Graph, pairs: List<Link>, needs: directed.Graph, ranks: Ranks) {
+proof fn blocks_are_whole(graph: Graph, pairs: List<Link>, needs: directed.Graph, levels: Levels) {
   require graph.is_largest(pairs), graph.are_needs(pairs, needs)
-  require blocks_are_connected(needs, ranks.left, ranks.last)
-  claim graph.has_whole_blocks(ranks)
+  require blocks_are_connected(needs, levels.left, levels.last)
+  claim graph.has_whole_blocks(levels)
 
   prove every group: Nodes {
-    every from in 0..ranks.left.size {
-      every to in 0..ranks.left.size {
+    every from in 0..levels.left.size {
+      every to in 0..levels.left.size {
         if graph.keeps_together(group)
             and reaches(needs, from, to)
             and reaches(needs, to, from)
