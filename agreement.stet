@@ -24,10 +24,7 @@ fn Graph.agreement(self, agreed: [(Int, Int)]) -> Agreement fails BadAgreedPair 
   claim if succeeds { are_within(result.pairs, @left_count, @right_count) }
 
   var pairs = List<Link>()
-  var partners = Partners {
-    left: List.filled(@left_count, unpaired),
-    right: List.filled(@right_count, unpaired),
-  }
+  var partners = Partners(@left_count, @right_count)
 
   for position, (left, right) in agreed {
     invariant @has_room_in(partners) and are_partners_in(pairs, partners)

@@ -40,9 +40,10 @@ part proofs/thresholds
 part proofs/usages
 
 import graph as directed
-import ./hopcroft_karp { Partners, unpaired }
+import ./hopcroft_karp
 import ./hungarian { Prices }
 import ./karp_sipser
+import ./partners { Partners, unpaired }
 import ./reach { Walk, has_edge, has_targets_below, is_reached, reaches_goal, leads, reaches }
 import ./spencer_mayr
 import ./standing { Ties, are_priorities_for, is_as_high, nobody }

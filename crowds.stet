@@ -2,7 +2,7 @@
 // memory. That makes a search several times as fast on a grid that's numbered at random.
 
 import graph as directed
-import ./hopcroft_karp { Partners, unpaired }
+import ./partners { Partners, unpaired }
 import ./reach { has_targets_below }
 
 const unnumbered = -1

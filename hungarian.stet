@@ -17,7 +17,8 @@
 
 import graph as directed
 import ./crowds { Crowd }
-import ./hopcroft_karp { Partners, unpaired }
+import ./hopcroft_karp
+import ./partners { Partners, unpaired }
 import ./reach { has_targets_below }
 
 // The distance of a right node that no path has reached.
@@ -82,9 +83,8 @@ fn Search.new(crowd: Crowd, rights: [u32], agreed: [u32]) -> Search {
   require rights.size == crowd.lefts.size, crowd.lefts.all(left => left < agreed.size)
   claim result.fits(crowd.edges)
 
-  no_partners = List.filled(rights.size, unpaired)
   free = List.filled(rights.size, i32(0))
-  var partners = Partners { left: no_partners, right: no_partners }
+  var partners = Partners(rights.size, rights.size)
   var prices = Prices { left: free, right: free }
   for node, left in crowd.lefts {
     right =

@@ -6,7 +6,7 @@
 // search.
 
 import graph as directed
-import ./hopcroft_karp { Partners, unpaired }
+import ./partners { Partners, unpaired }
 import ./reach { has_targets_below }
 
 type Side {

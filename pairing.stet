@@ -102,10 +102,7 @@ fn Graph.partners_in(self, pairs: [Link]) -> Partners? {
 
   claim if result is some(partners) { @is_pairing(pairs) and are_partners_in(pairs, partners) }
 
-  var partners = Partners {
-    left: List.filled(@left_count, unpaired),
-    right: List.filled(@right_count, unpaired),
-  }
+  var partners = Partners(@left_count, @right_count)
 
   for done, pair in pairs {
     invariant @has_room_in(partners) and are_partners_in(pairs[..done], partners)

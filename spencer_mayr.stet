@@ -11,7 +11,8 @@
 
 import graph as directed
 import ./crowds { Crowd }
-import ./hopcroft_karp { Partners, unpaired }
+import ./hopcroft_karp
+import ./partners { Partners, unpaired }
 import ./standing { Ties, are_priorities_for, nobody, priority_at }
 
 pub data Favored {

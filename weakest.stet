@@ -3,7 +3,7 @@
 
 import graph as directed
 import ./crowds { Crowd }
-import ./hopcroft_karp { Partners, unpaired }
+import ./partners { Partners, unpaired }
 import ./standing { are_priorities_for, nobody, priority_at }
 
 // The pairing has to be a largest one. A paired node is in its own reach, and so is one that has no
