@@ -16,12 +16,14 @@ part choices
 part laws
 part leeway
 part levels
+part nodes
 part pairing
 part prices
 part priorities
 part reasons
 part settlement
 part shortages
+part sides
 part steps
 part structure
 part thresholds
@@ -57,9 +59,6 @@ pub type Count = Int where 0 <= it <= max_count
 
 // A left node and a right node that may go together.
 pub data Link { left: Int, right: Int }
-
-// Some nodes of each side, in ascending order.
-pub data Nodes { left: List<Int>, right: List<Int> }
 
 // Two kinds of node, and the links between them.
 pub type Graph {
@@ -179,11 +178,4 @@ spec fn has_same_successors(edges: directed.Graph, kept: directed.Graph, source:
   0 <= source < min(edges.node_count, kept.node_count)
     and (every target in edges.successors(source) { kept.successors(source).has(target) })
     and every target in kept.successors(source) { edges.successors(source).has(target) }
-}
-
-// Each number is larger than those before it, so none is listed twice.
-pub spec fn is_ascending(numbers: [Int]) -> Bool {
-  every later in 0..numbers.size {
-    every at in 0..later { numbers[at] < numbers[later] }
-  }
 }

@@ -169,27 +169,9 @@ fn Levels.nodes_at(self, level: u32) -> Nodes {
   Nodes { left: positions_of(level, @left), right: positions_of(level, @right) }
 }
 
-fn positions_of(level: u32, levels: [u32]) -> List<Int> {
-  claim result.all(node => 0 <= node < levels.size)
-  claim are_positions_of(level, levels, result)
-
-  var nodes = List<Int>()
-  for node, other in levels {
-    if other == level { nodes.push(node) }
-  }
-
-  nodes
-}
-
 // These are exactly the nodes that have this level.
 spec fn Levels.lists_level(self, nodes: Nodes, level: u32) -> Bool {
   are_positions_of(level, @left, nodes.left) and are_positions_of(level, @right, nodes.right)
-}
-
-spec fn are_positions_of(level: u32, levels: [u32], nodes: [Int]) -> Bool {
-  is_ascending(nodes)
-    and (every node in nodes { 0 <= node < levels.size and levels[node] == level })
-    and every node, other in levels { other != level or nodes.has(node) }
 }
 
 // Every node has a level, no link leads up, and the levels fit the pairs.

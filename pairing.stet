@@ -74,8 +74,6 @@ pub fn Pairing.partner_of_right(self, right: Int) -> Int? {
   if @partners.right[right] == unpaired { none } else { Int(@partners.right[right]) }
 }
 
-pub fn Nodes.size(self) -> Int { @left.size + @right.size }
-
 // Returns none unless the pairs are a pairing, and the cover shows that it's a largest one.
 fn Graph.checked_pairing(self, take pairs: List<Link>, take cover: Nodes) -> Pairing? {
   claim if result is some(pairing) { @has_room_in(pairing.partners) }
@@ -139,17 +137,6 @@ fn Graph.check_cover(self, cover: Nodes) -> Bool {
   has_left = flags_of(cover.left, @left_count)
   has_right = flags_of(cover.right, @right_count)
   @links.all(link => has_left[link.left] or has_right[link.right])
-}
-
-// A flag for each of `count` nodes, which is set if the node is listed.
-fn flags_of(nodes: [Int], count: Size) -> List<Bool> {
-  require nodes.all(node => 0 <= node < count)
-  claim result.size == count
-  claim every node in 0..count { result[node] == nodes.has(node) }
-
-  var flags = List.filled(count, false)
-  for node in nodes { flags[node] = true }
-  flags
 }
 
 // What holds of every Pairing that a call returns, whatever the priorities and the agreed pairs.

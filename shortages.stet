@@ -2,8 +2,6 @@
 
 part of bipartite
 
-pub type Side = left | right
-
 // Some nodes of one side that have too few neighbors between them to all be paired. Every largest
 // pairing leaves out `members.size - neighbors.size` of them, and any member can be one of those.
 pub data Shortage {
@@ -14,23 +12,6 @@ pub data Shortage {
   // to.
   members: List<Int>,
   neighbors: List<Int>,
-}
-
-// The link's node on this side, and its other one.
-fn Link.near(self, side: Side) -> Int {
-  if side == :left { @left } else { @right }
-}
-
-fn Link.far(self, side: Side) -> Int {
-  if side == :left { @right } else { @left }
-}
-
-fn Graph.near_count(self, side: Side) -> Count {
-  if side == :left { @left_count } else { @right_count }
-}
-
-fn Graph.far_count(self, side: Side) -> Count {
-  if side == :left { @right_count } else { @left_count }
 }
 
 // Splits an unbalanced part into its connected pieces, in order of their first members. `members`
@@ -269,16 +250,4 @@ pub spec fn Graph.is_neighbor(self, side: Side, members: [Int], node: Int) -> Bo
 
 pub spec fn Graph.can_spare(self, side: Side, node: Int) -> Bool {
   if side == :left { @can_spare_left(node) } else { @can_spare_right(node) }
-}
-
-pub spec fn Side.other(self) -> Side {
-  if self == :left { :right } else { :left }
-}
-
-pub spec fn Link.end(self, side: Side) -> Int {
-  if side == :left { @left } else { @right }
-}
-
-pub spec fn Nodes.on(self, side: Side) -> [Int] {
-  if side == :left { @left } else { @right }
 }
