@@ -127,6 +127,25 @@ pub fn Graph.new(left_count: Int, right_count: Int, links: [(Int, Int)]) -> Grap
   Graph { left_count: lefts, right_count: rights, links: checked, edges }
 }
 
+// The links without repeats, as edges from a right node's number to a left node's.
+fn Graph.back_edges(self) -> directed.Graph {
+  claim result.node_count == @edges.node_count and has_targets_below(result, @left_count)
+  claim @has_edges(:right, result)
+
+  edges_of(@links.map(link => (link.right, link.left)), @right_count, @left_count)
+    else panic("the links were checked")
+}
+
+// The same nodes, with just these of the links.
+fn Graph.with_links(self, links: [Link]) -> Graph {
+  claim result.left_count == @left_count and result.right_count == @right_count
+  claim result.links == links
+
+  Graph(@left_count, @right_count, links.map(link => (link.left, link.right))) catch _ {
+    panic("the links were checked")
+  }
+}
+
 // Each link names nodes that exist.
 fn are_within(links: [Link], left_count: Size, right_count: Size) -> Bool {
   links.all(link => 0 <= link.left < left_count and 0 <= link.right < right_count)
@@ -178,4 +197,30 @@ spec fn has_same_successors(edges: directed.Graph, kept: directed.Graph, source:
   0 <= source < min(edges.node_count, kept.node_count)
     and (every target in edges.successors(source) { kept.successors(source).has(target) })
     and every target in kept.successors(source) { edges.successors(source).has(target) }
+}
+
+// The edges are exactly the links, and lead from this side to the other.
+spec fn Graph.has_edges(self, side: Side, edges: directed.Graph) -> Bool {
+  (every link in @links { has_edge(edges, link.end(side), link.end(side.other())) })
+    and every from in 0..edges.node_count {
+      every to in edges.successors(from) {
+        any link in @links { link.end(side) == from and link.end(side.other()) == to }
+      }
+    }
+}
+
+// This has the same nodes as `whole`, and no other links.
+pub spec fn Graph.is_within(self, whole: Graph) -> Bool {
+  @left_count == whole.left_count
+    and @right_count == whole.right_count
+    and every link in @links { whole.links.has(link) }
+}
+
+pub spec fn Graph.has_same_links(self, twin: Graph) -> Bool {
+  @is_within(twin) and twin.is_within(self)
+}
+
+// `twin` has the same nodes and no new link, and still has these pairs.
+pub spec fn Graph.only_loses_unused_links(self, pairs: [Link], twin: Graph) -> Bool {
+  twin.is_within(self) and every pair in pairs { twin.links.has(pair) }
 }

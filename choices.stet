@@ -120,16 +120,6 @@ fn as_priorities(is_essential: [Bool]) -> List<Int> {
   is_essential.map(flag => if flag { 1 } else { 0 })
 }
 
-// The same nodes, with just these of the links.
-fn Graph.with_links(self, links: [Link]) -> Graph {
-  claim result.left_count == @left_count and result.right_count == @right_count
-  claim result.links == links
-
-  Graph(@left_count, @right_count, links.map(link => (link.left, link.right))) catch _ {
-    panic("the links were checked")
-  }
-}
-
 // The choices only use this graph's links, and include every pairing that's as good as their
 // example.
 spec fn Graph.has_all_as_good(self, priorities: Priorities, choices: Choices) -> Bool {

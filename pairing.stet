@@ -74,6 +74,23 @@ pub fn Pairing.partner_of_right(self, right: Int) -> Int? {
   if @partners.right[right] == unpaired { none } else { Int(@partners.right[right]) }
 }
 
+// The partners, with this side as the left one.
+fn Pairing.partners_from(self, side: Side) -> Partners {
+  if side == :left { @partners } else { @partners.mirrored() }
+}
+
+// The pairs that give each left node this partner.
+fn pairs_of(partners: [u32]) -> List<Link> {
+  claim are_in_order(result)
+
+  var pairs = List<Link>()
+  for left, right in partners {
+    if right != unpaired { pairs.push(Link { left, right }) }
+  }
+
+  pairs
+}
+
 // Returns none unless the pairs are a pairing, and the cover shows that it's a largest one.
 fn Graph.checked_pairing(self, take pairs: List<Link>, take cover: Nodes) -> Pairing? {
   claim if result is some(pairing) { @has_room_in(pairing.partners) }
@@ -202,6 +219,24 @@ spec fn are_partners_in(pairs: [Link], partners: Partners) -> Bool {
     and every right, left in partners.right { left == unpaired or pairs.has(Link { left, right }) }
 }
 
+// These are the partners that the pairs give, with this side as the left one.
+spec fn Graph.has_partners(self, side: Side, pairs: [Link], partners: Partners) -> Bool {
+  partners.left.size == @near_count(side)
+    and partners.right.size == @far_count(side)
+    and (every pair in pairs {
+      0 <= pair.end(side) < partners.left.size
+        and 0 <= pair.end(side.other()) < partners.right.size
+        and partners.left[pair.end(side)] == pair.end(side.other())
+        and partners.right[pair.end(side.other())] == pair.end(side)
+    })
+    and (every node, partner in partners.left {
+      partner == unpaired or is_paired(pairs, side, node)
+    })
+    and every node, partner in partners.right {
+      partner == unpaired or is_paired(pairs, side.other(), node)
+    }
+}
+
 // The pairs are in order of their left nodes.
 pub spec fn are_in_order(pairs: [Link]) -> Bool {
   every later in 0..pairs.size {
@@ -210,12 +245,21 @@ pub spec fn are_in_order(pairs: [Link]) -> Bool {
 }
 
 // Whether one of the pairs has this node.
+pub spec fn is_paired(pairs: [Link], side: Side, node: Int) -> Bool {
+  any pair in pairs { pair.end(side) == node }
+}
+
+// The same, for one side. These don't call `is_paired`, since that makes proofs about them slow.
 pub spec fn pairs_left(pairs: [Link], left: Int) -> Bool {
   any pair in pairs { pair.left == left }
 }
 
 pub spec fn pairs_right(pairs: [Link], right: Int) -> Bool {
   any pair in pairs { pair.right == right }
+}
+
+pub spec fn has_both_ends(pairs: [Link], link: Link) -> Bool {
+  pairs_left(pairs, link.left) and pairs_right(pairs, link.right)
 }
 
 // Some largest pairing leaves this node out.
@@ -227,6 +271,10 @@ pub spec fn Graph.can_spare_left(self, left: Int) -> Bool {
 pub spec fn Graph.can_spare_right(self, right: Int) -> Bool {
   0 <= right < @right_count
     and any pairs: List<Link> { @is_largest(pairs) and not pairs_right(pairs, right) }
+}
+
+pub spec fn Graph.can_spare(self, side: Side, node: Int) -> Bool {
+  if side == :left { @can_spare_left(node) } else { @can_spare_right(node) }
 }
 
 // Some largest pairing has this link.

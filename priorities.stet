@@ -54,11 +54,6 @@ fn Graph.favoring(
   (pairing, Thresholds { ties, left: for_left.rivals, right: for_right.rivals })
 }
 
-// The partners, with this side as the left one.
-fn Pairing.partners_from(self, side: Side) -> Partners {
-  if side == :left { @partners } else { @partners.mirrored() }
-}
-
 // Either there's no list, or it has one priority for each node.
 pub spec fn has_one_each(priorities: [Int]?, count: Int) -> Bool {
   if priorities is some(given) { given.size == count } else { true }
@@ -137,26 +132,4 @@ pub spec fn does_as_well(side: Side, priorities: [Int]?, other: [Link], pairs: [
 // How many of the paired nodes of this side have at least this priority.
 pub spec fn count_from(side: Side, priorities: [Int]?, least: Int, pairs: [Link]) -> Int {
   pairs.count(pair => priority_of(priorities, pair.end(side)) >= least)
-}
-
-pub spec fn is_paired(pairs: [Link], side: Side, node: Int) -> Bool {
-  any pair in pairs { pair.end(side) == node }
-}
-
-// These are the partners that the pairs give, with this side as the left one.
-spec fn Graph.has_partners(self, side: Side, pairs: [Link], partners: Partners) -> Bool {
-  partners.left.size == @near_count(side)
-    and partners.right.size == @far_count(side)
-    and (every pair in pairs {
-      0 <= pair.end(side) < partners.left.size
-        and 0 <= pair.end(side.other()) < partners.right.size
-        and partners.left[pair.end(side)] == pair.end(side.other())
-        and partners.right[pair.end(side.other())] == pair.end(side)
-    })
-    and (every node, partner in partners.left {
-      partner == unpaired or is_paired(pairs, side, node)
-    })
-    and every node, partner in partners.right {
-      partner == unpaired or is_paired(pairs, side.other(), node)
-    }
 }

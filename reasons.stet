@@ -177,15 +177,6 @@ spec fn Graph.has_reasons(self, pairs: [Link], reasons: Reasons) -> Bool {
   @has_partners(reasons.side, pairs, reasons.partners) and @has_edges(reasons.side, reasons.edges)
 }
 
-spec fn Graph.has_edges(self, side: Side, edges: directed.Graph) -> Bool {
-  (every link in @links { has_edge(edges, link.end(side), link.end(side.other())) })
-    and every from in 0..edges.node_count {
-      every to in edges.successors(from) {
-        any link in @links { link.end(side) == from and link.end(side.other()) == to }
-      }
-    }
-}
-
 // These are all the nodes that alternating paths reach from an unpaired node.
 spec fn Reasons.is_reach(self, node: Int, found: Shortage) -> Bool {
   Shortage { side, members, neighbors } = found

@@ -164,27 +164,6 @@ pub fn Settlement.step_of_right(self, right: Int) -> Int? {
   if @levels.place(@levels.right[right]) is :block(at) { at } else { none }
 }
 
-// The links without repeats, as edges from a right node's number to a left node's.
-fn Graph.back_edges(self) -> directed.Graph {
-  claim result.node_count == @edges.node_count and has_targets_below(result, @left_count)
-  claim @has_edges(:right, result)
-
-  edges_of(@links.map(link => (link.right, link.left)), @right_count, @left_count)
-    else panic("the links were checked")
-}
-
-// The pairs that give each left node this partner.
-fn pairs_of(partners: [u32]) -> List<Link> {
-  claim are_in_order(result)
-
-  var pairs = List<Link>()
-  for left, right in partners {
-    if right != unpaired { pairs.push(Link { left, right }) }
-  }
-
-  pairs
-}
-
 // The left-out nodes, the reasons, the steps and the lookups all go by the settlement's pairs.
 pub spec fn Graph.is_explained(
   self,
@@ -234,20 +213,4 @@ pub spec fn Graph.are_unpaired(self, pairs: [Link], nodes: Nodes) -> Bool {
 spec fn Graph.can_look_up(self, settlement: Settlement) -> Bool {
   settlement.levels.left.size == @left_count == settlement.left_reasons.partners.left.size
     and settlement.levels.right.size == @right_count == settlement.right_reasons.partners.left.size
-}
-
-// This has the same nodes as `whole`, and no other links.
-pub spec fn Graph.is_within(self, whole: Graph) -> Bool {
-  @left_count == whole.left_count
-    and @right_count == whole.right_count
-    and every link in @links { whole.links.has(link) }
-}
-
-pub spec fn Graph.has_same_links(self, twin: Graph) -> Bool {
-  @is_within(twin) and twin.is_within(self)
-}
-
-// `twin` has the same nodes and no new link, and still has these pairs.
-pub spec fn Graph.only_loses_unused_links(self, pairs: [Link], twin: Graph) -> Bool {
-  twin.is_within(self) and every pair in pairs { twin.links.has(pair) }
 }

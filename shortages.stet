@@ -247,7 +247,3 @@ pub spec fn Graph.is_neighbor(self, side: Side, members: [Int], node: Int) -> Bo
     members.has(link.end(side)) and link.end(side.other()) == node
   }
 }
-
-pub spec fn Graph.can_spare(self, side: Side, node: Int) -> Bool {
-  if side == :left { @can_spare_left(node) } else { @can_spare_right(node) }
-}

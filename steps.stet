@@ -134,10 +134,6 @@ pub spec fn Graph.leaves(self, pairs: [Link], rest: Graph) -> Bool {
     }
 }
 
-pub spec fn has_both_ends(pairs: [Link], link: Link) -> Bool {
-  pairs_left(pairs, link.left) and pairs_right(pairs, link.right)
-}
-
 // These are blocks of the graph, in dependency order, and each lists what it needs.
 pub spec fn Graph.has_blocks(self, blocks: [Block]) -> Bool {
   @is_in_dependency_order(blocks)
