@@ -1,37 +1,12 @@
 import ./model { Problem }
+import ./searches { edges_of, pairs_in, partners_of }
 
-fn edges_of(problem: Problem) -> directed.Graph {
-  node_count = max(problem.left_count, problem.right_count)
-  directed.Graph.from_edges(node_count, problem.links) else panic("the links are in range")
-}
-
-fn no_pairs(problem: Problem) -> Partners {
-  Partners {
-    left: List.filled(problem.left_count, unpaired),
-    right: List.filled(problem.right_count, unpaired),
-  }
-}
-
-fn search_in(problem: Problem) -> Found { search(edges_of(problem), no_pairs(problem)) }
+fn search_in(problem: Problem) -> Found { search(edges_of(problem), partners_of(problem, [])) }
 
 // The pairs that the search ends with, if it starts from as many of these links as fit together. A
 // real call starts from a guess, but on graphs as small as these that leaves it little to do.
 fn pairs_grown_from(links: [(Int, Int)], problem: Problem) -> List<(Int, Int)> {
-  var start = no_pairs(problem)
-  for (left, right) in links {
-    if start.left[left] != unpaired or start.right[right] != unpaired { continue }
-    start.left[left] = u32(right)
-    start.right[right] = u32(left)
-  }
-
-  found = search(edges_of(problem), start)
-  var pairs = List<(Int, Int)>()
-  for left, right in found.partners.left {
-    if right != unpaired { pairs.push((left, Int(right))) }
-  }
-
-  expect pairs.all(((left, right)) => found.partners.right[right] == left)
-  expect found.partners.right.count(left => left != unpaired) == pairs.size
+  found = search(edges_of(problem), partners_of(problem, links))
 
   // The cover is read off what's still reached, and has to touch every link.
   expect problem.links.all(((left, right)) => {
@@ -39,7 +14,7 @@ fn pairs_grown_from(links: [(Int, Int)], problem: Problem) -> List<(Int, Int)> {
     found.is_right_reached[right] or (partner != unpaired and not found.is_right_reached[partner])
   })
 
-  pairs
+  pairs_in(found.partners)
 }
 
 test "on every small graph, it grows every pairing into a largest one" {
@@ -190,7 +165,7 @@ fn most_rounds(pairs: Int) -> Int { 2 * pairs.isqrt() + 1 }
 fn expect_rounds_to_lengthen_paths(problem: Problem) {
   edges = edges_of(problem)
   var state = Search {
-    partners: no_pairs(problem),
+    partners: partners_of(problem, []),
     depths: List.filled(problem.right_count, unreached),
   }
 

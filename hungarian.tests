@@ -1,34 +1,16 @@
 import random
 import ./model { Problem }
-
-fn partners_of(problem: Problem, pairs: [(Int, Int)]) -> Partners {
-  var partners = Partners {
-    left: List.filled(problem.left_count, unpaired),
-    right: List.filled(problem.right_count, unpaired),
-  }
-
-  for (left, right) in pairs {
-    partners.left[left] = u32(right)
-    partners.right[right] = u32(left)
-  }
-
-  partners
-}
-
-fn edges_in(problem: Problem) -> directed.Graph {
-  directed.Graph.from_edges(max(problem.left_count, problem.right_count), problem.links)
-    else panic("the links are in range")
-}
+import ./searches { edges_of, partners_of }
 
 // The search needs every right node that has a link to be paired, so the others lose their links.
 // A left node is essential if it's wanted, and starts with a partner.
 fn expect_most_agreed(whole: Problem, agreed: [(Int, Int)], is_wanted: [Bool]) {
-  start = hopcroft_karp.search(edges_in(whole), partners_of(whole, [])).partners
+  start = hopcroft_karp.search(edges_of(whole), partners_of(whole, [])).partners
   problem = Problem { ..whole, links: whole.links.filter(link => start.right[link.1] != unpaired) }
   is_essential =
     List.filled_by(whole.left_count, left => is_wanted[left] and start.left[left] != unpaired)
   Priced { partners, prices } =
-    search(edges_in(problem), partners_of(problem, agreed).left, is_essential, start)
+    search(edges_of(problem), partners_of(problem, agreed).left, is_essential, start)
 
   pairs = Set.of(problem.links.filter(link => partners.left[link.0] == link.1)).keys()
   expect partners == partners_of(problem, pairs)
@@ -70,7 +52,7 @@ test "it takes a longer path if that breaks fewer agreed pairs" {
   problem = Problem { left_count: 7, right_count: 6, links }
   agreed = partners_of(problem, [(0, 0), (1, 1), (3, 3)])
   start = partners_of(problem, [(2, 0), (0, 1), (1, 2), (3, 3), (4, 4), (6, 5)])
-  expect search(edges_in(problem), agreed.left, List.filled(7, false), start).partners
+  expect search(edges_of(problem), agreed.left, List.filled(7, false), start).partners
     == partners_of(problem, [(0, 0), (1, 1), (5, 3), (3, 4), (4, 5), (6, 2)])
 }
 
@@ -80,10 +62,10 @@ test "an essential node takes the place that breaks the fewest agreed pairs" {
   problem = Problem { left_count: 4, right_count: 3, links }
   agreed = partners_of(problem, [(1, 0), (3, 2)])
   start = partners_of(problem, [(0, 0), (2, 1), (3, 2)])
-  expect search(edges_in(problem), agreed.left, [true, false, true, true], start).partners == start
+  expect search(edges_of(problem), agreed.left, [true, false, true, true], start).partners == start
 
   only_first = partners_of(problem, [(1, 0)])
-  expect search(edges_in(problem), only_first.left, [true, false, true, false], start).partners
+  expect search(edges_of(problem), only_first.left, [true, false, true, false], start).partners
     == partners_of(problem, [(1, 0), (0, 1), (2, 2)])
 }
 

@@ -1,18 +1,8 @@
 import ./model { Problem }
+import ./searches { edges_of, pairs_in }
 
 fn guessed_pairs(problem: Problem) -> List<(Int, Int)> {
-  node_count = max(problem.left_count, problem.right_count)
-  edges = directed.Graph.from_edges(node_count, problem.links) else panic("the links are in range")
-  partners = guess(edges, problem.left_count, problem.right_count)
-
-  var pairs = List<(Int, Int)>()
-  for left, right in partners.left {
-    if right != unpaired { pairs.push((left, Int(right))) }
-  }
-
-  expect pairs.all(((left, right)) => partners.right[right] == left)
-  expect partners.right.count(left => left != unpaired) == pairs.size
-  pairs
+  pairs_in(guess(edges_of(problem), problem.left_count, problem.right_count))
 }
 
 test "the guess is a pairing, and no link could be added to it" {
