@@ -1,14 +1,13 @@
 import random
 import ./model { Problem, Wishes }
+import ./test/tuples { tuples_of }
 
 const square: List<(Int, Int)> = [(0, 0), (0, 1), (1, 0), (1, 1)]
 const square_and_one: List<(Int, Int)> = [(0, 0), (0, 1), (1, 0), (1, 1), (2, 2)]
 
-fn as_tuples(pairs: [Link]) -> List<(Int, Int)> { pairs.map(pair => (pair.left, pair.right)) }
-
 fn expect_pairs(pairing: Pairing, pairs: [(Int, Int)], dropped: [(Int, Int)]) {
-  expect as_tuples(pairing.pairs) == pairs
-  expect as_tuples(pairing.dropped) == dropped
+  expect tuples_of(pairing.pairs) == pairs
+  expect tuples_of(pairing.dropped) == dropped
 }
 
 // The pairing by itself, and that of a settlement with no priorities.
@@ -20,7 +19,7 @@ test "the other nodes are paired around an agreed pair" {
   graph = Graph(2, 2, square)
   pairs: List<(Int, Int)> = each([(0, 1), (1, 0)], [(0, 0), (1, 1)])
   expect_pairs(each(both_ways(graph, pairs[..1])), pairs, dropped: [])
-  expect graph.settle_keeping(pairs[..1]).steps.map(step => as_tuples(step.pairs)) == [pairs]
+  expect graph.settle_keeping(pairs[..1]).steps.map(step => tuples_of(step.pairs)) == [pairs]
 }
 
 test "a pair that's given twice counts once, and an empty list changes nothing" {
@@ -55,7 +54,7 @@ test "a settlement's steps hold the agreed pairs" {
   graph = Graph(5, 3, [(0, 0), (1, 0), (2, 0), (2, 1), (2, 2), (3, 1), (3, 2), (4, 2)])
   couple: List<(Int, Int)> = each([(2, 2), (3, 1)], [(2, 1), (3, 2)])
   settlement = graph.settle_keeping(couple[..1])
-  expect settlement.steps.map(step => as_tuples(step.pairs)) == [[(0, 0)], couple]
+  expect settlement.steps.map(step => tuples_of(step.pairs)) == [[(0, 0)], couple]
   expect settlement.steps.map(step => step.needs) == [[], [0]]
   expect settlement.left_out == Nodes { left: [1, 4], right: [] }
   expect settlement.pairing.dropped.is_empty()
@@ -161,7 +160,7 @@ test "nobody moves when an unused link goes" {
 }
 
 test "nobody moves when a link comes that gains no pair" {
-  agreed = as_tuples(Graph(1, 2, [(0, 1)]).settle().pairing.pairs)
+  agreed = tuples_of(Graph(1, 2, [(0, 1)]).settle().pairing.pairs)
   expect_pairs(Graph(1, 2, [(0, 1), (0, 0)]).settle_keeping(agreed).pairing, [(0, 1)], dropped: [])
 }
 
@@ -173,7 +172,7 @@ test "one lost shift moves nobody else, if a spare one is free" {
   expect settlement.reason_for_right(0)
     == Shortage { side: :right, members: [0, 1, 2], neighbors: [0, 1] }
 
-  expect settlement.steps.map(step => as_tuples(step.pairs)) == [[(1, 1)], [(0, 2)]]
+  expect settlement.steps.map(step => tuples_of(step.pairs)) == [[(1, 1)], [(0, 2)]]
   expect settlement.steps.map(step => step.needs) == [[], [0]]
 }
 
@@ -182,7 +181,7 @@ test "an agreed pair comes before the node numbers, but after a priority" {
   tied = graph.settle_keeping([(1, 0)])
   expect_pairs(tied.pairing, [(1, 0), (2, 1)], dropped: [])
   expect tied.left_out == Nodes { left: [0], right: [] }
-  expect tied.steps.map(step => as_tuples(step.pairs)) == [[(2, 1)], [(1, 0)]]
+  expect tied.steps.map(step => tuples_of(step.pairs)) == [[(2, 1)], [(1, 0)]]
   expect tied.steps.map(step => step.needs) == [[], [0]]
 
   outranked = graph.settle_keeping([(1, 0)], [1, 0, 0])
@@ -246,7 +245,7 @@ test "agreed pairs break ties on both sides at once, but yield to the least gap 
   tied = graph.settle_keeping(agreed)
   expect_pairs(tied.pairing, [(1, 0), (2, 2)], dropped: [])
   expect tied.left_out == Nodes { left: [0], right: [1] }
-  expect tied.steps.map(step => as_tuples(step.pairs)) == [[(1, 0)], [(2, 2)]]
+  expect tied.steps.map(step => tuples_of(step.pairs)) == [[(1, 0)], [(2, 2)]]
   expect tied.steps.map(step => step.needs) == [[], []]
 
   (least, most) = (Int.min_value(), Int.max_value())
@@ -272,9 +271,9 @@ test "on every small graph, with any pairing agreed, no largest pairing has more
     largest = model.largest_pairings(problem)
     for agreed in model.all_pairings(problem) {
       pairing = graph.largest_pairing_keeping(agreed)
-      pairs = as_tuples(pairing.pairs)
+      pairs = tuples_of(pairing.pairs)
       expect largest.has(pairs)
-      expect as_tuples(pairing.dropped) == agreed.filter(pair => not pairs.has(pair))
+      expect tuples_of(pairing.dropped) == agreed.filter(pair => not pairs.has(pair))
       expect pairing.dropped.size
         == largest.map(other => agreed.count(pair => not other.has(pair))).min()
     }
@@ -293,7 +292,7 @@ test "on larger graphs, the pairing agrees with the model, and is kept if it's g
   expect pairing.cover == graph.largest_pairing().cover
   expect graph.largest_pairing_keeping(agreed.reversed()).pairs == pairing.pairs
 
-  pairs = as_tuples(pairing.pairs)
+  pairs = tuples_of(pairing.pairs)
   twin = Graph(problem.left_count, problem.right_count, problem.links.reversed() + problem.links)
   expect_pairs(twin.largest_pairing_keeping(pairs), pairs, dropped: [])
 }
@@ -310,7 +309,7 @@ test "on every small graph, with any pairing agreed, a settlement chooses by its
         right_priorities: rights.first_items(problem.right_count),
       }
 
-      pairs = as_tuples(settled_with(graph, wishes).pairing.pairs)
+      pairs = tuples_of(settled_with(graph, wishes).pairing.pairs)
       expect model.best_pairings(problem, wishes).has(pairs)
     }
   })
@@ -346,7 +345,7 @@ test "a published rota comes back, however it's numbered, and even if unused lin
   wishes = model.random_wishes(problem, wish_seed)
   graph = Graph(problem.left_count, problem.right_count, problem.links)
   first = settled_with(graph, Wishes { ..wishes, agreed: each([], wishes.agreed) })
-  published = as_tuples(first.pairing.pairs)
+  published = tuples_of(first.pairing.pairs)
 
   // The old numbers are now just names.
   var rng = random.new(change_seed), rota = Builder<Int, Int>.new()
@@ -371,11 +370,11 @@ test "a published rota comes back, however it's numbered, and even if unused lin
 }
 
 fn expect_most_kept(problem: Problem, agreed: [(Int, Int)], pairing: Pairing) {
-  pairs = as_tuples(pairing.pairs)
+  pairs = tuples_of(pairing.pairs)
   expect pairs.is_sorted() and pairs.all(pair => problem.links.has(pair))
   expect pairs.size == model.largest_size(problem.links)
   expect pairs.count(pair => agreed.has(pair)) == model.most_agreed(problem, agreed)
-  expect as_tuples(pairing.dropped) == Set.of(agreed).keys().filter(pair => not pairs.has(pair))
+  expect tuples_of(pairing.dropped) == Set.of(agreed).keys().filter(pair => not pairs.has(pair))
   for left in 0..problem.left_count {
     expect pairing.partner_of_left(left) == pairs.first_where(p => p.0 == left).map(p => p.1)
   }

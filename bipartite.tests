@@ -1,10 +1,11 @@
 import sim
 import tasks
+import ./test/tuples { tuples_of }
 
 test "a graph keeps its links in the order given, with repeats" {
   graph = Graph(2, 3, [(1, 2), (0, 0), (1, 2)])
   expect graph.left_count == 2 and graph.right_count == 3
-  expect graph.links.map(link => (link.left, link.right)) == [(1, 2), (0, 0), (1, 2)]
+  expect tuples_of(graph.links) == [(1, 2), (0, 0), (1, 2)]
   expect graph.edges.to_lists() == [[0], [2], []]
 }
 

@@ -1,8 +1,5 @@
 import ./model
-
-fn links_of(tuples: [(Int, Int)]) -> List<Link> {
-  tuples.map(((left, right)) => Link { left, right })
-}
+import ./test/tuples { links_of, tuples_of }
 
 test "a first choice is given up to make room for another pair" {
   pairing = Graph(3, 2, [(0, 0), (0, 1), (1, 0)]).largest_pairing()
@@ -19,7 +16,7 @@ test "the cover may need nodes of both sides" {
 test "on every small graph, the pairing is a largest one, and its cover and lookups agree" {
   model.each_small_problem(problem => {
     pairing = Graph(problem.left_count, problem.right_count, problem.links).largest_pairing()
-    pairs = pairing.pairs.map(pair => (pair.left, pair.right))
+    pairs = tuples_of(pairing.pairs)
     expect model.largest_pairings(problem).has(pairs)
 
     cover = pairing.cover

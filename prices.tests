@@ -1,10 +1,11 @@
 import ./model
+import ./test/tuples { tuples_of }
 
 // Two nodes want one partner, and the second is agreed. `side` is the side that they're on.
 fn passes_as_most_kept(side: Side, chosen: Int, near: List<i32>, far: List<i32>) -> Bool {
   links: List<(Int, Int)> = [(0, 0), (1, 0)]
   graph = if side == :left { Graph(2, 1, links) } else { Graph(1, 2, model.mirrored(links)) }
-  agreed = graph.agreement([(graph.links[1].left, graph.links[1].right)]).partners.left
+  agreed = graph.agreement(tuples_of(graph.links[1..])).partners.left
   prices = if side == :left {
     Prices { left: near, right: far }
   } else {

@@ -1,4 +1,5 @@
 import ./model { Problem, Wishes }
+import ./test/tuples { tuples_of }
 
 const short_chain: List<(Int, Int)> = [(0, 0), (1, 0), (1, 1), (2, 1)]
 
@@ -13,8 +14,6 @@ const two_clashes: List<(Int, Int)> = [
   (3, 2),
   (4, 2),
 ]
-
-fn tuples_of(pairs: [Link]) -> List<(Int, Int)> { pairs.map(pair => (pair.left, pair.right)) }
 
 // A step of one pair.
 fn single(left: Int, right: Int, needs: [Int]) -> Block {

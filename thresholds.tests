@@ -1,3 +1,5 @@
+import ./test/tuples { links_of }
+
 // Left nodes 0, 1 and 2 are in a chain, with a right node between each two.
 fn passes_as_settled(
   priorities: [Int],
@@ -6,8 +8,7 @@ fn passes_as_settled(
   ties: Ties = :by_number,
 ) -> Bool {
   graph = Graph(3, 2, [(0, 0), (1, 0), (1, 1), (2, 1)])
-  partners = graph.partners_in(pairs.map(((left, right)) => Link { left, right }))
-    else panic("these are a pairing")
+  partners = graph.partners_in(links_of(pairs)) else panic("these are a pairing")
   graph.check_thresholds(:left, priorities, ties, partners, thresholds)
 }
 

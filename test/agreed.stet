@@ -3,6 +3,7 @@
 // default it tries the two quick shapes.
 import bipartite { Count, Graph, Link, Pairing, Settlement }
 import random { Rng }
+import ./tuples { tuples_of }
 
 type Shape =
   | ring       // One long cycle, which has just two largest pairings.
@@ -55,8 +56,6 @@ fn shuffled_numbers(count: Count, edit rng: Rng) -> List<Int> {
   rng.shuffle(edit numbers)
   numbers
 }
-
-fn tuples_of(pairs: [Link]) -> List<(Int, Int)> { pairs.map(pair => (pair.left, pair.right)) }
 
 fn careless_pairs(links: [(Int, Int)]) -> List<(Int, Int)> {
   var lefts = Set<Int>(), rights = Set<Int>(), pairs = List<(Int, Int)>()
