@@ -3,6 +3,6 @@
 set -eu
 
 stet build test/agreed.stet -o tmp/agreed
-tmp/agreed grid
+tmp/agreed holed_grid
 tmp/agreed honeycomb
-tmp/agreed band
+tmp/agreed wide_band

@@ -1,15 +1,12 @@
 // Times keeping agreed pairs on graphs with 300,000 nodes on each side, and fails if an answer is
-// wrong, or is far too slow. The argument is a shape, or `band` for the slow case in README.md. By
-// default it tries the two quick shapes.
+// wrong, or is far too slow. The argument is a shape, or `wide_band` for the slow case in
+// README.md. By default it tries the two quick shapes.
 import bipartite { Count, Graph, Link, Pairing, Settlement }
-import random { Rng }
+import random
+import ./shapes { Numbering, Shape, links_of, random_holes }
 import ./tuples { tuples_of }
 
-type Shape =
-  | ring       // One long cycle, which has just two largest pairings.
-  | grid       // Four neighbors each, but a few right nodes are missing.
-  | mesh       // Random links, which leave both sides short.
-  | honeycomb  // Three neighbors each. Careless pairs leave the search by far the most phases.
+const timed_shapes: List<Shape> = [:ring, :holed_grid, :mesh, :honeycomb]
 
 // Where the agreed pairs come from.
 type Source =
@@ -28,33 +25,9 @@ data WrongAnswer { name: Text }
 data TooSlow { name: Text }
 
 BadArguments is Shown {
-  fn text(self) -> Text { "usage: agreed [ring | grid | mesh | honeycomb | band]" }
-}
-
-fn links_of(shape: Shape, count: Count, edit rng: Rng) -> List<(Int, Int)> {
-  width = count.isqrt()
-  is_missing = List.filled_by(count, _ => rng.below(1000) == 0)
-  var links = List<(Int, Int)>()
-  for left in 0..count {
-    rights: List<Int> = match shape {
-      :ring => [left, (left + 1) % count]
-      :grid => [left, left + 1, left + width, left + width + 1].filter(
-        right => right < count and not is_missing[right]
-      )
-      :mesh => List.filled_by(rng.below(8), _ => rng.below(count))
-      :honeycomb => [left, left + 1, left - width].filter(right => 0 <= right < count)
-    }
-
-    for right in rights { links.push((left, right)) }
+  fn text(self) -> Text {
+    "usage: agreed [ring | holed_grid | mesh | honeycomb | wide_band]"
   }
-
-  links
-}
-
-fn shuffled_numbers(count: Count, edit rng: Rng) -> List<Int> {
-  var numbers = List.filled_by(count, number => number)
-  rng.shuffle(edit numbers)
-  numbers
 }
 
 fn careless_pairs(links: [(Int, Int)]) -> List<(Int, Int)> {
@@ -69,13 +42,12 @@ fn careless_pairs(links: [(Int, Int)]) -> List<(Int, Int)> {
   pairs
 }
 
-// The nodes' numbers and the links' order are random, so that they give the search no help.
 fn sample(shape: Shape, source: Source, count: Count) -> Sample {
   var rng = random.new(1)
-  lefts = shuffled_numbers(count, edit rng)
-  rights = shuffled_numbers(count, edit rng)
-  var links = links_of(shape, count, edit rng).map(((left, right)) => (lefts[left], rights[right]))
-  rng.shuffle(edit links)
+  numbering = Numbering(count, edit rng)
+  holes = random_holes(0, count, edit rng)
+  in_order = links_of(shape, count, edit rng, holes)
+  links = numbering.scrambled(in_order, edit rng)
   match source {
     :earlier => Sample {
       graph: Graph(count, count, links[links.size / 1000..]),
@@ -131,34 +103,29 @@ fn time_ring(name: Str, agreed: List<(Int, Int)>, offset: Int) {
   )
 }
 
-// A chain has one left node too many, and the agreed pairs leave out the first.
-fn time_chain() {
+// A path has one left node too many, and the agreed pairs leave out the first.
+fn time_path() {
   agreed = List.filled_by(full_size - 1, right => (right + 1, right))
   graph = Graph(full_size, full_size - 1, agreed + agreed.map(((_, right)) => (right, right)))
   start = Clock.monotonic()
   settlement = graph.settle_keeping(agreed)
-  reason = settlement.reason_for_left(0) else fail WrongAnswer { name: "chain" }
+  reason = settlement.reason_for_left(0) else fail WrongAnswer { name: "path" }
   elapsed = Clock.monotonic() - start
 
-  Console.print("chain: settling {elapsed.ms()} ms, {settlement.pairing.dropped.size} dropped")
+  Console.print("path: settling {elapsed.ms()} ms, {settlement.pairing.dropped.size} dropped")
   if tuples_of(settlement.pairing.pairs) != agreed or reason.members.size != full_size {
-    fail WrongAnswer { name: "chain" }
+    fail WrongAnswer { name: "path" }
   }
 
-  if elapsed > 10s { fail TooSlow { name: "chain" } }
+  if elapsed > 10s { fail TooSlow { name: "path" } }
 }
 
-// Each left node is linked to its own right node, and to three of those just before it. The agreed
-// pairs leave out the last left nodes, and the new priorities leave out the first.
+// The band lacks its last right nodes. The agreed pairs leave out the last left nodes, and the new
+// priorities leave out the first.
 fn time_band() {
   right_count = full_size - 1400
-  var rng = random.new(1), links = List<(Int, Int)>()
-  for left in 0..full_size {
-    for right in [left] + List.filled_by(3, _ => left - 1 - rng.below(3000)) {
-      if 0 <= right < right_count { links.push((left, right)) }
-    }
-  }
-
+  var rng = random.new(1)
+  links = links_of(:wide_band, full_size, edit rng).filter(link => link.1 < right_count)
   graph = Graph(full_size, right_count, links)
   agreed = tuples_of(graph.settle().pairing.pairs)
   priorities = List.filled_by(full_size, left => left)
@@ -168,30 +135,30 @@ fn time_band() {
   settlement = graph.settle_keeping(agreed, priorities)
   kept = Clock.monotonic()
 
-  Console.print("band: {links.size} links, {agreed.size} agreed")
+  Console.print("wide_band: {links.size} links, {agreed.size} agreed")
   Console.print("  with no list {(settled - start).ms()} ms")
   Console.print("  settling {(kept - settled).ms()} ms, {settlement.pairing.dropped.size} dropped")
 
   // No two left nodes are tied.
-  if settlement.left_out.left != plain.left_out.left { fail WrongAnswer { name: "band" } }
-  if kept - settled > limit { fail TooSlow { name: "band" } }
+  if settlement.left_out.left != plain.left_out.left { fail WrongAnswer { name: "wide_band" } }
+  if kept - settled > limit { fail TooSlow { name: "wide_band" } }
 }
 
 fn main() {
-  shapes: List<Shape> = match Env.args() {
+  chosen: List<Shape> = match Env.args() {
     [] => [:ring, :mesh]
-    ["band"] => return time_band()
-    [word] if Shape.from_name(word) is some(shape) => [shape]
+    ["wide_band"] => return time_band()
+    [word] if Shape.from_name(word) is some(shape) and timed_shapes.has(shape) => [shape]
     else => fail BadArguments {}
   }
 
-  if shapes.has(:ring) {
-    time_chain()
+  if chosen.has(:ring) {
+    time_path()
     time_ring("ring, the last pair", [(full_size - 1, 0)], offset: 1)
     time_ring("ring, the even pairs", List.filled_by(full_size / 2, n => (2 * n, 2 * n)), offset: 0)
   }
 
-  for shape in shapes {
+  for shape in chosen {
     for source in Source.all {
       given = sample(shape, source, full_size)
       time_both_ways(

@@ -2,12 +2,9 @@
 // too slow. The argument is the number of nodes on each side, which is 300,000 by default.
 import bipartite { Count, Graph, Settlement }
 import random { Rng }
+import ./shapes { Numbering, Shape, links_of, random_holes }
 
-type Shape =
-  | chain  // One path through every node, with one left node too many.
-  | grid   // Four neighbors each, but a few right nodes are missing. Gaps have to move a long way.
-  | mesh   // Random links, which leave both sides short.
-  | star   // Every left node wants the same partner.
+const timed_shapes: List<Shape> = [:path, :holed_grid, :mesh, :star]
 
 // How the priorities run along the shape.
 type Trend = rising | falling | random
@@ -25,32 +22,6 @@ BadArguments is Shown {
   fn text(self) -> Text { "usage: settle [NODES], with at least two nodes" }
 }
 
-fn links_of(shape: Shape, count: Count, edit rng: Rng) -> List<(Int, Int)> {
-  width = count.isqrt()
-  is_missing = List.filled_by(count, right => right == 0 or rng.below(1000) == 0)
-  var links = List<(Int, Int)>()
-  for left in 0..count {
-    rights: List<Int> = match shape {
-      :chain => [left, left + 1].filter(right => 0 < right < count)
-      :grid => [left, left + 1, left + width, left + width + 1].filter(
-        right => right < count and not is_missing[right]
-      )
-      :mesh => List.filled_by(rng.below(8), _ => rng.below(count))
-      :star => [0]
-    }
-
-    for right in rights { links.push((left, right)) }
-  }
-
-  links
-}
-
-fn shuffled_numbers(count: Count, edit rng: Rng) -> List<Int> {
-  var numbers = List.filled_by(count, number => number)
-  rng.shuffle(edit numbers)
-  numbers
-}
-
 // `nodes` has the number of the node at each place along the shape.
 fn priorities_of(trend: Trend, nodes: [Int], edit rng: Rng) -> List<Int> {
   var priorities = List.filled(nodes.size, 0)
@@ -65,17 +36,17 @@ fn priorities_of(trend: Trend, nodes: [Int], edit rng: Rng) -> List<Int> {
   priorities
 }
 
-// The nodes' numbers and the links' order are random, so that they give the search no help.
 fn sample(shape: Shape, trend: Trend, count: Count) -> Sample {
   var rng = random.new(1)
-  lefts = shuffled_numbers(count, edit rng)
-  rights = shuffled_numbers(count, edit rng)
-  var links = links_of(shape, count, edit rng).map(((left, right)) => (lefts[left], rights[right]))
-  rng.shuffle(edit links)
+  numbering = Numbering(count, edit rng)
+
+  // The first right node is always a hole, so that even a small grid has one.
+  holes = Set.of([0]).union(random_holes(1, count, edit rng))
+  links = links_of(shape, count, edit rng, holes)
   Sample {
-    graph: Graph(count, count, links),
-    left_priorities: priorities_of(trend, lefts, edit rng),
-    right_priorities: priorities_of(trend, rights, edit rng),
+    graph: Graph(count, count, numbering.scrambled(links, edit rng)),
+    left_priorities: priorities_of(trend, numbering.lefts, edit rng),
+    right_priorities: priorities_of(trend, numbering.rights, edit rng),
   }
 }
 
@@ -90,17 +61,18 @@ fn is_expected(shape: Shape, priorities: [Int], settlement: Settlement) -> Bool 
   count = priorities.size
   left_out = settlement.left_out.left
   match shape {
-    :chain => left_out.size == 1
+    :path => left_out.size == 1
       and priorities[left_out[0]] == priorities.min()
       and count_members(settlement, left_out) == count
       and settlement.steps.size == count - 1
-    :grid | :mesh => left_out.first_items(3).all(
+    :holed_grid | :mesh => left_out.first_items(3).all(
       left => settlement.reason_for_left(left) is some(reason)
         and reason.members.all(member => priorities[member] >= priorities[left])
     )
     :star => settlement.pairing.pairs is [pair]
       and priorities[pair.left] == priorities.max()
       and count_members(settlement, left_out) == 2 * (count - 1)
+    else => panic("only the timed shapes are tried")
   }
 }
 
@@ -111,7 +83,7 @@ fn main() {
     else => fail BadArguments {}
   }
 
-  for shape in Shape.all {
+  for shape in timed_shapes {
     for trend in Trend.all {
       given = sample(shape, trend, count)
 

@@ -72,9 +72,9 @@ for shape in sparse dense grid honeycomb ring chain band hub couples crowds; do
 done
 
 # Settling runs a search for each bit of the size, so its work grows a further 14/10 times.
-for shape in chain star mesh grid; do
+for shape in path star mesh holed_grid; do
   limit=$linear
-  case $shape in mesh | grid) limit=$worst_case ;; esac
+  case $shape in mesh | holed_grid) limit=$worst_case ;; esac
   for trend in rising falling random; do
     given="sample(:$shape, :$trend, size)"
     building=$(work test/settle.stet "$given.graph.left_count")
@@ -84,8 +84,8 @@ for shape in chain star mesh grid; do
   done
 done
 
-# A chain has one reason as long as itself, and a star has a reason of two for nearly every node.
-for shape in chain star; do
+# A path has one reason as long as itself, and a star has a reason of two for nearly every node.
+for shape in path star; do
   settled="settled = sample(:$shape, :rising, size).settle()"
   settling=$(work test/settle.stet "$settled; settled.steps.size")
   asking=$(work test/settle.stet "$settled; count_members(settled, settled.left_out.left)")
@@ -94,7 +94,7 @@ for shape in chain star; do
 done
 
 # This is the work that agreed pairs add to a pairing, and that settling with them adds.
-for shape in ring mesh grid honeycomb; do
+for shape in ring mesh holed_grid honeycomb; do
   limit=$worst_case
   if [ $shape = ring ]; then limit=$((linear * 14 / 10)); fi
   given="given = sample(:$shape, :careless, size)"
