@@ -15,4 +15,4 @@
 
 ## Other rules
 - The same input always gives the same answer.
-- Listing the links in another order may change which largest pairing is found, the order of blocks or steps that don't depend on each other, and which agreed pairs stay when the rules leave a choice.
+- Listing the links in another order may change the order of blocks that don't depend on each other, and which agreed pairs stay when the rules leave a choice.

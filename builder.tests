@@ -42,7 +42,6 @@ test "each item gets one number, and each link leads back to its items" (
   }
 }
 
-// This is README.md's example.
 test "seniority decides who gets a shift" {
   var rota = Builder<Text, Text>.new()
   rota.link("ann", "monday")
