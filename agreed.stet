@@ -87,7 +87,7 @@ pub fn Graph.settle_keeping(
   agreement = @agreement(agreed)
   back_edges = @back_edges()
 
-  // Each rule narrows down the choices that the one before it leaves.
+  // These are the four rules. Each narrows down the choices that the one before it leaves.
   largest = @largest_pairing()
   (by_priority, thresholds) = @best_by_priority(priorities, largest, back_edges)
   by_agreement = by_priority.best_by_agreement(agreement)

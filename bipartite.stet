@@ -1,6 +1,10 @@
 // Finds a largest pairing between two kinds of node, and explains the structure behind it.
 //
 // The two kinds are called left and right, and each is numbered from 0.
+//
+// This file has the Graph. The calls on it are in pairing.stet, structure.stet, settlement.stet and
+// agreed.stet, and laws.stet compares their answers. The searches are modules of their own, which
+// only propose an answer. The parts below check it, and those in proofs/ show that's enough.
 
 pub module
 

@@ -9,7 +9,8 @@ pub type Ties =
   | by_number  // The one with the lower number.
   | unbroken   // Neither.
 
-// Each of `count` nodes has exactly one priority.
+// Each of `count` nodes has exactly one priority. Claims use `has_one_each` and `priority_of` in
+// place of this and `priority_at`, so that one slip can't change both.
 pub fn are_priorities_for(priorities: [Int]?, count: Size) -> Bool {
   if priorities is some(given) { given.size == count } else { true }
 }
