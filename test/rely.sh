@@ -12,7 +12,7 @@ cd "$project"
 stet new . tool empty
 stet add "$package" scope/bipartite
 cat > src/main.stet <<'END'
-import scope/bipartite { Graph, Link, Usage }
+import scope/bipartite { Graph, Link, Pairing, Settlement, Usage, are_in_order, pairs_left }
 
 fn usages(graph: Graph) -> List<Usage> {
   claim result.size == graph.links.size
@@ -29,9 +29,35 @@ fn rota(graph: Graph, seniority: [Int]) -> List<Link> {
   graph.settle(seniority).pairing.pairs
 }
 
+// The package only claims these through `is_sound` and `is_explained`.
+fn redone(graph: Graph, agreed: [(Int, Int)]) -> Pairing {
+  claim if succeeds { graph.is_cover(result.cover) and are_in_order(result.pairs) }
+  claim if succeeds {
+    every left in 0..graph.left_count {
+      (result.partner_of_left(left) is not none) == pairs_left(result.pairs, left)
+    }
+  }
+
+  graph.largest_pairing_keeping(agreed)
+}
+
+fn settled(graph: Graph) -> Settlement {
+  claim if succeeds { graph.are_unpaired(result.pairing.pairs, result.left_out) }
+  claim if succeeds { graph.has_parts_in_order(result.steps) }
+  claim if succeeds {
+    every left in 0..graph.left_count {
+      (result.step_of_left(left) is none) == result.left_out.left.has(left)
+        and (result.reason_for_left(left) is not none) == result.left_out.left.has(left)
+    }
+  }
+
+  graph.settle()
+}
+
 fn main() {
   graph = Graph(Env.args().size, 1, [])
   Console.print("{usages(graph)} {rota(graph, [1]).size}")
+  Console.print("{redone(graph, []).pairs.size} {settled(graph).steps.size}")
 }
 END
 
