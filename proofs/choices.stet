@@ -35,8 +35,7 @@ proof fn as_good_stays_in_leeway(graph: Graph, pairs: [Link], leeway: Leeway) {
   }
 }
 
-// The pairs favor the priorities, so whatever is as good as they are was among the first choices.
-// That includes the pairs themselves.
+// A pairing that was chosen by narrowing follows the last two rules among all the graph's pairings.
 proof fn narrowing_keeps_rules(
   graph: Graph,
   priorities: Priorities,
@@ -56,12 +55,13 @@ proof fn narrowing_keeps_rules(
   claim graph.keeps_most_for_its_priorities(agreed, lefts, rights, pairs)
   claim graph.keeps_lowest_numbers(agreed, lefts, rights, pairs)
 
+  // The pairs favor the priorities, so whatever is as good as they are was among the first choices.
   prove every other: List<Link> {
     if graph.is_as_good(lefts, rights, other, pairs) { by_priority.has(other) }
   } by {
     prove graph.is_as_good(lefts, rights, other, by_priority.example.pairs)
   }
 
-  prove graph.is_as_good(lefts, rights, pairs, pairs)
+  // That includes the pairs themselves. They have the most agreed pairs, so they're still a choice.
   prove by_agreement.has(pairs)
 }

@@ -13,6 +13,7 @@ proof fn as_many_of_each(side: Side, priorities: [Int]?, pairs: [Link], others: 
     pairs.count(pair => priority_of(priorities, pair.end(side)) == priority)
       == others.count(pair => priority_of(priorities, pair.end(side)) == priority)
   } by {
+    // The count at one priority is the difference of two counts from a priority up.
     counts_differ_by_one_priority(side, priorities, priority, pairs)
 
     // The same goes for the other pairing.

@@ -229,6 +229,7 @@ proof fn first_both_ways(side: Side, kept: [Link], twin_kept: [Link]) {
 
   // The two can trade places.
   prove every pair in twin_kept { is_paired(kept, side, pair.end(side)) } by {
+    // This is the same lemma, the other way round.
     node_is_in_both(side, twin_kept, kept, pair)
   }
 }
