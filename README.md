@@ -211,7 +211,7 @@ Asking for the partner, place, step or reason of a node that doesn't exist is a 
 | A quarter of a million picked at random | 1 or 2 seconds more on a ring or on random links, and 10 to 20 on a grid with holes or a honeycomb |
 | An earlier answer's, on a band whose priorities have changed | 30 seconds, against 4 with no list, and nearly a minute on a slower machine |
 
-That slow band is 300,000 by 298,600. Each left node n is linked to right node n, and to three random ones of the 3,000 before n, where those exist. It's settled with no priorities, and then again with those pairs agreed and each left node's number as its priority. That drops about 184,000 pairs.
+That slow band is 300,000 by 298,600. Each left node n is linked to right node n, and to three random ones of the 3,000 before n, where those exist. It's settled with no priorities, and then again with those pairs agreed and each left node's number as its priority. That drops about 182,000 pairs.
 
 test/large.stet, test/settle.stet and test/agreed.stet time all of these. The lattices and the band take too long to run with every test, so slow/agreed.sh runs those.
 
